@@ -39,3 +39,12 @@ pub data Network {
   sites: Map<Name, Side> = Map(),
   hops: Map<Name, Hop> = Map(),
 }
+
+pub fn Hop.far_end(self, near: Name) -> Name {
+  if near == @first { @second } else { @first }
+}
+
+// Whether both ends of the hop would transmit on the same side.
+pub fn Network.has_conflict(self, hop: Hop) -> Bool {
+  @sites.get(hop.first) == @sites.get(hop.second)
+}

@@ -2,7 +2,8 @@ pub module
 
 // A network that has passed the check, which is the only way to get a Register.
 
-import ./network { Hop, Name, Network }
+import ./loops { Leg, find_odd_loop, is_leg, is_odd_loop }
+import ./network { Name, Network, Side }
 
 pub type Register { pub readonly network: Network }
   claim is_sound(@network)
@@ -21,12 +22,14 @@ pub spec fn is_sound(network: Network) -> Bool {
 pub type Violation =
   | unknown_channel(hop: Name, channel: Name)
   | unknown_site(hop: Name, site: Name)
-  | same_side(hop: Name)
+  | odd_loop(legs: List<Leg>)  // No choice of sides could mend it.
+  | same_side(hop: Name)       // No loop forces it, so flipping one end would mend it.
 
 // Checks the whole network, and fails with a Violation if it breaks a rule.
 pub fn check(take network: Network) -> Register fails Violation {
   claim succeeds == is_sound(old network)
   claim if succeeds { identical(result.network, old network) }
+  claim if fails Violation.odd_loop(legs) { is_odd_loop(old network, legs) }
 
   for name, hop in network.hops {
     if not network.band_plan.has(hop.channel) { fail Violation.unknown_channel(name, hop.channel) }
@@ -35,10 +38,29 @@ pub fn check(take network: Network) -> Register fails Violation {
   }
 
   for name, hop in network.hops {
-    if network.sites.get(hop.first) == network.sites.get(hop.second) {
+    if network.has_conflict(hop) {
+      if find_odd_loop(network) is some(legs) { fail Violation.odd_loop(legs) }
       fail Violation.same_side(name)
     }
   }
 
   Register { network }
+}
+
+// A planner who is shown a loop can't get around it by flipping sites: whichever sides they have,
+// hops that include that loop break the rule.
+pub proof fn loop_forces_conflict(network: Network, legs: [Leg], sides: Map<Name, Side>) {
+  require is_odd_loop(network, legs)
+  claim not is_sound(Network { ..network, sites: sides })
+
+  if is_sound(Network { ..network, sites: sides }) {
+    sides_alternate(Network { ..network, sites: sides }, legs, legs.size - 1)
+  }
+}
+
+proof fn sides_alternate(network: Network, legs: [Leg], at: Int) {
+  require is_sound(network), is_odd_loop(network, legs), 0 <= at < legs.size
+  claim (network.sites.get(legs[at].to) == network.sites.get(legs[0].from)) == (at % 2 == 1)
+
+  if at > 0 { sides_alternate(network, legs, at - 1) }
 }
