@@ -14,7 +14,7 @@ pub fn is_name(word: Str) -> Bool {
 // The half of a channel pair that a radio transmits on.
 pub type Side = low | high
 
-pub table opposite(side: Side) -> Side {
+pub table Side.opposite(self) -> Side {
   :low  => :high
   :high => :low
 }

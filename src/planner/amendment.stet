@@ -1,0 +1,108 @@
+// An amendment is a list of changes. They're made in order on a draft, and the rules are only
+// checked at the end, so a change may break a rule that a later one mends.
+
+import graph
+import checker/links { Links }
+import checker/network { ChannelPair, Hop, Name, Network, Side }
+
+pub type Change =
+  | add_channel(channel: Name, pair: ChannelPair)
+  | remove_channel(channel: Name)
+  | add_site(site: Name, side: Side)
+  | remove_site(site: Name)
+  | add_hop(name: Name, hop: Hop)
+  | remove_hop(name: Name)
+  | move_channel(hop: Name, channel: Name)
+  // It names the side so that a flip that's run again after a crash doesn't undo itself.
+  | flip(site: Name, side: Side)
+
+pub type Kind = channel | site | hop
+
+// A change that can't be made at all.
+pub type Mistake = already_exists(Kind, Name) | not_found(Kind, Name)
+
+pub data BadChange { index: Int, mistake: Mistake }
+
+// Returns the network as the amendment would leave it, which has yet to be checked.
+pub fn draft(network: Network, changes: [Change]) -> Network fails BadChange {
+  // A site keeps its side unless the amendment has a flip, or removes that site.
+  claim if succeeds {
+    every site: Name {
+      if network.sites.has(site) and not changes.any(change => may_turn(change, site)) {
+        result.sites.get(site) == network.sites.get(site)
+      }
+    }
+  }
+
+  var work = Draft { network, links: Links.of(network) }
+  for index, change in changes {
+    invariant every site: Name {
+      if network.sites.has(site) and not changes[..index].any(done => may_turn(done, site)) {
+        work.network.sites.get(site) == network.sites.get(site)
+      }
+    }
+
+    work.apply(change) catch mistake { fail BadChange { index, mistake } }
+  }
+
+  work.network
+}
+
+spec fn may_turn(change: Change, site: Name) -> Bool {
+  change is :flip(_, _) or (change is :remove_site(removed) and removed == site)
+}
+
+type Draft { network: Network, links: Links }
+
+fn Draft.apply(edit self, change: Change) fails Mistake {
+  claim every site: Name {
+    if (old @network).sites.has(site) and not may_turn(change, site) {
+      @network.sites.get(site) == (old @network).sites.get(site)
+    }
+  }
+
+  match change {
+    :add_channel(channel, pair) => add(edit @network.band_plan, :channel, channel, pair)
+    :remove_channel(channel) => _ = remove(edit @network.band_plan, :channel, channel)
+    :add_site(site, side) => add(edit @network.sites, :site, site, side)
+    :remove_site(site) => _ = remove(edit @network.sites, :site, site)
+    :add_hop(name, hop) => {
+      add(edit @network.hops, :hop, name, hop)
+      @links.add(name, hop)
+    }
+    :remove_hop(name) => @links.remove(name, remove(edit @network.hops, :hop, name))
+    :move_channel(name, channel) => {
+      edit hop = @network.hops.get(name) else fail Mistake.not_found(:hop, name)
+      hop.channel = channel
+    }
+    :flip(site, side) => @flip(site, side)
+  }
+}
+
+fn add<V>(edit entries: Map<Name, V>, kind: Kind, name: Name, take value: V) fails Mistake {
+  if entries.has(name) { fail Mistake.already_exists(kind, name) }
+  entries[name] = value
+}
+
+fn remove<V>(edit entries: Map<Name, V>, kind: Kind, name: Name) -> V fails Mistake {
+  entries.swap_remove(name) else fail Mistake.not_found(kind, name)
+}
+
+// Puts the site on the side, and turns over every site that's tied to it.
+fn Draft.flip(edit self, site: Name, side: Side) fails Mistake {
+  current = @network.sites.get(site) else fail Mistake.not_found(:site, site)
+  if current == side { return }
+
+  for tied in graph.reachable<Name>([site], near => @tied_neighbors(near)) {
+    @network.sites[tied] = @network.sites[tied].opposite()
+  }
+}
+
+// A hop that's in conflict ties nothing, so that flipping one of its ends mends it.
+fn Draft.tied_neighbors(self, site: Name) -> List<Name> {
+  @links.hops_at(site).filter_map(name => {
+    hop = @network.hops[name]
+    far = hop.far_end(site)
+    if @network.sites.has(far) and not @network.has_conflict(hop) { far } else { none }
+  })
+}
