@@ -1,0 +1,103 @@
+// The text of an amendment, which has one change on each line. A # begins a comment.
+
+import unicode
+import checker/network { ChannelPair, Hop, Megahertz, Name, Network, Side }
+import ./amendment { Change }
+
+pub data Line { number: Int, change: Change }
+pub data BadLine { number: Int, problem: Problem }
+
+pub type Problem =
+  | unknown_verb
+  | wrong_operands(Verb)
+  | bad_name
+  | bad_side
+  | bad_frequency
+  | halves_out_of_order
+
+pub table Verb   | word: Str        | operands: Str {
+  add_channel    | "add-channel"    | "CHANNEL LOW_MHZ HIGH_MHZ"
+  remove_channel | "remove-channel" | "CHANNEL"
+  add_site       | "add-site"       | "SITE high|low"
+  remove_site    | "remove-site"    | "SITE"
+  add_hop        | "add-hop"        | "HOP SITE SITE CHANNEL"
+  remove_hop     | "remove-hop"     | "HOP"
+  move_channel   | "move-channel"   | "HOP CHANNEL"
+  flip           | "flip"           | "SITE high|low"
+}
+
+pub fn parse(text: Str) -> List<Line> fails BadLine {
+  var lines = List<Line>()
+  for index, line in text.trim_prefix("\u{feff}").lines() {
+    number = index + 1
+    (code, _) = line.cut('#')
+    words = unicode.words(code).list()
+    if words.is_empty() { continue }
+
+    change = parse_change(words[0], words[1..]) catch problem { fail BadLine { number, problem } }
+    lines.push(Line { number, change })
+  }
+
+  lines
+}
+
+fn parse_change(word: Str, operands: [Str]) -> Change fails Problem {
+  verb = Verb.all.first_where(verb => verb.word == word) else fail Problem.unknown_verb
+  match (verb, operands) {
+    (:add_channel, [channel, low, high]) => :add_channel(name(channel), channel_pair(low, high))
+    (:remove_channel, [channel]) => :remove_channel(name(channel))
+    (:add_site, [site, half]) => :add_site(name(site), side(half))
+    (:remove_site, [site]) => :remove_site(name(site))
+    (:add_hop, [hop, first, second, channel]) =>
+      :add_hop(name(hop), Hop { first: name(first), second: name(second), channel: name(channel) })
+    (:remove_hop, [hop]) => :remove_hop(name(hop))
+    (:move_channel, [hop, channel]) => :move_channel(name(hop), name(channel))
+    (:flip, [site, half]) => :flip(name(site), side(half))
+    else => fail Problem.wrong_operands(verb)
+  }
+}
+
+fn name(word: Str) -> Name fails Problem { Name.of(word) else fail Problem.bad_name }
+
+fn side(word: Str) -> Side fails Problem { Side.from_name(word) else fail Problem.bad_side }
+
+fn channel_pair(low_word: Str, high_word: Str) -> ChannelPair fails Problem {
+  low = Megahertz.read(low_word) else fail Problem.bad_frequency
+  high = Megahertz.read(high_word) else fail Problem.bad_frequency
+  if low <= 0 or high <= 0 { fail Problem.bad_frequency }
+  if low >= high { fail Problem.halves_out_of_order }
+  ChannelPair { low, high }
+}
+
+pub fn Problem.message(self) -> Text {
+  match self {
+    :unknown_verb => "a change begins with one of {Verb.all.map(verb => verb.word).join(", ")}"
+    :wrong_operands(verb) => "expected {verb.word} {verb.operands}"
+    :bad_name => "a name can't have control characters"
+    :bad_side => "a side is high or low"
+    :bad_frequency => "a frequency is a positive number of MHz, with up to six decimal places"
+    :halves_out_of_order => "the low half has to be below the high half"
+  }
+}
+
+pub fn frequency_text(frequency: Megahertz) -> Text { frequency.text().without_trailing_zeros() }
+
+// Returns an amendment that builds the network from nothing, with each kind sorted by name.
+pub fn network_text(network: Network) -> Text {
+  var text = ""
+  for channel in network.band_plan.keys().sorted() {
+    pair = network.band_plan[channel]
+    text.add("add-channel {channel} {frequency_text(pair.low)} {frequency_text(pair.high)}\n")
+  }
+
+  for site in network.sites.keys().sorted() {
+    text.add("add-site {site} {network.sites[site].name}\n")
+  }
+
+  for hop_name in network.hops.keys().sorted() {
+    hop = network.hops[hop_name]
+    text.add("add-hop {hop_name} {hop.first} {hop.second} {hop.channel}\n")
+  }
+
+  text
+}

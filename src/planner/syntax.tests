@@ -1,0 +1,44 @@
+import ./amendment { draft }
+
+fn changes_in(text: Str) -> List<Change> { parse(text).map(line => line.change) }
+
+test "each kind of change is read" {
+  expect changes_in("add-channel c 17727.5 18737.000001")
+    == [:add_channel("c", ChannelPair { low: 17_727.5, high: 18_737.000001 })]
+  expect changes_in("add-hop h a b c")
+    == [:add_hop("h", Hop { first: "a", second: "b", channel: "c" })]
+  expect changes_in("add-site a high\nflip a low\nmove-channel h c")
+    == [:add_site("a", :high), :flip("a", :low), :move_channel("h", "c")]
+  expect changes_in("remove-channel c\nremove-site a\nremove-hop h")
+    == [:remove_channel("c"), :remove_site("a"), :remove_hop("h")]
+}
+
+test "comments, blank lines, CR LF and a byte-order mark are skipped" {
+  expect parse("\u{feff}# plan\r\n\r\n\tflip  a low# why\r\n")
+    == [Line { number: 3, change: :flip("a", :low) }]
+}
+
+test "a bad line is reported with its number" {
+  expect parse("flip a low\nflop a low") fails BadLine { number: 2, problem: :unknown_verb }
+  expect parse(each("flip a", "flip a low b")) fails BadLine {
+    number: 1,
+    problem: :wrong_operands(:flip),
+  }
+
+  expect parse("flip a up") fails BadLine { number: 1, problem: :bad_side }
+  expect parse("flip a\u{1b} low") fails BadLine { number: 1, problem: :bad_name }
+}
+
+test "a channel pair is two exact frequencies, the lower first" {
+  frequency = each("0", "-1", "x", "1.0000001", "99999999999999999999")
+  expect parse("add-channel c {frequency} 9") fails BadLine { problem: :bad_frequency, .. }
+  expect parse("add-channel c 1 {frequency}") fails BadLine { problem: :bad_frequency, .. }
+  expect parse("add-channel c 9 {each("9", "8")}") fails BadLine {
+    problem: :halves_out_of_order,
+    ..,
+  }
+}
+
+test "a network's text builds the same network" (network: Network) {
+  expect draft(Network {}, changes_in(network_text(network))) == network
+}
