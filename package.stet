@@ -3,6 +3,9 @@ stet 55 sha384:26ddffcae810c9e652173bd82c143449b901fbec22662ef3d37be99e9c436ea6b
 // The network's types and the high/low rule. It has no grants, so it can only compute.
 folder src/checker restricted
 
+// The journal that keeps the register in files.
+folder src/store trusted
+
 // Amendments, and the command that planners run.
 folder src/planner trusted
 

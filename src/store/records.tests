@@ -1,0 +1,26 @@
+import checker/samples { sample }
+
+test "records replay to what was saved" (before: Network, after: Network) {
+  expect checkpoint_replays(Snapshot { revision: 4, network: before })
+  expect amendment_replays(Snapshot { revision: 4, network: before }, after)
+}
+
+test "an amendment's record leaves out what didn't change" {
+  record = amendment_record(1, sample("a x", "b y", "ab xy"), sample("a y", "b x", "ab xy"))
+  expect bytes.try_decode<Record>(record) is some(:amendment(delta))
+    and delta.sites.put.keys().sorted() == ["x", "y"]
+    and delta.hops.put.is_empty()
+    and delta.band_plan.put.is_empty()
+}
+
+test "a record that's out of place or unreadable is refused" {
+  start = Snapshot { revision: 4, network: Network {} }
+  site = sample("a", "", "")
+  var state: Snapshot? = none
+  expect not replay(edit state, amendment_record(1, Network {}, site))
+  expect replay(edit state, checkpoint_record(start))
+  expect not replay(edit state, checkpoint_record(start))
+  expect not replay(edit state, amendment_record(each(4, 6), Network {}, site))
+  expect not replay(edit state, "nonsense")
+  expect state == start
+}
