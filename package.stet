@@ -12,3 +12,5 @@ folder src/planner trusted
 // All that this program may access. If its code needs more, stet check says what to add.
 limits src/main.stet
   may read args
+  may edit $1
+  only src/store/ may use files except files.read

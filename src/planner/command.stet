@@ -1,0 +1,94 @@
+pub module
+
+// The planner's commands. Each returns what to print, so that the register isn't locked while a
+// slow reader takes the output.
+
+import io
+import checker/register { Register, check }
+import store/journal { StoreError }
+import ./amendment
+import ./report
+import ./syntax { Line }
+
+pub table Status | exit_code: u8 {
+  rejected       | 1
+  bad_input      | 2
+  store_failed   | 3
+  unconfirmed    | 4  // An amendment may have been accepted.
+}
+
+pub data Failure { status: Status, message: Text }
+
+pub fn init(folder: Path) -> Text {
+  journal.create(folder)
+  "created an empty register\n"
+}
+
+pub fn amend(folder: Path, file: Path?) -> Text {
+  lines = read_amendment(file)
+  var saved = journal.open(folder)
+  next = propose(saved.register, lines)
+  if next.network == saved.register.network {
+    return "nothing to change in revision {saved.revision}\n"
+  }
+
+  flips = report.flips(saved.register.network, next.network)
+  saved.accept(next)
+  "accepted as revision {saved.revision}\n{flips}"
+}
+
+pub fn show(folder: Path) -> Text {
+  saved = journal.open(folder)
+  "# revision {saved.revision}\n{syntax.network_text(saved.register.network)}"
+}
+
+fn read_amendment(file: Path?) -> List<Line> fails Failure {
+  contents = io.reader_or_stdin(file).read_all() catch e {
+    fail Failure { status: :bad_input, message: "{e.unquoted()}" }
+  }
+
+  text = contents.utf8()
+    else fail Failure { status: :bad_input, message: "the amendment isn't UTF-8" }
+  syntax.parse(text) catch bad {
+    fail Failure { status: :bad_input, message: "line {bad.number}: {bad.problem.message()}" }
+  }
+}
+
+fn propose(current: Register, lines: [Line]) -> Register fails Failure {
+  proposed = amendment.draft(current.network, lines.map(line => line.change)) catch bad {
+    fail rejection("line {lines[bad.index].number}: {report.mistake(bad.mistake)}")
+  }
+
+  check(proposed) catch violation { fail rejection(report.violation(violation, proposed)) }
+}
+
+fn rejection(reason: Str) -> Failure {
+  Failure { status: :rejected, message: "rejected: {reason}" }
+}
+
+// Runs a command, prints its answer or its failure, and returns the exit code.
+pub fn finish(run: fn() -> Text fails Failure | StoreError) -> u8 {
+  answer = run() catch e {
+    return match e {
+      Failure(failure) => complain(failure)
+      StoreError(error) => complain(Failure {
+        status: if error is :maybe_saved(_) { :unconfirmed } else { :store_failed },
+        message: report.store_error(error),
+      })
+    }
+  }
+
+  io.write_stdout(answer) catch e {
+    return complain(Failure {
+      status: :unconfirmed,
+      message: "done, but the answer was lost: {e.unquoted()}",
+    })
+  }
+
+  0
+}
+
+fn complain(failure: Failure) -> u8 {
+  io.print_error("hopreg: {failure.message}")
+  failure.status.exit_code
+}

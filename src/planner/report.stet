@@ -1,0 +1,61 @@
+// The words of the commands' answers.
+
+import checker/loops { Leg }
+import checker/network { Network }
+import checker/register { Violation }
+import store/journal { StoreError }
+import ./amendment { Mistake }
+
+// A line for each site that changes side, since its radios will have to be retuned.
+pub fn flips(before: Network, after: Network) -> Text {
+  var text = ""
+  for site in after.sites.keys().sorted() {
+    side = after.sites[site]
+    if before.sites.get(site) == side.opposite() { text.add("{site} flips to {side.name}\n") }
+  }
+
+  text
+}
+
+pub fn mistake(reason: Mistake) -> Text {
+  match reason {
+    :already_exists(kind, name) => "there's already a {kind.name} {name}"
+    :not_found(kind, name) => "there's no {kind.name} {name}"
+  }
+}
+
+pub fn violation(reason: Violation, proposed: Network) -> Text {
+  match reason {
+    :unknown_channel(hop, channel) =>
+      "hop {hop} needs channel {channel}, which wouldn't be in the band plan"
+    :unknown_site(hop, site) => "hop {hop} needs site {site}, which wouldn't be in the register"
+    :odd_loop(legs) => odd_loop(legs)
+    :same_side(name) => {
+      hop = proposed.hops[name]
+      side = proposed.sites[hop.first]
+      other = side.opposite().name
+      "hop {name} would join {hop.first} and {hop.second}, which both transmit {side.name}\n"
+        + "No loop forces that. To mend it, add `flip {hop.first} {other}` or `flip {hop.second} {other}`."
+    }
+  }
+}
+
+fn odd_loop(legs: [Leg]) -> Text {
+  var text = "{legs[0].from} would have to transmit both high and low, "
+    + "because of this loop of {legs.size.with_noun("hop", "hops")}:"
+  for leg in legs { text.add("\n  {leg.hop}: {leg.from} -> {leg.to}") }
+  text
+}
+
+pub fn store_error(reason: StoreError) -> Text {
+  match reason {
+    :no_register => "there's no register in that folder. `init` creates one"
+    :already_created => "there's already a register in that folder"
+    :breaks_rules => "the saved register breaks the rules, so it can't be used"
+    :unsettled => "the register can't recover from a crash until its disk can be written"
+    :not_opened(e) => "the register can't be opened: {e.operator_message()}"
+    :not_saved(e) => "nothing was saved: {e.operator_message()}"
+    :maybe_saved(e) =>
+      "it may or may not have been saved, so look at `show`: {e.operator_message()}"
+  }
+}
