@@ -9,6 +9,7 @@ type Action =
   | init                    // create an empty register
   | amend(file: cli.File?)  // propose the amendment in FILE, or on standard input
   | show                    // print the register, as an amendment that would build it
+  | site(name: Text)        // print the settings of a site's radios, for a field crew
 
 Options is cli.Cli { folder as "FOLDER", action as "COMMAND" }
 
@@ -19,5 +20,6 @@ fn main() -> u8 {
     :init => command.init(folder)
     :amend(file) => command.amend(folder, file?.path())
     :show => command.show(folder)
+    :site(name) => command.site(folder, name)
   })
 }

@@ -86,6 +86,30 @@ test "other bad amendments say why, and change nothing" with scenarios {
   })
 }
 
+test "a crew's sheet has each of the site's radios" with scenarios {
+  with_chain(() => {
+    expect amend("add-hop h0 Tower Mill c1\nadd-site Farm low").exit_code == 0
+    expect run_command("net site Mill").stdout == """
+      Mill transmits low in revision 2
+      hop  far site  channel  transmit MHz  receive MHz
+      h0   Tower     c1       17727.5       18737.5
+      h1   Hill      c1       17727.5       18737.5
+      h2   Tower     c2       17755         18765
+
+      """
+    expect run_command("net site Hill").stdout == """
+      Hill transmits high in revision 2
+      hop  far site  channel  transmit MHz  receive MHz
+      h1   Mill      c1       18737.5       17727.5
+
+      """
+    expect run_command("net site Farm").stdout
+      == "Farm transmits low in revision 2\nIt has no radios.\n"
+    expect run_command("net site hill") == failure(2, "there's no site hill")
+    expect run_command("net site 'a b'") == failure(2, "that isn't a site's name")
+  })
+}
+
 test "only init creates a register, and it never replaces one" with scenarios {
   with_chain(() => {
     expect run_command("typo {each("show", "amend chain")}")

@@ -4,6 +4,8 @@ pub module
 // slow reader takes the output.
 
 import io
+import checker/network { Name }
+import checker/radios { radios_at }
 import checker/register { Register, check }
 import store/journal { StoreError }
 import ./amendment
@@ -40,6 +42,15 @@ pub fn amend(folder: Path, file: Path?) -> Text {
 pub fn show(folder: Path) -> Text {
   saved = journal.open(folder)
   "# revision {saved.revision}\n{syntax.network_text(saved.register.network)}"
+}
+
+pub fn site(folder: Path, word: Str) -> Text {
+  name = Name.of(word) else fail Failure { status: :bad_input, message: "that isn't a site's name" }
+  saved = journal.open(folder)
+  side = saved.register.network.sites.get(name)
+    else fail Failure { status: :bad_input, message: report.mistake(:not_found(:site, name)) }
+  "{name} transmits {side.name} in revision {saved.revision}\n"
+    + report.radio_table(radios_at(saved.register, name))
 }
 
 fn read_amendment(file: Path?) -> List<Line> fails Failure {

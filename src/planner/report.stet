@@ -1,10 +1,13 @@
 // The words of the commands' answers.
 
+import unicode
 import checker/loops { Leg }
 import checker/network { Network }
+import checker/radios { Radio }
 import checker/register { Violation }
 import store/journal { StoreError }
 import ./amendment { Mistake }
+import ./syntax { frequency_text }
 
 // A line for each site that changes side, since its radios will have to be retuned.
 pub fn flips(before: Network, after: Network) -> Text {
@@ -15,6 +18,23 @@ pub fn flips(before: Network, after: Network) -> Text {
   }
 
   text
+}
+
+pub fn radio_table(radios: [Radio]) -> Text {
+  if radios.is_empty() { return "It has no radios.\n" }
+
+  var rows: List<List<Text>> = [["hop", "far site", "channel", "transmit MHz", "receive MHz"]]
+  for radio in radios {
+    rows.push([
+      radio.hop,
+      radio.far_site,
+      radio.channel,
+      frequency_text(radio.transmits),
+      frequency_text(radio.receives),
+    ])
+  }
+
+  unicode.format_table(rows, [])
 }
 
 pub fn mistake(reason: Mistake) -> Text {
