@@ -6,10 +6,14 @@ import planner/command
 data Options { folder: cli.File, action: Action }
 
 type Action =
-  | init                    // create an empty register
-  | amend(file: cli.File?)  // propose the amendment in FILE, or on standard input
-  | show                    // print the register, as an amendment that would build it
-  | site(name: Text)        // print the settings of a site's radios, for a field crew
+  | init                           // create an empty register
+  | amend(file: cli.File?, Amend)  // propose the amendment in FILE, or on standard input
+  | show                           // print the register, as an amendment that would build it
+  | site(name: Text)               // print the settings of a site's radios, for a field crew
+
+data Amend {
+  dry_run: Bool,  // check it and list the sites that would flip, but don't save it
+}
 
 Options is cli.Cli { folder as "FOLDER", action as "COMMAND" }
 
@@ -18,7 +22,7 @@ fn main() -> u8 {
   folder = options.folder.path()
   command.finish(() => match options.action {
     :init => command.init(folder)
-    :amend(file) => command.amend(folder, file?.path())
+    :amend(file, amend) => command.amend(folder, file?.path(), amend.dry_run)
     :show => command.show(folder)
     :site(name) => command.site(folder, name)
   })

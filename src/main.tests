@@ -45,6 +45,15 @@ test "a flip lists every site that it turns over, and repeating it does nothing"
   })
 }
 
+test "a dry run gives the verdict and saves nothing" with scenarios {
+  with_chain(() => {
+    expect run_command("net amend --dry-run", input: "remove-hop h2\nflip Tower low")
+      == CommandResult { stdout: "would be accepted after revision 1\nTower flips to low\n" }
+    expect run_command("net amend --dry-run", input: "add-hop h3 Tower Hill c1").exit_code == 1
+    expect shown() == "# revision 1\n{chain}"
+  })
+}
+
 test "an amendment that closes an odd loop is rejected whole, with the loop" with scenarios {
   with_chain(() => {
     expect amend("move-channel h1 c2\nadd-hop h3 Tower Hill c1") == failure(1, """

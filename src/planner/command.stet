@@ -26,7 +26,16 @@ pub fn init(folder: Path) -> Text {
   "created an empty register\n"
 }
 
-pub fn amend(folder: Path, file: Path?) -> Text {
+pub fn amend(folder: Path, file: Path?, is_dry_run: Bool) -> Text {
+  // What's saved is the whole of what was proposed, once. A rejection or a dry run saves nothing.
+  claim before journal.Journal.accept(_, next) {
+    any propose(_, _) returned checked { identical(checked, next) }
+  }
+
+  claim journal.Journal.accept.calls.size <= 1
+  claim if is_dry_run { journal.Journal.accept never called }
+  claim never uses files except [files.read, journal.open, journal.Journal.accept]
+
   lines = read_amendment(file)
   var saved = journal.open(folder)
   next = propose(saved.register, lines)
@@ -35,6 +44,10 @@ pub fn amend(folder: Path, file: Path?) -> Text {
   }
 
   flips = report.flips(saved.register.network, next.network)
+  if is_dry_run {
+    return "would be accepted after revision {saved.revision}\n{flips}"
+  }
+
   saved.accept(next)
   "accepted as revision {saved.revision}\n{flips}"
 }
@@ -66,6 +79,10 @@ fn read_amendment(file: Path?) -> List<Line> fails Failure {
 }
 
 fn propose(current: Register, lines: [Line]) -> Register fails Failure {
+  claim if succeeds {
+    any amendment.draft(_, _) returned whole { identical(result.network, whole) }
+  }
+
   proposed = amendment.draft(current.network, lines.map(line => line.change)) catch bad {
     fail rejection("line {lines[bad.index].number}: {report.mistake(bad.mistake)}")
   }
