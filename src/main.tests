@@ -1,5 +1,8 @@
 // These tests run the real main on a simulated machine.
-import server/scenarios { CommandResult, run_command, start_command }
+import server/scenarios {
+  CommandResult, check_all_or_nothing, check_concurrent, power_loss, read_file_bytes, run_command,
+  set_disk_fault, start_command, write_file,
+}
 
 const chain = """
   add-channel c1 17727.5 18737.5
@@ -23,7 +26,7 @@ fn failure(exit_code: Int, message: Str) -> CommandResult {
 // Runs the scene with a register in net/ whose first revision is `chain`.
 fn with_chain(scene: fn()) {
   scenarios.run(main, autostart: false, files: [("chain", chain)], () => {
-    expect run_command("net init").stdout == "created an empty register\n"
+    expect run_command("net init") == CommandResult { stdout: "created an empty register\n" }
     expect run_command("net amend chain") == CommandResult { stdout: "accepted as revision 1\n" }
     scene()
   })
@@ -136,5 +139,107 @@ test "a lost answer isn't reported as a rejection" with scenarios {
     process.close_input()
     expect process.wait_for_exit(1m) == 4
     expect shown().starts_with("# revision 2\n")
+  })
+}
+
+// Crashes, failing disks and planners who work at the same time.
+
+const rework = "add-site Farm high\nadd-hop h3 Tower Farm c1\nflip Tower low\nremove-hop h1"
+
+// This one is large enough to be followed by a checkpoint.
+fn large_rework() -> Text { "{rework}\nadd-site {"x".repeat(17_000)} low" }
+
+fn log_files() -> List<List<u8>> {
+  ["net/journal/register.0", "net/journal/register.1"].map(path => read_file_bytes(path) else [])
+}
+
+test "whatever fails, init happens whole or not at all" with scenarios {
+  scenarios.run(main, autostart: false, () => check_all_or_nothing("net init", reads: ["net show"]))
+}
+
+test "whatever fails, an amendment happens whole or not at all" with scenarios {
+  with_chain(() => check_all_or_nothing("net amend", input: rework, reads: ["net show"]))
+}
+
+test "whatever fails during a checkpoint, nothing is lost" with scenarios {
+  with_chain(() => check_all_or_nothing("net amend", input: large_rework(), reads: ["net show"]))
+}
+
+test "a checkpoint replaces the records before it" with scenarios {
+  with_chain(() => {
+    expect log_files().any(file => file.contains("h1"))
+    expect amend(large_rework()).exit_code == 0
+    expect not log_files().any(file => file.contains("h1"))
+    expect amend("remove-hop h3").stdout == "accepted as revision 3\n"
+  })
+}
+
+test "whatever fails, the exit code is honest and what's been shown stays" with scenarios {
+  with_chain(() => {
+    var exit_code = 0
+    simulate(() => { exit_code = amend(rework).exit_code })
+    seen = shown()
+    if exit_code == 0 { expect seen.starts_with("# revision 2\n") }
+    if exit_code is 2 | 3 { expect seen == "# revision 1\n{chain}" }
+    expect exit_code != 1
+
+    power_loss()
+    expect shown() == seen
+  })
+}
+
+test "a full disk refuses amendments until there's room" with scenarios {
+  with_chain(() => {
+    set_disk_fault(:full)
+    expect amend(large_rework()).exit_code == 3
+
+    set_disk_fault(:ok)
+    expect shown() == "# revision 1\n{chain}"
+    expect amend(rework).exit_code == 0
+  })
+}
+
+test "damage to an accepted amendment is reported, even if it's the last" with scenarios {
+  with_chain(() => {
+    expect amend(rework).exit_code == 0
+    var log = read_file_bytes("net/journal/register.0") else []
+    at = log.find_bytes(each("c2", "Farm")) else panic("the log has that name")
+    log[at] = 'Z'
+    write_file("net/journal/register.0", log)
+
+    result = run_command("net show")
+    expect result.exit_code == 3 and result.stdout == "" and result.stderr.contains("damaged")
+  })
+}
+
+test "a journal that has been emptied isn't taken for a new register" with scenarios {
+  with_chain(() => {
+    write_file("net/journal/register.0", "")
+    result = run_command("net show")
+    expect result.exit_code == 3 and result.stderr.contains("damaged")
+    expect run_command("net init").exit_code == 3
+  })
+}
+
+// Each of the two hops is fine alone, and together they close a loop of five.
+table Concurrent | arguments: Str  | input: Str {
+  first_hop      | "net amend"     | "add-hop h3 Tower East c1"
+  second_hop     | "net amend"     | "flip West low\nadd-hop h4 Hill West c1"
+  flip           | "net amend"     | "flip Hill low"
+  sheet          | "net site Hill" | ""
+}
+
+test "two commands at once act as if one ran after the other" with scenarios {
+  first = each(Concurrent.first_hop, Concurrent.sheet)
+  second = each(Concurrent.second_hop, Concurrent.flip, Concurrent.sheet)
+  with_chain(() => {
+    expect amend("add-site East low\nadd-site West high\nadd-hop h5 East West c1").exit_code == 0
+    check_concurrent(
+      first.arguments,
+      second.arguments,
+      reads: ["net show"],
+      first_input: first.input,
+      second_input: second.input,
+    )
   })
 }

@@ -71,6 +71,7 @@ pub fn store_error(reason: StoreError) -> Text {
   match reason {
     :no_register => "there's no register in that folder. `init` creates one"
     :already_created => "there's already a register in that folder"
+    :emptied => "the register is damaged: its journal is empty"
     :breaks_rules => "the saved register breaks the rules, so it can't be used"
     :unsettled => "the register can't recover from a crash until its disk can be written"
     :not_opened(e) => "the register can't be opened: {e.operator_message()}"

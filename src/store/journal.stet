@@ -4,6 +4,7 @@ pub module
 
 import error
 import io
+import system
 import checker/network { Network }
 import checker/register { Register, check }
 import server/wal
@@ -18,6 +19,7 @@ const min_bytes_between_checkpoints = 16 * 1024
 pub type StoreError =
   | no_register
   | already_created
+  | emptied       // The log has lost all of its records.
   | breaks_rules  // The files were read, but what they hold fails the check.
   | unsettled     // A crash has to be recovered from, and the disk won't allow it.
   | not_opened(error.Error)
@@ -26,40 +28,38 @@ pub type StoreError =
 
 // An open register. Other runs wait until it's dropped.
 pub unique type Journal {
-  files: Files,
+  log: wal.BlockingLog,
+  // The log has a lock too, but that one turns other runs away instead of making them wait. Fields
+  // are dropped in order, so the log is closed before the next run gets its turn.
+  turn: io.Lock,
   pub readonly revision: Int,
   pub readonly register: Register,
 }
 
-// The log has a lock too, but that one turns other runs away instead of making them wait. Fields
-// are dropped in order, so the log is closed before the next run gets its turn.
-unique type Files { log: wal.BlockingLog, turn: io.Lock }
-
 // Makes an empty register, and its folder if that's missing.
 pub fn create(folder: Path) fails StoreError {
   io.make_private_folders(folder) catch e { fail StoreError.not_opened(e.error()) }
-  var state: Snapshot? = none
-  var files = open_files(folder, edit state)
-  if state is not none { fail StoreError.already_created }
+  _turn = wait_for_turn(folder)
+  if has_register(folder) { fail StoreError.already_created }
 
-  files.append(records.checkpoint_record(Snapshot { revision: 0, network: Network {} }))
+  // The log only gets its real name once it has a checkpoint. So one that has no records has lost
+  // them, and is never taken for an empty register.
+  unfinished: Path = "{folder}/journal.new"
+  with Log = Silence {} { start_log(unfinished) }
+  io.rename_new(unfinished, log_folder(folder)) catch e { fail StoreError.maybe_saved(e.error()) }
 }
 
-// Opens the last accepted register. A run that only reads comes this way too, and not by
-// `wal.read`, which could show a crew an amendment that a power cut then takes back.
+// Opens the last accepted register. It also settles what a crash left, so that a power cut can't
+// take back what this returns.
 pub fn open(folder: Path) -> Journal fails StoreError {
-  // Opening a log creates it, which a mistyped folder mustn't do.
-  has_log = (io.exists("{folder}/{log_name}.0") or io.exists("{folder}/{log_name}.1")) catch e {
-    fail StoreError.not_opened(e.error())
-  }
+  if not has_register(folder) { fail StoreError.no_register }
 
-  if not has_log { fail StoreError.no_register }
-
+  turn = wait_for_turn(folder)
+  io.sync(folder) catch e { fail StoreError.not_opened(e.error()) }
   var state: Snapshot? = none
-  files = open_files(folder, edit state)
-  Snapshot { revision, network } = take state else fail StoreError.no_register
-  register = check(network) catch _ { fail StoreError.breaks_rules }
-  Journal { files, revision, register }
+  log = open_log(log_folder(folder), edit state)
+  (revision, register) = checked(state)
+  Journal { log, turn, revision, register }
 }
 
 // Saves the register as the next revision, and returns once that's on disk.
@@ -77,18 +77,37 @@ pub fn Journal.accept(edit self, take next: Register) fails StoreError {
   claim wal.BlockingLog.append.calls.size <= 1
 
   revision = @revision + 1
-  @files.append(records.amendment_record(revision, @register.network, next.network))
+  append(edit @log, records.amendment_record(revision, @register.network, next.network))
   @revision = revision
   @register = next
-  @files.log.checkpoint_if_due(put => {
+  @log.checkpoint_if_due(put => {
     put(records.checkpoint_record(Snapshot { revision, network: @register.network }))
   })
 }
 
-fn open_files(folder: Path, edit state: Snapshot?) -> Files fails StoreError {
-  turn = io.lock("{folder}/") catch e { fail StoreError.not_opened(e.error()) }
+fn log_folder(folder: Path) -> Path { "{folder}/journal" }
+
+fn has_register(folder: Path) -> Bool fails StoreError {
+  io.exists(log_folder(folder)) catch e { fail StoreError.not_opened(e.error()) }
+}
+
+fn wait_for_turn(folder: Path) -> io.Lock fails StoreError {
+  io.lock("{folder}/") catch e { fail StoreError.not_opened(e.error()) }
+}
+
+fn start_log(path: Path) fails StoreError {
+  var state: Snapshot? = none
+  var log = open_log(path, edit state)
+
+  // A run that crashed may have got this far already.
+  if state is none {
+    append(edit log, records.checkpoint_record(Snapshot { revision: 0, network: Network {} }))
+  }
+}
+
+fn open_log(path: Path, edit state: Snapshot?) -> wal.BlockingLog fails StoreError {
   var log = wal.open_blocking(
-    folder,
+    path,
     log_name,
     record => records.replay(edit state, record),
   ) catch e {
@@ -98,11 +117,26 @@ fn open_files(folder: Path, edit state: Snapshot?) -> Files fails StoreError {
   if not log.repair() { fail StoreError.unsettled }
 
   log.set_checkpoint_size(min_bytes_between_checkpoints)
-  Files { log, turn }
+  log
 }
 
-fn Files.append(edit self, record: [u8]) fails StoreError {
-  @log.append(record) catch e {
+fn append(edit log: wal.BlockingLog, record: [u8]) fails StoreError {
+  log.append(record) catch e {
     fail if e.had_no_effect() { StoreError.not_saved(e) } else { StoreError.maybe_saved(e) }
   }
+}
+
+fn checked(take state: Snapshot?) -> (Int, Register) fails StoreError {
+  Snapshot { revision, network } = take state else fail StoreError.emptied
+  register = check(network) catch _ { fail StoreError.breaks_rules }
+  (revision, register)
+}
+
+// The library warns when it has to create a log, which is just what `create` asks of it.
+type Silence {}
+
+Silence is Log {
+  fn line(self, _line: LogLine) {}
+  fn record(self, _record: system.LogRecord) {}
+  fn is_enabled(self, _level: system.LogLevel) -> Bool { false }
 }

@@ -39,14 +39,14 @@ test "checkpoints keep the log small" {
     expect saved() == Snapshot { revision: round, network }
   }
 
-  expect Fs.files["net/register.0"].size + Fs.files["net/register.1"].size < 200_000
+  expect Fs.files["net/journal/register.0"].size + Fs.files["net/journal/register.1"].size < 200_000
 }
 
 test "a saved register that breaks the rules isn't opened" {
   create("net")
   {
     var journal = open("net")
-    journal.files.append(records.amendment_record(1, Network {}, sample("a b", "", "ab")))
+    journal.log.append(records.amendment_record(1, Network {}, sample("a b", "", "ab")))
   }
 
   expect open("net") fails :breaks_rules
