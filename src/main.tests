@@ -188,10 +188,13 @@ test "whatever fails, the exit code is honest and what's been shown stays" with 
   })
 }
 
-test "a full disk refuses amendments until there's room" with scenarios {
+test "a full disk refuses amendments, and crews can still read" with scenarios {
   with_chain(() => {
     set_disk_fault(:full)
     expect amend(large_rework()).exit_code == 3
+    caution = "# The register can't be written, so its last amendment may be unconfirmed.\n"
+    expect shown() == "{caution}# revision 1\n{chain}"
+    expect run_command("net site Hill").stdout.starts_with("{caution}Hill transmits high")
 
     set_disk_fault(:ok)
     expect shown() == "# revision 1\n{chain}"

@@ -53,16 +53,16 @@ pub fn amend(folder: Path, file: Path?, is_dry_run: Bool) -> Text {
 }
 
 pub fn show(folder: Path) -> Text {
-  saved = journal.open(folder)
-  "# revision {saved.revision}\n{syntax.network_text(saved.register.network)}"
+  saved = journal.read(folder)
+  "{report.caution(saved)}# revision {saved.revision}\n{syntax.network_text(saved.register.network)}"
 }
 
 pub fn site(folder: Path, word: Str) -> Text {
   name = Name.of(word) else fail Failure { status: :bad_input, message: "that isn't a site's name" }
-  saved = journal.open(folder)
+  saved = journal.read(folder)
   side = saved.register.network.sites.get(name)
     else fail Failure { status: :bad_input, message: report.mistake(:not_found(:site, name)) }
-  "{name} transmits {side.name} in revision {saved.revision}\n"
+  "{report.caution(saved)}{name} transmits {side.name} in revision {saved.revision}\n"
     + report.radio_table(radios_at(saved.register, name))
 }
 

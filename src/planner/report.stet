@@ -5,7 +5,7 @@ import checker/loops { Leg }
 import checker/network { Network }
 import checker/radios { Radio }
 import checker/register { Violation }
-import store/journal { StoreError }
+import store/journal { Reading, StoreError }
 import ./amendment { Mistake }
 import ./syntax { frequency_text }
 
@@ -18,6 +18,12 @@ pub fn flips(before: Network, after: Network) -> Text {
   }
 
   text
+}
+
+// This is part of the answer, so that it stays with a sheet that's handed to a crew.
+pub fn caution(reading: Reading) -> Text {
+  if reading.is_settled { return "" }
+  "# The register can't be written, so its last amendment may be unconfirmed.\n"
 }
 
 pub fn radio_table(radios: [Radio]) -> Text {

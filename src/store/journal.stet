@@ -36,6 +36,10 @@ pub unique type Journal {
   pub readonly register: Register,
 }
 
+// `is_settled` is false if the disk couldn't be written. The last amendment may then be one whose
+// run crashed, which a power cut could still take back.
+pub data Reading { revision: Int, register: Register, is_settled: Bool }
+
 // Makes an empty register, and its folder if that's missing.
 pub fn create(folder: Path) fails StoreError {
   io.make_private_folders(folder) catch e { fail StoreError.not_opened(e.error()) }
@@ -62,6 +66,17 @@ pub fn open(folder: Path) -> Journal fails StoreError {
   Journal { log, turn, revision, register }
 }
 
+// Reads the register as `open` does, but also from a disk that's full or read-only, since crews
+// still need it then.
+pub fn read(folder: Path) -> Reading fails StoreError {
+  opened = open(folder) catch e {
+    if not is_unwritable(e) { fail e }
+    return read_unsettled(folder)
+  }
+
+  Reading { revision: opened.revision, register: opened.register, is_settled: true }
+}
+
 // Saves the register as the next revision, and returns once that's on disk.
 pub fn Journal.accept(edit self, take next: Register) fails StoreError {
   claim if succeeds { wal.BlockingLog.append returned _ }
@@ -83,6 +98,21 @@ pub fn Journal.accept(edit self, take next: Register) fails StoreError {
   @log.checkpoint_if_due(put => {
     put(records.checkpoint_record(Snapshot { revision, network: @register.network }))
   })
+}
+
+fn is_unwritable(reason: StoreError) -> Bool {
+  reason is :unsettled
+    or (reason is :not_opened(e) and system.fs_error_of(e) is some(:full | :read_only | :denied))
+}
+
+fn read_unsettled(folder: Path) -> Reading fails StoreError {
+  var state: Snapshot? = none
+  wal.read(log_folder(folder), log_name, record => records.replay(edit state, record)) catch e {
+    fail StoreError.not_opened(e)
+  }
+
+  (revision, register) = checked(state)
+  Reading { revision, register, is_settled: false }
 }
 
 fn log_folder(folder: Path) -> Path { "{folder}/journal" }

@@ -31,6 +31,16 @@ test "what was accepted survives a power cut" {
   expect saved() == Snapshot { revision: 2, network: sample("b", "a c", "bc") }
 }
 
+test "a register that can't be opened for writing can still be read" {
+  create("net")
+  save(sample("a", "b", "ab"))
+  expect read("net").is_settled
+
+  Disk.lock.answer_next(:failed(each(system.FsError.read_only, system.FsError.denied)))
+  reading = read("net")
+  expect not reading.is_settled and reading.register.network == sample("a", "b", "ab")
+}
+
 test "checkpoints keep the log small" {
   create("net")
   for round in 1..=100 {
