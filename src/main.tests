@@ -4,6 +4,8 @@ import server/scenarios {
   set_disk_fault, start_command, write_file,
 }
 
+import ./model { Model, Site, Step }
+
 const chain = """
   add-channel c1 17727.5 18737.5
   add-channel c2 17755 18765
@@ -245,4 +247,60 @@ test "two commands at once act as if one ran after the other" with scenarios {
       second_input: second.input,
     )
   })
+}
+
+// The register starts with the hops 0-1, 1-2 and 3-4.
+fn compare_with_model(history: [List<Step>]) {
+  scenarios.run(main, autostart: false, () => {
+    var accepted = Model {}, revision = 1
+    for step in [Step.add_hop(0, 0, 1), :add_hop(1, 1, 2), :add_hop(2, 3, 4)] {
+      _ = accepted.make(step)
+    }
+
+    expect run_command("net init").exit_code == 0 and amend(accepted.listing()).exit_code == 0
+
+    for steps in history {
+      var proposed = copy accepted, text = ""
+      for step in steps { text += proposed.make(step) }
+
+      result = amend(text)
+      match proposed.verdict() {
+        :accepted if proposed == accepted => expect result
+          == CommandResult { stdout: "nothing to change in revision {revision}\n" }
+        :accepted => {
+          revision += 1
+          flips = proposed.flips_since(accepted)
+          expect result == CommandResult { stdout: "accepted as revision {revision}\n{flips}" }
+          accepted = proposed
+        }
+        :not_in_band_plan => expect result.exit_code == 1 and result.stderr.contains("band plan")
+        :needs_flip => expect result.exit_code == 1 and result.stderr.contains("No loop forces")
+        :forced_by_loop =>
+          expect result.exit_code == 1 and proposed.has_loop(result.stderr.lines()[1..])
+      }
+
+      power_loss()
+      expect shown() == "# revision {revision}\n{accepted.listing()}"
+    }
+  })
+}
+
+type History = List<List<Step>> where it.size <= 12
+
+test "any history of amendments matches the model" (history: History) with scenarios {
+  compare_with_model(history)
+}
+
+// Generated histories seldom close a long loop, so this tries every way to.
+test "every new hop matches the model, before and after the networks are joined" with scenarios {
+  first = Site.of(each(0..6)) else panic("it's in range")
+  second = Site.of(each(0..6)) else panic("it's in range")
+  hop = Step.add_hop(3, first, second)
+  compare_with_model([
+    [hop],
+    [:remove_hop(3), :add_hop(4, 2, 3)],
+    [hop],
+    [hop, :flip(second)],
+    [:move(0, 1), :flip(first)],
+  ])
 }
