@@ -139,7 +139,7 @@ test "a lost answer isn't reported as a rejection" with scenarios {
     process.close_output()
     process.type_text("remove-hop h2\n")
     process.close_input()
-    expect process.wait_for_exit(1m) == 4
+    expect process.wait_for_exit(1m) == 4 and process.stderr() == ""
     expect shown().starts_with("# revision 2\n")
   })
 }

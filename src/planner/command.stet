@@ -107,6 +107,7 @@ pub fn finish(run: fn() -> Text fails Failure | StoreError) -> u8 {
   }
 
   io.write_stdout(answer) catch e {
+    if e.reason is :closed { return Status.unconfirmed.exit_code }  // As after `| head`.
     return complain(Failure {
       status: :unconfirmed,
       message: "done, but the answer was lost: {e.unquoted()}",
