@@ -13,3 +13,15 @@
 5. If a loop of hops forces a conflict, the rejection shows such a loop, and it's a real one.
 6. After a crash or a restart, the register is the last one that was accepted.
 7. A site only changes side when a planner asks for it.
+
+## Other rules
+- A name is one word, with no `#` or control characters, and is compared exactly, so Hill and hill differ. Sites, hops and channels each have their own names.
+- A frequency is positive and exact to the hertz, and a pair's low half is below its high half. Pairs aren't compared with each other.
+- Hops may share a channel, even at one site, and two sites may have several hops between them. A hop from a site to itself is rejected as a loop of one.
+- Adding a name that exists, or changing one that doesn't, rejects the amendment. So does leaving a hop without its site or its channel.
+- Removing something and adding it again in one amendment replaces it. That's how to change a pair's frequencies under the hops that use it.
+- A flip doesn't cross a hop whose ends are on the same side at that point in the amendment, so it mends such a hop whether it comes before or after it.
+- An amendment that leaves the register as it was succeeds, and gets no revision. So it's safe to run one again after a crash.
+- A rejection gives one reason. A missing site or channel comes first, then a loop, and then a conflict that a flip would mend.
+- A command waits for any other that's using the register.
+- On a full or read-only disk, `show` and `site` still answer. If they couldn't settle the journal, the answer begins with a warning that the last amendment may be unconfirmed.
