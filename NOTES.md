@@ -21,7 +21,7 @@
 - Adding a name that exists, or changing one that doesn't, rejects the amendment. So does leaving a hop without its site or its channel.
 - Removing something and adding it again in one amendment replaces it. That's how to change a pair's frequencies under the hops that use it.
 - A flip doesn't cross a hop whose ends are on the same side at that point in the amendment, so it mends such a hop whether it comes before or after it.
-- An amendment that leaves the register as it was succeeds, and gets no revision. So it's safe to run one again after a crash.
+- An amendment that leaves the register as it was succeeds, and gets no revision. So a flip that's run again after a crash doesn't undo itself.
 - A rejection gives one reason. A missing site or channel comes first, then a loop, and then a conflict that a flip would mend.
 - A command waits for any other that's using the register.
 - On a full or read-only disk, `show` and `site` still answer. If they couldn't settle the journal, the answer begins with a warning that the last amendment may be unconfirmed.

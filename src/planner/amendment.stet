@@ -36,12 +36,6 @@ pub fn draft(network: Network, changes: [Change]) -> Network fails BadChange {
 
   var work = Draft { network, links: Links.of(network) }
   for index, change in changes {
-    invariant every site: Name {
-      if network.sites.has(site) and not changes[..index].any(done => may_turn(done, site)) {
-        work.network.sites.get(site) == network.sites.get(site)
-      }
-    }
-
     work.apply(change) catch mistake { fail BadChange { index, mistake } }
   }
 

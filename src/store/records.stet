@@ -106,6 +106,8 @@ spec fn edited<V: Equal + Copy + Owned>(entries: Map<Name, V>, edits: Edits<V>, 
   }
 }
 
+// The next two functions exist for their claims, since a lemma can't call `replay`.
+
 // Replaying a checkpoint gives the register that was saved in it.
 pub fn checkpoint_replays(snapshot: Snapshot) -> Bool {
   claim result
