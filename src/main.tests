@@ -249,32 +249,46 @@ test "two commands at once act as if one ran after the other" with scenarios {
   })
 }
 
-// The register starts with the hops 0-1, 1-2 and 3-4.
+// The register starts with two channels, six sites, and the hops 0-1, 1-2 and 3-4.
+fn first_model() -> Model {
+  var model = Model {}
+  _ = model.make(:add_channel(0, 17_703_125_000, 1_010_000_000))
+  _ = model.make(:add_channel(1, 17_730_000_000, 1_010_000_001))
+  for site in 0..6 { _ = model.make(:add_site(site, site % 2 == 0)) }
+  for step in [Step.add_hop(0, 0, 1), :add_hop(1, 1, 2), :add_hop(2, 3, 4)] { _ = model.make(step) }
+  model
+}
+
+fn is_rejected_for(result: CommandResult, reasons: [Text]) -> Bool {
+  reasons.any(reason => result == failure(1, "rejected: {reason}"))
+}
+
 fn compare_with_model(history: [List<Step>]) {
   scenarios.run(main, autostart: false, () => {
-    var accepted = Model {}, revision = 1
-    for step in [Step.add_hop(0, 0, 1), :add_hop(1, 1, 2), :add_hop(2, 3, 4)] {
-      _ = accepted.make(step)
-    }
-
+    var accepted = first_model(), revision = 1
     expect run_command("net init").exit_code == 0 and amend(accepted.listing()).exit_code == 0
 
     for steps in history {
       var proposed = copy accepted, text = ""
       for step in steps { text += proposed.make(step) }
 
+      tried = run_command("net amend --dry-run", input: text)
       result = amend(text)
+      if not result.stdout.starts_with("accepted") { expect tried == result }
+
       match proposed.verdict() {
         :accepted if proposed == accepted => expect result
           == CommandResult { stdout: "nothing to change in revision {revision}\n" }
         :accepted => {
-          revision += 1
           flips = proposed.flips_since(accepted)
+          expect tried
+            == CommandResult { stdout: "would be accepted after revision {revision}\n{flips}" }
+          revision += 1
           expect result == CommandResult { stdout: "accepted as revision {revision}\n{flips}" }
           accepted = proposed
         }
-        :not_in_band_plan => expect result.exit_code == 1 and result.stderr.contains("band plan")
-        :needs_flip => expect result.exit_code == 1 and result.stderr.contains("No loop forces")
+        :lacks_site_or_channel => expect is_rejected_for(result, proposed.gap_reasons())
+        :needs_flip => expect is_rejected_for(result, proposed.flip_reasons())
         :forced_by_loop =>
           expect result.exit_code == 1 and proposed.has_loop(result.stderr.lines()[1..])
       }
@@ -289,6 +303,33 @@ type History = List<List<Step>> where it.size <= 12
 
 test "any history of amendments matches the model" (history: History) with scenarios {
   compare_with_model(history)
+}
+
+// A missing site or channel hides any conflict, so these histories keep them all.
+test "any history of hops and flips matches the model" (history: History) with scenarios {
+  compare_with_model(
+    history.map(
+      steps => steps.filter(
+        step => step is :add_hop(_, _, _) | :remove_hop(_) | :move(_, _) | :flip(_)
+      )
+    )
+  )
+}
+
+test "an amendment that only edits the band plan, or only the sites, is kept" with scenarios {
+  compare_with_model([
+    [:add_channel(2, 18_000_000_000, 1)],
+    [:add_channel(0, 17_703_125_001, 1_009_999_999)],
+    [:add_channel(0, 17_703_125_001, 1_010_000_000)],
+    [:remove_channel(1)],
+    [:remove_channel(0)],
+    [:add_site(5, true)],
+    [:remove_site(5)],
+    [:add_site(5, false)],
+    [:add_site(4, false)],
+    [:add_site(4, false), :add_site(3, true)],
+    [:remove_site(4)],
+  ])
 }
 
 // Generated histories seldom close a long loop, so this tries every way to.

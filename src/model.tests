@@ -4,19 +4,30 @@
 pub type Site = Int where 0 <= it < 6
 pub type Channel = Int where 0 <= it < 3
 pub type HopId = Int where 0 <= it < 8
+pub type Hertz = Int where 0 < it < 1_000_000_000_000
 
-// Every site and the first two channels are always there, and `add_hop` replaces any hop of that
-// name, so that most steps reach the rules.
-pub type Step = add_hop(HopId, Site, Site) | remove_hop(HopId) | move(HopId, Channel) | flip(Site)
+// An `add` step replaces anything of that name, and a step on something that's missing is skipped,
+// so that most steps reach the rules.
+pub type Step =
+  | add_hop(HopId, Site, Site)
+  | remove_hop(HopId)
+  | move(HopId, Channel)
+  | flip(Site)
+  | add_channel(Channel, low: Hertz, spacing: Hertz)
+  | remove_channel(Channel)
+  | add_site(Site, is_high: Bool)
+  | remove_site(Site)
 
 pub data ModelHop { ends: (Site, Site), channel: Channel }
+pub data ModelPair { low_hertz: Int, high_hertz: Int }
 
 pub data Model {
-  is_high: List<Bool> = [true, false, true, false, true, false],
+  pairs: Map<Channel, ModelPair> = Map(),
+  is_high: Map<Site, Bool> = Map(),
   hops: Map<HopId, ModelHop> = Map(),
 }
 
-pub type Verdict = accepted | not_in_band_plan | forced_by_loop | needs_flip
+pub type Verdict = accepted | lacks_site_or_channel | forced_by_loop | needs_flip
 
 // Makes the step, and returns its lines of an amendment.
 pub fn Model.make(edit self, step: Step) -> Text {
@@ -24,7 +35,7 @@ pub fn Model.make(edit self, step: Step) -> Text {
     :add_hop(id, first, second) => {
       removal = @make(:remove_hop(id))
       @hops[id] = ModelHop { ends: (first, second), channel: 0 }
-      "{removal}add-hop h{id} s{first} s{second} c0\n"
+      removal + @hop_line(id)
     }
     :remove_hop(id) => if @hops.swap_remove(id) is none { "" } else { "remove-hop h{id}\n" }
     :move(id, channel) => {
@@ -32,36 +43,88 @@ pub fn Model.make(edit self, step: Step) -> Text {
       hop.channel = channel
       "move-channel h{id} c{channel}\n"
     }
-    :flip(site) => {
-      var turned = Set.of([site])
-      for _ in 0..6 {
-        for _, hop in @hops {
-          (a, b) = hop.ends
-          if @is_high[a] != @is_high[b] and (turned.has(a) or turned.has(b)) {
-            turned.extend([a, b])
-          }
-        }
-      }
-
-      for each_site in turned { @is_high[each_site] = not @is_high[each_site] }
-      "flip s{site} {@side(site)}\n"
+    :flip(site) => @flip(site)
+    :add_channel(id, low, spacing) => {
+      removal = @make(:remove_channel(id))
+      @pairs[id] = ModelPair { low_hertz: low, high_hertz: low + spacing }
+      removal + @channel_line(id)
+    }
+    :remove_channel(id) => if @pairs.swap_remove(id) is none {
+      ""
+    } else {
+      "remove-channel c{id}\n"
+    }
+    :add_site(site, is_high) => {
+      removal = @make(:remove_site(site))
+      @is_high[site] = is_high
+      removal + @site_line(site)
+    }
+    :remove_site(site) => if @is_high.swap_remove(site) is none {
+      ""
+    } else {
+      "remove-site s{site}\n"
     }
   }
 }
 
+fn Model.flip(edit self, site: Site) -> Text {
+  if not @is_high.has(site) { return "" }
+
+  var turned = Set.of([site])
+  for _ in 0..6 {
+    for _, hop in @hops {
+      (a, b) = hop.ends
+      if not @is_high.has(a) or not @is_high.has(b) { continue }
+      if @is_high[a] != @is_high[b] and (turned.has(a) or turned.has(b)) { turned.extend([a, b]) }
+    }
+  }
+
+  for each_site in turned { @is_high[each_site] = not @is_high[each_site] }
+  "flip s{site} {@side(site)}\n"
+}
+
 pub fn Model.verdict(self) -> Verdict {
-  if @hops.any((_, hop) => hop.channel == 2) { return :not_in_band_plan }
-  if @works_with(@is_high) { return :accepted }
+  if not @gap_reasons().is_empty() { return :lacks_site_or_channel }
+  if @works_with(site => @is_high[site]) { return :accepted }
   for choice in 0..64 {
-    if @works_with(List.filled_by(6, site => ((choice >> site) & 1) == 1)) { return :needs_flip }
+    if @works_with(site => ((choice >> site) & 1) == 1) { return :needs_flip }
   }
 
   :forced_by_loop
 }
 
 // A hop's first radio takes its site's side, and the second has to take the other.
-fn Model.works_with(self, is_high: [Bool]) -> Bool {
-  @hops.all((_, hop) => (not is_high[hop.ends.0]) == is_high[hop.ends.1])
+fn Model.works_with(self, is_high: fn(Site) -> Bool) -> Bool {
+  @hops.all((_, hop) => (not is_high(hop.ends.0)) == is_high(hop.ends.1))
+}
+
+// Each true thing that a rejection could say about a missing site or channel.
+pub fn Model.gap_reasons(self) -> List<Text> {
+  var reasons = List<Text>()
+  for id, hop in @hops {
+    if not @pairs.has(hop.channel) {
+      reasons.push("hop h{id} needs channel c{hop.channel}, which wouldn't be in the band plan")
+    }
+
+    for site in [hop.ends.0, hop.ends.1] {
+      if not @is_high.has(site) {
+        reasons.push("hop h{id} needs site s{site}, which wouldn't be in the register")
+      }
+    }
+  }
+
+  reasons
+}
+
+// Each true thing that a rejection could say about a conflict that no loop forces.
+pub fn Model.flip_reasons(self) -> List<Text> {
+  @hops.filter_map((id, hop) => {
+    (a, b) = hop.ends
+    if @is_high[a] != @is_high[b] { return none }
+    other = if @is_high[a] { "low" } else { "high" }
+    "hop h{id} would join s{a} and s{b}, which both transmit {@side(a)}\n"
+      + "No loop forces that. To mend it, add `flip s{a} {other}` or `flip s{b} {other}`."
+  })
 }
 
 // Whether lines such as "h1: s0 -> s3" go round an odd number of the model's hops.
@@ -79,24 +142,41 @@ pub fn Model.has_loop(self, lines: [Str]) -> Bool {
 
 pub fn Model.flips_since(self, before: Model) -> Text {
   var text = ""
-  for site in 0..6 {
-    if @is_high[site] != before.is_high[site] { text += "s{site} flips to {@side(site)}\n" }
+  for site in @is_high.keys().sorted() {
+    if before.is_high.get(site) == not @is_high[site] { text += "s{site} flips to {@side(site)}\n" }
   }
 
   text
 }
 
 pub fn Model.listing(self) -> Text {
-  var text = "add-channel c0 100 200\nadd-channel c1 110 210\n"
-  for site in 0..6 { text += "add-site s{site} {@side(site)}\n" }
-  for id in @hops.keys().sorted() {
-    hop = @hops[id]
-    text += "add-hop h{id} s{hop.ends.0} s{hop.ends.1} c{hop.channel}\n"
-  }
+  @pairs.keys().sorted().map(id => @channel_line(id)).join("")
+    + @is_high.keys().sorted().map(site => @site_line(site)).join("")
+    + @hops.keys().sorted().map(id => @hop_line(id)).join("")
+}
 
-  text
+fn Model.channel_line(self, id: Channel) -> Text {
+  "add-channel c{id} {megahertz(@pairs[id].low_hertz)} {megahertz(@pairs[id].high_hertz)}\n"
+}
+
+fn Model.site_line(self, site: Site) -> Text { "add-site s{site} {@side(site)}\n" }
+
+fn Model.hop_line(self, id: HopId) -> Text {
+  hop = @hops[id]
+  "add-hop h{id} s{hop.ends.0} s{hop.ends.1} c{hop.channel}\n"
 }
 
 fn Model.side(self, site: Site) -> Str {
   if @is_high[site] { "high" } else { "low" }
+}
+
+fn megahertz(hertz: Int) -> Text {
+  var text = "{hertz / 1_000_000}", rest = hertz % 1_000_000
+  if rest > 0 { text += "." }
+  while rest > 0 {
+    text += "{rest / 100_000}"
+    rest = rest % 100_000 * 10
+  }
+
+  text
 }
