@@ -124,6 +124,16 @@ test "a crew's sheet has each of the site's radios" with scenarios {
   })
 }
 
+test "a crew's sheet has each frequency to the hertz" with scenarios {
+  with_chain(() => {
+    expect amend("add-channel c3 10000.000001 18713.125\nmove-channel h1 c3").exit_code == 0
+    expect run_command("net site Hill").stdout.lines()[2].words().list()
+      == ["h1", "Mill", "c3", "18713.125", "10000.000001"]
+    expect run_command("net site Mill").stdout.lines()[2].words().list()
+      == ["h1", "Hill", "c3", "10000.000001", "18713.125"]
+  })
+}
+
 test "only init creates a register, and it never replaces one" with scenarios {
   with_chain(() => {
     expect run_command("typo {each("show", "amend chain")}")
@@ -295,6 +305,12 @@ fn compare_with_model(history: [List<Step>]) {
 
       power_loss()
       expect shown() == "# revision {revision}\n{accepted.listing()}"
+      for site in 0..6 {
+        expect run_command("net site s{site}") == match accepted.sheet(site, revision) {
+          some(sheet) => CommandResult { stdout: sheet }
+          none => failure(2, "there's no site s{site}")
+        }
+      }
     }
   })
 }

@@ -155,6 +155,39 @@ pub fn Model.listing(self) -> Text {
     + @hops.keys().sorted().map(id => @hop_line(id)).join("")
 }
 
+// A crew's sheet for the site, or none if there's no such site.
+pub fn Model.sheet(self, site: Site, revision: Int) -> Text? {
+  is_high = try @is_high.get(site)
+  var rows: List<List<Text>> = [["hop", "far site", "channel", "transmit MHz", "receive MHz"]]
+  for id in @hops.keys().sorted() {
+    hop = @hops[id]
+    low = megahertz(@pairs[hop.channel].low_hertz)
+    high = megahertz(@pairs[hop.channel].high_hertz)
+    for (near, far) in [hop.ends, (hop.ends.1, hop.ends.0)] {
+      if near != site { continue }
+      (transmit, receive) = if is_high { (high, low) } else { (low, high) }
+      rows.push(["h{id}", "s{far}", "c{hop.channel}", transmit, receive])
+    }
+  }
+
+  "s{site} transmits {@side(site)} in revision {revision}\n"
+    + if rows.size == 1 { "It has no radios.\n" } else { lined_up(rows) }
+}
+
+fn lined_up(rows: [List<Text>]) -> Text {
+  var text = ""
+  for row in rows {
+    for column in 0..row.size - 1 {
+      width = rows.map(other => other[column].size).max() else 0
+      text += row[column].pad_end(width + 2)
+    }
+
+    text += "{row[row.size - 1]}\n"
+  }
+
+  text
+}
+
 fn Model.channel_line(self, id: Channel) -> Text {
   "add-channel c{id} {megahertz(@pairs[id].low_hertz)} {megahertz(@pairs[id].high_hertz)}\n"
 }
