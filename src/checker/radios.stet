@@ -18,6 +18,7 @@ pub fn radio_at(register: Register, site: Name, hop_name: Name) -> Radio? {
   claim (result is not none)
     == (register.network.hops.get(hop_name) is some(hop)
       and (hop.first == site or hop.second == site))
+  claim if result is some(radio) { radio.hop == hop_name }
 
   network = register.network
   hop = try network.hops.get(hop_name)
@@ -36,9 +37,19 @@ pub fn radio_at(register: Register, site: Name, hop_name: Name) -> Radio? {
 
 // The site's radios, in order of their hops' names.
 pub fn radios_at(register: Register, site: Name) -> List<Radio> {
-  register.network.hops.keys()
-    .filter_map(hop => radio_at(register, site, hop))
-    .sorted_by(radio => radio.hop)
+  // It lists each of the site's radios once, and nothing else.
+  claim every radio in result { radio_at(register, site, radio.hop) == radio }
+  claim every name, hop in register.network.hops {
+    if hop.first == site or hop.second == site { result.any(radio => radio.hop == name) }
+  }
+
+  claim every i in 1..result.size { result[i - 1].hop < result[i].hop }
+
+  radios = register.network.hops.keys().filter_map(hop => radio_at(register, site, hop))
+  prove radios.all_distinct(radio => radio.hop)
+  sorted = radios.sorted_by(radio => radio.hop)
+  prove sorted.all_distinct(radio => radio.hop)
+  sorted
 }
 
 // If one radio at a site transmits above what it receives, they all do.

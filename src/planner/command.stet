@@ -58,6 +58,17 @@ pub fn show(folder: Path) -> Text {
 }
 
 pub fn site(folder: Path, word: Str) -> Text {
+  // The sheet ends with the table of that site's radios, in the register that was read.
+  claim before report.radio_table(radios) {
+    any journal.read(from) returned saved {
+      from == folder and Name.of(word) is some(name) and radios == radios_at(saved.register, name)
+    }
+  }
+
+  claim if succeeds {
+    last report.radio_table returned table and result.ends_with(table)
+  }
+
   name = Name.of(word) else fail Failure { status: :bad_input, message: "that isn't a site's name" }
   saved = journal.read(folder)
   side = saved.register.network.sites.get(name)

@@ -7,7 +7,7 @@ import checker/radios { Radio }
 import checker/register { Violation }
 import store/journal { Reading, StoreError }
 import ./amendment { Mistake }
-import ./syntax { frequency_text }
+import ./syntax { frequency_text, is_written_as }
 
 // A line for each site that changes side, since its radios will have to be retuned.
 pub fn flips(before: Network, after: Network) -> Text {
@@ -27,6 +27,15 @@ pub fn caution(reading: Reading) -> Text {
 }
 
 pub fn radio_table(radios: [Radio]) -> Text {
+  // Each radio has a row, with its frequencies under the right headings.
+  claim before unicode.format_table(rows, _) {
+    rows.size == radios.size + 1
+      and rows[0] == ["hop", "far site", "channel", "transmit MHz", "receive MHz"]
+      and every i, radio in radios { is_row_for(rows[i + 1], radio) }
+  }
+
+  claim if not radios.is_empty() { last unicode.format_table returned table and result == table }
+
   if radios.is_empty() { return "It has no radios.\n" }
 
   var rows: List<List<Text>> = [["hop", "far site", "channel", "transmit MHz", "receive MHz"]]
@@ -41,6 +50,15 @@ pub fn radio_table(radios: [Radio]) -> Text {
   }
 
   unicode.format_table(rows, [])
+}
+
+spec fn is_row_for(row: [Text], radio: Radio) -> Bool {
+  row is [hop, far_site, channel, transmits, receives]
+    and hop == radio.hop
+    and far_site == radio.far_site
+    and channel == radio.channel
+    and is_written_as(radio.transmits, transmits)
+    and is_written_as(radio.receives, receives)
 }
 
 pub fn mistake(reason: Mistake) -> Text {

@@ -80,7 +80,18 @@ pub fn Problem.message(self) -> Text {
   }
 }
 
-pub fn frequency_text(frequency: Megahertz) -> Text { frequency.text().without_trailing_zeros() }
+pub fn frequency_text(frequency: Megahertz) -> Text {
+  claim is_written_as(frequency, result)
+
+  frequency.text().without_trailing_zeros()
+}
+
+// The text has all six of the frequency's places, but for zeros at the end. So nothing is rounded.
+pub spec fn is_written_as(frequency: Megahertz, text: [u8]) -> Bool {
+  full = fixed_point_text(frequency.units, 6)
+  text.is_prefix_of(full)
+    and (full[text.size..] == ".000000" or every i in text.size..full.size { full[i] == '0' })
+}
 
 // Returns an amendment that builds the network from nothing, with each kind sorted by name.
 pub fn network_text(network: Network) -> Text {
