@@ -6,13 +6,45 @@ import ./network { Hop, Name, Network }
 
 pub type Links { hops_by_site: Map<Name, Set<Name>> = Map() }
 
+pub spec fn Links.lists(self, site: Name, name: Name) -> Bool {
+  @hops_by_site.get(site) is some(hops) and hops.has(name)
+}
+
+// Each hop is listed at its two ends, and nowhere else.
+pub spec fn Links.is_index_of(self, hops: Map<Name, Hop>) -> Bool {
+  every site: Name {
+    every name: Name {
+      @lists(site, name) == (hops.get(name) is some(hop) and hop.ends_at(site))
+    }
+  }
+}
+
 pub fn Links.of(network: Network) -> Links {
+  claim result.is_index_of(network.hops)
+
   var links = Links {}
-  for name, hop in network.hops { links.add(name, hop) }
+  for name, hop in network.hops {
+    invariant every site: Name {
+      every other: Name {
+        links.lists(site, other)
+          == (not _rest.has(other) and network.hops.get(other) is some(done) and done.ends_at(site))
+      }
+    }
+
+    links.add(name, hop)
+  }
+
   links
 }
 
 pub fn Links.add(edit self, name: Name, hop: Hop) {
+  claim every site: Name {
+    every other: Name {
+      @lists(site, other)
+        == ((old self).lists(site, other) or (other == name and hop.ends_at(site)))
+    }
+  }
+
   @hops_by_site.get_or_insert(hop.first, Set()).add(name)
   @hops_by_site.get_or_insert(hop.second, Set()).add(name)
 }
@@ -24,5 +56,7 @@ pub fn Links.remove(edit self, name: Name, hop: Hop) {
 
 // The names of the hops that end at the site.
 pub fn Links.hops_at(self, site: Name) -> List<Name> {
+  claim every name: Name { result.has(name) == @lists(site, name) }
+
   if @hops_by_site.get(site) is some(hops) { hops.keys() } else { [] }
 }

@@ -40,6 +40,8 @@ pub data Network {
   hops: Map<Name, Hop> = Map(),
 }
 
+pub spec fn Hop.ends_at(self, site: Name) -> Bool { @first == site or @second == site }
+
 pub fn Hop.far_end(self, near: Name) -> Name {
   if near == @first { @second } else { @first }
 }

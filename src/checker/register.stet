@@ -2,7 +2,7 @@ pub module
 
 // A network that has passed the check, which is the only way to get a Register.
 
-import ./loops { Leg, find_odd_loop, is_leg, is_odd_loop }
+import ./loops { Leg, find_odd_loop, has_no_odd_loop, is_odd_loop, sides_alternate }
 import ./network { Name, Network, Side }
 
 pub type Register { pub readonly network: Network }
@@ -31,6 +31,27 @@ pub fn check(take network: Network) -> Register fails Violation {
   claim if succeeds { identical(result.network, old network) }
   claim if fails Violation.odd_loop(legs) { is_odd_loop(old network, legs) }
 
+  // A conflict is only reported without a loop if the network has none.
+  claim if fails Violation.same_side(name) {
+    has_no_odd_loop(old network)
+      and (old network).hops.get(name) is some(hop)
+      and (old network).sites.get(hop.first) is some(side)
+      and (old network).sites.get(hop.second) == side
+  }
+
+  // Nor can a loop be hidden behind a site or a channel that isn't really missing.
+  claim if fails Violation.unknown_channel(name, channel) {
+    (old network).hops.get(name) is some(hop)
+      and hop.channel == channel
+      and not (old network).band_plan.has(channel)
+  }
+
+  claim if fails Violation.unknown_site(name, site) {
+    (old network).hops.get(name) is some(hop)
+      and hop.ends_at(site)
+      and not (old network).sites.has(site)
+  }
+
   for name, hop in network.hops {
     if not network.band_plan.has(hop.channel) { fail Violation.unknown_channel(name, hop.channel) }
     if not network.sites.has(hop.first) { fail Violation.unknown_site(name, hop.first) }
@@ -54,13 +75,6 @@ pub proof fn loop_forces_conflict(network: Network, legs: [Leg], sides: Map<Name
   claim not is_sound(Network { ..network, sites: sides })
 
   if is_sound(Network { ..network, sites: sides }) {
-    sides_alternate(Network { ..network, sites: sides }, legs, legs.size - 1)
+    sides_alternate(network, legs, legs.size - 1, site => sides.get(site) == :high)
   }
-}
-
-proof fn sides_alternate(network: Network, legs: [Leg], at: Int) {
-  require is_sound(network), is_odd_loop(network, legs), 0 <= at < legs.size
-  claim (network.sites.get(legs[at].to) == network.sites.get(legs[0].from)) == (at % 2 == 1)
-
-  if at > 0 { sides_alternate(network, legs, at - 1) }
 }
