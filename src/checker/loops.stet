@@ -9,13 +9,13 @@ import ./network { Hop, Name, Network }
 // One hop of a loop, in the direction that the loop goes.
 pub data Leg { hop: Name, from: Name, to: Name }
 
-pub fn is_leg(network: Network, leg: Leg) -> Bool {
+spec fn is_leg(network: Network, leg: Leg) -> Bool {
   hop = network.hops.get(leg.hop) else return false
   (hop.first == leg.from and hop.second == leg.to)
     or (hop.first == leg.to and hop.second == leg.from)
 }
 
-pub fn is_odd_loop(network: Network, legs: [Leg]) -> Bool {
+pub spec fn is_odd_loop(network: Network, legs: [Leg]) -> Bool {
   legs.size % 2 == 1
     and legs[legs.size - 1].to == legs[0].from
     and (legs.all(leg => is_leg(network, leg)))
@@ -40,16 +40,14 @@ pub fn find_odd_loop(network: Network) -> List<Leg>? {
   // is, that also makes the loop the shortest.
   var search = Search { links: Links.of(network) }
   for _, hop in network.hops {
-    invariant search.links.is_index_of(network.hops)
+    invariant search.links.is_index_of(network.hops) and is_tree(network, search.visits)
     invariant is_explored(network, search.visits, [])
     invariant every name, done in network.hops {
       _rest.has(name) or not network.has_conflict(done) or search.visits.has(done.first)
     }
 
     if not network.has_conflict(hop) or search.visits.has(hop.first) { continue }
-    legs = search.explore(network, hop.first) else continue
-    if not is_odd_loop(network, legs) { panic("the search returned a false loop") }
-    return legs
+    if search.explore(network, hop.first) is some(legs) { return legs }
   }
 
   proof search_rules_out_loops(network, search.visits)
@@ -61,10 +59,10 @@ type Search { links: Links, visits: Map<Name, Visit> = Map() }
 type Visit { depth: Int, arrived_by: Leg? }
 
 fn Search.explore(edit self, network: Network, start: Name) -> List<Leg>? {
-  proved require @links.is_index_of(network.hops),
-    is_explored(network, @visits, []),
-    not @visits.has(start)
-  claim identical(@links, old @links)
+  proved require @links.is_index_of(network.hops), not @visits.has(start)
+  proved require is_explored(network, @visits, []), is_tree(network, @visits)
+  claim identical(@links, old @links) and is_tree(network, @visits)
+  claim if result is some(legs) { is_odd_loop(network, legs) }
   claim if result is none { is_explored(network, @visits, []) and @visits.has(start) }
   claim every site: Name {
     if (old @visits).has(site) { @visits.has(site) }
@@ -74,7 +72,7 @@ fn Search.explore(edit self, network: Network, start: Name) -> List<Leg>? {
   waiting.push_back(start)
   @visits[start] = Visit { depth: 0, arrived_by: none }
   while waiting.pop_front() is some(site) {
-    invariant identical(@links, old @links)
+    invariant identical(@links, old @links) and is_tree(network, @visits)
     invariant @visits.has(start) and every other: Name {
       if (old @visits).has(other) { @visits.has(other) }
     }
@@ -85,7 +83,7 @@ fn Search.explore(edit self, network: Network, start: Name) -> List<Leg>? {
     depth = @visits[site].depth
     hops = @links.hops_at(site)
     for at, hop in hops {
-      invariant identical(@links, old @links)
+      invariant identical(@links, old @links) and is_tree(network, @visits)
       invariant @visits.has(start) and every other: Name {
         if (old @visits).has(other) { @visits.has(other) }
       }
@@ -99,7 +97,7 @@ fn Search.explore(edit self, network: Network, start: Name) -> List<Leg>? {
 
       leg = Leg { hop, from: site, to: network.hops[hop].far_end(site) }
       if @visits.get(leg.to) is some(visit) {
-        if visit.depth == depth { return @loop_closed_by(leg) }
+        if visit.depth == depth { return @loop_closed_by(proof_only(network), leg) }
       } else {
         @visits[leg.to] = Visit { depth: depth + 1, arrived_by: leg }
         waiting.push_back(leg.to)
@@ -111,10 +109,25 @@ fn Search.explore(edit self, network: Network, start: Name) -> List<Leg>? {
 }
 
 // Follows the search back from both ends of the leg, to the site where the two routes meet.
-fn Search.loop_closed_by(self, closing: Leg) -> List<Leg> {
+fn Search.loop_closed_by(self, network: ProofOnly<Network>, closing: Leg) -> List<Leg> {
+  proved require is_tree(network, @visits), is_leg(network, closing)
+  claim is_odd_loop(network, result)
+
   var outward = List<Leg>(), homeward = List<Leg>()
   var near = closing.from, far = closing.to
   while near != far {
+    invariant outward.size == homeward.size
+    invariant every i, leg in outward {
+      is_leg(network, leg) and leg.to == if i == 0 { closing.from } else { outward[i - 1].from }
+    }
+
+    invariant every i, leg in homeward {
+      is_leg(network, leg) and leg.from == if i == 0 { closing.to } else { homeward[i - 1].to }
+    }
+
+    invariant near == (outward.last()?.from else closing.from)
+    invariant far == (homeward.last()?.to else closing.to)
+
     to_near = @leg_to(near)
     to_far = @leg_to(far)
     near = to_near.from
@@ -128,6 +141,13 @@ fn Search.loop_closed_by(self, closing: Leg) -> List<Leg> {
 
 fn Search.leg_to(self, site: Name) -> Leg {
   @visits[site].arrived_by else panic("two routes of one length meet by the start")
+}
+
+// Each site that the search arrived at, it reached by a hop of the network.
+spec fn is_tree(network: Network, visits: Map<Name, Visit>) -> Bool {
+  every site, visit in visits {
+    if visit.arrived_by is some(leg) { leg.to == site and is_leg(network, leg) }
+  }
 }
 
 // The search reached one end of the hop at an even depth, and the other at an odd one.

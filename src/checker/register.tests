@@ -1,4 +1,6 @@
-import ./samples { sample }
+import random
+import ./network { Hop }
+import ./samples { name, sample }
 
 test "a network that keeps the rules is accepted as it is" {
   network = each(Network {}, sample("a", "", ""), sample("a c", "b d", "ab bc cd da ab2"))
@@ -79,4 +81,39 @@ test "there's a loop exactly when no choice of sides would do" (
     legs = find_odd_loop(network) else []
     expect Set.of(legs.map(leg => leg.from)).size == legs.size
   }
+}
+
+// The proofs don't say that the search ends without a panic, or that its loop is a simple one. So
+// this tries it on long, branching chains that are in three pieces of 20 sites, and have a few
+// cross-links.
+test "a loop in a larger network passes each site once" (seed: Int) {
+  var rng = random.new(seed), network = sample("", "", "")
+  var depth = List<Int>()
+  for site in 0..60 {
+    network.sites[name("s{site}")] = if rng.below(2) == 0 { :high } else { :low }
+    if site % 20 == 0 {
+      depth.push(0)
+      continue
+    }
+
+    parent = max(site - 1 - rng.below(3), site / 20 * 20)
+    depth.push(depth[parent] + 1)
+    network.hops[name("t{site}")] = hop_between(parent, site)
+  }
+
+  var has_odd_loop = false
+  for link in 0..3 {
+    first = rng.below(60)
+    second = first / 20 * 20 + rng.below(20)
+    network.hops[name("x{link}")] = hop_between(first, second)
+    if depth[first] % 2 == depth[second] % 2 { has_odd_loop = true }
+  }
+
+  legs = find_odd_loop(network) else []
+  expect legs.is_empty() == not has_odd_loop
+  expect Set.of(legs.map(leg => leg.from)).size == legs.size
+}
+
+fn hop_between(first: Int, second: Int) -> Hop {
+  Hop { first: name("s{first}"), second: name("s{second}"), channel: "c1" }
 }
