@@ -50,6 +50,13 @@ pub fn Links.add(edit self, name: Name, hop: Hop) {
 }
 
 pub fn Links.remove(edit self, name: Name, hop: Hop) {
+  claim every site: Name {
+    every other: Name {
+      @lists(site, other)
+        == ((old self).lists(site, other) and not (other == name and hop.ends_at(site)))
+    }
+  }
+
   @hops_by_site[hop.first].swap_remove(name)
   @hops_by_site[hop.second].swap_remove(name)
 }

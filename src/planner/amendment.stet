@@ -4,6 +4,7 @@
 import graph
 import checker/links { Links }
 import checker/network { ChannelPair, Hop, Name, Network, Side }
+import ./ties { are_neighbors, has_all_neighbors, is_tied, is_turned_over }
 
 pub type Change =
   | add_channel(channel: Name, pair: ChannelPair)
@@ -47,6 +48,7 @@ spec fn may_turn(change: Change, site: Name) -> Bool {
 }
 
 type Draft { network: Network, links: Links }
+  claim @links.is_index_of(@network.hops)
 
 fn Draft.apply(edit self, change: Change) fails Mistake {
   claim every site: Name {
@@ -84,16 +86,72 @@ fn remove<V>(edit entries: Map<Name, V>, kind: Kind, name: Name) -> V fails Mist
 
 // Puts the site on the side, and turns over every site that's tied to it.
 fn Draft.flip(edit self, site: Name, side: Side) fails Mistake {
+  claim succeeds == (old @network).sites.has(site)
+  claim if fails or (old @network).sites.get(site) == side {
+    identical(@network, old @network)
+  } else {
+    is_turned_over(old @network, site, @network)
+  }
+
   current = @network.sites.get(site) else fail Mistake.not_found(:site, site)
   if current == side { return }
 
-  for tied in graph.reachable<Name>([site], near => @tied_neighbors(near)) {
+  group = @tied_sites(site)
+  for tied in group {
+    invariant identical(self, Draft {
+      ..old self,
+      network: Network { ..old @network, sites: @network.sites },
+    })
+
+    invariant every other: Name {
+      @network.sites.has(other) == (old @network).sites.has(other)
+        and (@network.sites.get(other) != (old @network).sites.get(other))
+          == (group.has(other) and not _rest.has(other))
+    }
+
     @network.sites[tied] = @network.sites[tied].opposite()
   }
 }
 
+fn Draft.tied_sites(self, site: Name) -> Set<Name> {
+  proved require @network.sites.has(site)
+  claim every other: Name { result.has(other) == is_tied(@network, site, other) }
+
+  group = graph.reachable<Name>([site], near => @tied_neighbors(near))
+  spec found = group.keys()
+  prove every near in found {
+    every far in @tied_neighbors(near) { group.has(far) }
+  }
+
+  prove every at, far in found {
+    far == site or any earlier in 0..at { @tied_neighbors(found[earlier]).has(far) }
+  }
+
+  prove every near in found { @network.sites.has(near) }
+  prove every near in found {
+    every far: Name {
+      if are_neighbors(@network, near, far) { @tied_neighbors(near).has(far) }
+    }
+  }
+
+  prove every near in found {
+    every far: Name {
+      if are_neighbors(@network, near, far) { group.has(far) }
+    }
+  }
+
+  proof ties.ties_stay_inside(@network, group, site)
+  proof ties.search_finds_ties(@network, site, group.keys(), group.size)
+  group
+}
+
 // A hop that's in conflict ties nothing, so that flipping one of its ends mends it.
 fn Draft.tied_neighbors(self, site: Name) -> List<Name> {
+  claim every far in result { @network.sites.has(far) }
+  claim if @network.sites.has(site) {
+    every far: Name { result.has(far) == are_neighbors(@network, site, far) }
+  }
+
   @links.hops_at(site).filter_map(name => {
     hop = @network.hops[name]
     far = hop.far_end(site)

@@ -1,0 +1,113 @@
+// Which sites a flip turns over. This module is only for claims, and shares no code with the flip.
+
+import checker/network { Hop, Name, Network }
+
+// A hop joins the two sites, and they're on opposite sides.
+pub spec fn are_neighbors(network: Network, one: Name, other: Name) -> Bool {
+  network.sites.has(one)
+    and network.sites.has(other)
+    and network.sites.get(one) != network.sites.get(other)
+    and any _, hop in network.hops {
+      (hop.first == one and hop.second == other) or (hop.first == other and hop.second == one)
+    }
+}
+
+// A chain of such hops, which may be empty, leads from one site to the other.
+pub spec fn is_tied(network: Network, from: Name, to: Name) -> Bool {
+  any length: Length { is_tied_within(network, from, to, length.hops) }
+}
+
+spec data Length { hops: Int }
+
+spec fn is_tied_within(network: Network, from: Name, to: Name, hops: Int) -> Bool {
+  decreases hops
+
+  if hops <= 0 { return from == to }
+  any near: Name {
+    is_tied_within(network, from, near, hops - 1) and are_neighbors(network, near, to)
+  }
+}
+
+// Every site that's tied to `site` has changed side, and nothing else has changed.
+pub spec fn is_turned_over(before: Network, site: Name, after: Network) -> Bool {
+  identical(after, Network { ..before, sites: after.sites }) and every other: Name {
+    after.sites.has(other) == before.sites.has(other)
+      and (after.sites.get(other) != before.sites.get(other)) == is_tied(before, site, other)
+  }
+}
+
+pub proof fn tied_to_itself(network: Network, site: Name) {
+  claim is_tied(network, site, site)
+
+  spec empty = Length { hops: 0 }
+  prove is_tied_within(network, site, site, empty.hops)
+}
+
+pub proof fn tie_extends(network: Network, from: Name, near: Name, to: Name) {
+  require is_tied(network, from, near), are_neighbors(network, near, to)
+  claim is_tied(network, from, to)
+
+  prove every length: Length {
+    if is_tied_within(network, from, near, length.hops) { is_tied(network, from, to) }
+  } by {
+    spec longer = Length { hops: max(length.hops, 0) + 1 }
+    prove is_tied_within(network, from, near, longer.hops - 1)
+    prove is_tied_within(network, from, to, longer.hops)
+  }
+}
+
+// No tie leaves a group that has all of its own sites' neighbors.
+pub proof fn ties_stay_inside(network: Network, group: Set<Name>, from: Name) {
+  require group.has(from), has_all_neighbors(network, group)
+  claim every to: Name {
+    if is_tied(network, from, to) { group.has(to) }
+  }
+
+  prove every length: Length {
+    every to: Name {
+      if is_tied_within(network, from, to, length.hops) { group.has(to) }
+    }
+  } by {
+    chain_stays_inside(network, group, from, length.hops)
+  }
+}
+
+pub spec fn has_all_neighbors(network: Network, group: Set<Name>) -> Bool {
+  every near: Name {
+    every far: Name {
+      if group.has(near) and are_neighbors(network, near, far) { group.has(far) }
+    }
+  }
+}
+
+proof fn chain_stays_inside(network: Network, group: Set<Name>, from: Name, hops: Int) {
+  require group.has(from), has_all_neighbors(network, group)
+  decreases hops
+  claim every to: Name {
+    if is_tied_within(network, from, to, hops) { group.has(to) }
+  }
+
+  if hops > 0 { chain_stays_inside(network, group, from, hops - 1) }
+}
+
+// A search that only goes from a site to its neighbors finds only sites that are tied to its start.
+pub proof fn search_finds_ties(network: Network, from: Name, found: [Name], count: Int) {
+  require 0 <= count <= found.size
+  require every at, site in found {
+    site == from or any earlier in 0..at { are_neighbors(network, found[earlier], site) }
+  }
+
+  claim every at in 0..count { is_tied(network, from, found[at]) }
+
+  if count > 0 {
+    search_finds_ties(network, from, found, count - 1)
+    tied_to_itself(network, from)
+    prove every earlier in 0..count - 1 {
+      if are_neighbors(network, found[earlier], found[count - 1]) {
+        is_tied(network, from, found[count - 1])
+      }
+    } by {
+      tie_extends(network, from, found[earlier], found[count - 1])
+    }
+  }
+}
