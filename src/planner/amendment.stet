@@ -26,34 +26,65 @@ pub data BadChange { index: Int, mistake: Mistake }
 
 // Returns the network as the amendment would leave it, which has yet to be checked.
 pub fn draft(network: Network, changes: [Change]) -> Network fails BadChange {
-  // A site keeps its side unless the amendment has a flip, or removes that site.
+  // A site keeps its side unless it's removed, or hops lead to it from a site that's flipped.
   claim if succeeds {
-    every site: Name {
-      if network.sites.has(site) and not changes.any(change => may_turn(change, site)) {
-        result.sites.get(site) == network.sites.get(site)
+    every region: Set<Name> {
+      if contains_flips(region, network, changes) {
+        keeps_sides_outside(region, network, changes, result)
       }
     }
   }
 
   var work = Draft { network, links: Links.of(network) }
   for index, change in changes {
+    invariant every region: Set<Name> {
+      if contains_flips(region, network, changes) {
+        is_cut_off(region, work.network)
+          and keeps_sides_outside(region, network, changes, work.network)
+      }
+    }
+
     work.apply(change) catch mistake { fail BadChange { index, mistake } }
   }
 
   work.network
 }
 
-spec fn may_turn(change: Change, site: Name) -> Bool {
-  change is :flip(_, _) or (change is :remove_site(removed) and removed == site)
+// Every flip names a site in the region, and no hop leaves it, whether old or new.
+spec fn contains_flips(region: Set<Name>, network: Network, changes: [Change]) -> Bool {
+  is_cut_off(region, network) and every change in changes { stays_inside(region, change) }
+}
+
+spec fn is_cut_off(region: Set<Name>, network: Network) -> Bool {
+  every _, hop in network.hops { region.has(hop.first) == region.has(hop.second) }
+}
+
+spec fn stays_inside(region: Set<Name>, change: Change) -> Bool {
+  match change {
+    :flip(site, _) => region.has(site)
+    :add_hop(_, hop) => region.has(hop.first) == region.has(hop.second)
+    else => true
+  }
+}
+
+spec fn keeps_sides_outside(
+  region: Set<Name>,
+  before: Network,
+  changes: [Change],
+  after: Network,
+) -> Bool {
+  every site, side in before.sites {
+    region.has(site) or changes.has(:remove_site(site)) or after.sites.get(site) == side
+  }
 }
 
 type Draft { network: Network, links: Links }
   claim @links.is_index_of(@network.hops)
 
 fn Draft.apply(edit self, change: Change) fails Mistake {
-  claim every site: Name {
-    if (old @network).sites.has(site) and not may_turn(change, site) {
-      @network.sites.get(site) == (old @network).sites.get(site)
+  claim every region: Set<Name> {
+    if succeeds and is_cut_off(region, old @network) and stays_inside(region, change) {
+      is_cut_off(region, @network) and keeps_sides_outside(region, old @network, [change], @network)
     }
   }
 
@@ -71,7 +102,19 @@ fn Draft.apply(edit self, change: Change) fails Mistake {
       edit hop = @network.hops.get(name) else fail Mistake.not_found(:hop, name)
       hop.channel = channel
     }
-    :flip(site, side) => @flip(site, side)
+    :flip(site, side) => {
+      prove every region: Set<Name> {
+        if is_cut_off(region, @network) and region.has(site) {
+          every other: Name {
+            if is_tied(@network, site, other) { region.has(other) }
+          }
+        }
+      } by {
+        ties.ties_stay_inside(@network, region, site)
+      }
+
+      @flip(site, side)
+    }
   }
 }
 

@@ -1,6 +1,7 @@
 // Which sites a flip turns over. This module is only for claims, and shares no code with the flip.
 
-import checker/network { Hop, Name, Network }
+import checker/network { Name, Network }
+import checker/register { is_sound }
 
 // A hop joins the two sites, and they're on opposite sides.
 pub spec fn are_neighbors(network: Network, one: Name, other: Name) -> Bool {
@@ -36,14 +37,27 @@ pub spec fn is_turned_over(before: Network, site: Name, after: Network) -> Bool 
   }
 }
 
-pub proof fn tied_to_itself(network: Network, site: Name) {
+// A flip never breaks a network that keeps the rules.
+pub proof fn flip_breaks_nothing(before: Network, site: Name, after: Network) {
+  require is_sound(before), is_turned_over(before, site, after)
+  claim is_sound(after)
+
+  prove every _, hop in before.hops {
+    is_tied(before, site, hop.first) == is_tied(before, site, hop.second)
+  } by {
+    if is_tied(before, site, hop.first) { tie_extends(before, site, hop.first, hop.second) }
+    if is_tied(before, site, hop.second) { tie_extends(before, site, hop.second, hop.first) }
+  }
+}
+
+proof fn tied_to_itself(network: Network, site: Name) {
   claim is_tied(network, site, site)
 
   spec empty = Length { hops: 0 }
   prove is_tied_within(network, site, site, empty.hops)
 }
 
-pub proof fn tie_extends(network: Network, from: Name, near: Name, to: Name) {
+proof fn tie_extends(network: Network, from: Name, near: Name, to: Name) {
   require is_tied(network, from, near), are_neighbors(network, near, to)
   claim is_tied(network, from, to)
 
