@@ -4,6 +4,7 @@
 import graph
 import checker/links { Links }
 import checker/network { ChannelPair, Hop, Name, Network, Side }
+import ./meaning { can_make, is_amended, is_made, is_stuck_at }
 import ./ties { are_neighbors, has_all_neighbors, is_tied, is_turned_over }
 
 pub type Change =
@@ -26,6 +27,9 @@ pub data BadChange { index: Int, mistake: Mistake }
 
 // Returns the network as the amendment would leave it, which has yet to be checked.
 pub fn draft(network: Network, changes: [Change]) -> Network fails BadChange {
+  claim if succeeds { is_amended(network, changes, result) }
+  claim if fails BadChange { index, .. } { is_stuck_at(network, changes, index) }
+
   // A site keeps its side unless it's removed, or hops lead to it from a site that's flipped.
   claim if succeeds {
     every region: Set<Name> {
@@ -37,6 +41,7 @@ pub fn draft(network: Network, changes: [Change]) -> Network fails BadChange {
 
   var work = Draft { network, links: Links.of(network) }
   for index, change in changes {
+    invariant is_amended(network, changes[..index], work.network)
     invariant every region: Set<Name> {
       if contains_flips(region, network, changes) {
         is_cut_off(region, work.network)
@@ -82,6 +87,8 @@ type Draft { network: Network, links: Links }
   claim @links.is_index_of(@network.hops)
 
 fn Draft.apply(edit self, change: Change) fails Mistake {
+  claim succeeds == can_make(old @network, change)
+  claim if succeeds { is_made(old @network, change, @network) }
   claim every region: Set<Name> {
     if succeeds and is_cut_off(region, old @network) and stays_inside(region, change) {
       is_cut_off(region, @network) and keeps_sides_outside(region, old @network, [change], @network)

@@ -1,0 +1,73 @@
+// What an amendment means, as README.md gives it. This module is only for claims, and shares no
+// code with the draft.
+
+import checker/network { ChannelPair, Hop, Name, Network, Side }
+import ./amendment { Change }
+import ./ties { is_turned_over }
+
+// Making all of the changes, in order, takes the network from `before` to `after`.
+pub spec fn is_amended(before: Network, changes: [Change], after: Network) -> Bool {
+  last = changes.last() else return identical(after, before)
+  any middle: Network {
+    is_amended(before, changes[..changes.size - 1], middle)
+      and can_make(middle, last)
+      and is_made(middle, last, after)
+  }
+}
+
+// The changes before this one can be made, and then it can't.
+pub spec fn is_stuck_at(before: Network, changes: [Change], index: Int) -> Bool {
+  0 <= index < changes.size and any middle: Network {
+    is_amended(before, changes[..index], middle) and not can_make(middle, changes[index])
+  }
+}
+
+// A name has to be new to be added, and has to exist to be changed.
+pub spec fn can_make(network: Network, change: Change) -> Bool {
+  match change {
+    :add_channel(name, _) => not network.band_plan.has(name)
+    :remove_channel(name) => network.band_plan.has(name)
+    :add_site(name, _) => not network.sites.has(name)
+    :remove_site(name) | :flip(name, _) => network.sites.has(name)
+    :add_hop(name, _) => not network.hops.has(name)
+    :remove_hop(name) | :move_channel(name, _) => network.hops.has(name)
+  }
+}
+
+pub spec fn is_made(before: Network, change: Change, after: Network) -> Bool {
+  match change {
+    :add_channel(name, pair) => sets_channel(before, name, pair, after)
+    :remove_channel(name) => sets_channel(before, name, none, after)
+    :add_site(name, side) => sets_site(before, name, side, after)
+    :remove_site(name) => sets_site(before, name, none, after)
+    :add_hop(name, hop) => sets_hop(before, name, hop, after)
+    :remove_hop(name) => sets_hop(before, name, none, after)
+    :move_channel(name, channel) =>
+      before.hops.get(name) is some(hop) and sets_hop(before, name, Hop { ..hop, channel }, after)
+    :flip(name, side) => if before.sites.get(name) == side {
+      identical(after, before)
+    } else {
+      is_turned_over(before, name, after)
+    }
+  }
+}
+
+// Each of these sets or removes one entry, and changes nothing else.
+
+spec fn sets_channel(before: Network, name: Name, pair: ChannelPair?, after: Network) -> Bool {
+  identical(after, Network { ..before, band_plan: after.band_plan }) and every key: Name {
+    after.band_plan.get(key) == if key == name { pair } else { before.band_plan.get(key) }
+  }
+}
+
+spec fn sets_site(before: Network, name: Name, side: Side?, after: Network) -> Bool {
+  identical(after, Network { ..before, sites: after.sites }) and every key: Name {
+    after.sites.get(key) == if key == name { side } else { before.sites.get(key) }
+  }
+}
+
+spec fn sets_hop(before: Network, name: Name, hop: Hop?, after: Network) -> Bool {
+  identical(after, Network { ..before, hops: after.hops }) and every key: Name {
+    after.hops.get(key) == if key == name { hop } else { before.hops.get(key) }
+  }
+}
