@@ -6,9 +6,10 @@ pub module
 import io
 import checker/network { Name }
 import checker/radios { radios_at }
-import checker/register { Register, check }
+import checker/register { Register, check, is_sound }
 import store/journal { StoreError }
-import ./amendment
+import ./amendment { Change }
+import ./meaning { is_amended }
 import ./report
 import ./syntax { Line }
 
@@ -27,11 +28,39 @@ pub fn init(folder: Path) -> Text {
 }
 
 pub fn amend(folder: Path, file: Path?, is_dry_run: Bool) -> Text {
-  // What's saved is the whole of what was proposed, once. A rejection or a dry run saves nothing.
-  claim before journal.Journal.accept(_, next) {
-    any propose(_, _) returned checked { identical(checked, next) }
+  // The amendment is read from the file, and the register from the folder, once each.
+  claim before read_amendment(from) { from == file and not read_amendment called }
+  claim before journal.open(from) { from == folder and not journal.open called }
+
+  // What's saved is the register that was opened, with all of the changes that were read.
+  claim before journal.Journal.accept(into, next) {
+    any read_amendment(_) returned lines {
+      any journal.open(_) returned opened {
+        identical(into, opened)
+          and is_amended(opened.register.network, changes_of(lines), next.network)
+      }
+    }
   }
 
+  // It succeeds for every sound amendment, unless the store fails. It has then saved the amendment,
+  // unless that changes nothing or this is a dry run.
+  claim succeeds
+    == (any read_amendment(_) returned lines {
+      any journal.open(_) returned opened { is_acceptable(opened.register, lines) }
+    } and journal.Journal.accept never failed)
+
+  claim if fails { read_amendment failed _ or journal.open called }
+  claim if succeeds and not is_dry_run {
+    any read_amendment(_) returned lines {
+      any journal.open(_) returned opened {
+        amendment.draft(opened.register.network, changes_of(lines)) returns whole
+          and (whole == opened.register.network) == (journal.Journal.accept never called)
+      }
+    }
+  }
+
+  // It saves at most once, and not at all for a rejection, bad input or a dry run.
+  claim if fails Failure { .. } { journal.Journal.accept never called }
   claim journal.Journal.accept.calls.size <= 1
   claim if is_dry_run { journal.Journal.accept never called }
   claim never uses files except [files.read, journal.open, journal.Journal.accept]
@@ -90,9 +119,12 @@ fn read_amendment(file: Path?) -> List<Line> fails Failure {
 }
 
 fn propose(current: Register, lines: [Line]) -> Register fails Failure {
+  claim succeeds == is_acceptable(current, lines)
   claim if succeeds {
-    any amendment.draft(_, _) returned whole { identical(result.network, whole) }
+    identical(result.network, amendment.draft(current.network, changes_of(lines)))
   }
+
+  claim if fails Failure { status, .. } { status == :rejected }
 
   proposed = amendment.draft(current.network, lines.map(line => line.change)) catch bad {
     fail rejection("line {lines[bad.index].number}: {report.mistake(bad.mistake)}")
@@ -100,6 +132,13 @@ fn propose(current: Register, lines: [Line]) -> Register fails Failure {
 
   check(proposed) catch violation { fail rejection(report.violation(violation, proposed)) }
 }
+
+// All of the changes can be made, and they leave a network that keeps the rules.
+spec fn is_acceptable(current: Register, lines: [Line]) -> Bool {
+  amendment.draft(current.network, changes_of(lines)) returns whole and is_sound(whole)
+}
+
+spec fn changes_of(lines: [Line]) -> List<Change> { lines.map(line => line.change) }
 
 fn rejection(reason: Str) -> Failure {
   Failure { status: :rejected, message: "rejected: {reason}" }
