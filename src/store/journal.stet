@@ -91,14 +91,40 @@ pub fn Journal.accept(edit self, take next: Register) fails StoreError {
   // An amendment is one record, so a crash keeps all of it or none.
   claim wal.BlockingLog.append.calls.size <= 1
 
+  // Replaying that record after the old register gives the new one, and so does a checkpoint alone.
+  claim before wal.BlockingLog.append(_, record) {
+    every state: Snapshot {
+      if state.revision == old @revision and state.network == (old @register).network {
+        records.replayed(state, record) is some(after)
+          and after.revision == old @revision + 1
+          and after.network == (old next).network
+      }
+    }
+  }
+
+  claim before put_in_checkpoint(_, record) {
+    wal.BlockingLog.append returned _
+      and records.replayed(none, record) is some(after)
+      and after.revision == old @revision + 1
+      and after.network == (old next).network
+  }
+
   revision = @revision + 1
   append(edit @log, records.amendment_record(revision, @register.network, next.network))
   @revision = revision
   @register = next
   @log.checkpoint_if_due(put => {
-    put(records.checkpoint_record(Snapshot { revision, network: @register.network }))
+    claim put_in_checkpoint.calls.size == 1
+
+    put_in_checkpoint(put, records.checkpoint_record(Snapshot {
+      revision,
+      network: @register.network,
+    }))
   })
 }
+
+// A claim can't name a callback's calls, so always call `put` through this.
+fn put_in_checkpoint(put: fn([u8]), record: [u8]) { put(record) }
 
 fn is_unwritable(reason: StoreError) -> Bool {
   reason is :unsettled

@@ -14,22 +14,52 @@ data Delta { revision: Int, band_plan: Edits<ChannelPair>, sites: Edits<Side>, h
 data Edits<V> { put: Map<Name, V>, removed: Set<Name> }
 
 pub fn checkpoint_record(take snapshot: Snapshot) -> List<u8> {
+  claim replayed(none, result) == old snapshot
+
   bytes.encode(Record.checkpoint(snapshot))
 }
 
 // The record that takes the register from `before` to `after`, which is then this revision.
 pub fn amendment_record(revision: Int, before: Network, after: Network) -> List<u8> {
-  bytes.encode(Record.amendment(Delta {
+  claim every state: Snapshot {
+    if state.revision + 1 == revision and state.network == before {
+      replayed(state, result) == Snapshot { revision, network: after }
+    }
+  }
+
+  delta = Delta {
     revision,
     band_plan: edits_between(before.band_plan, after.band_plan),
     sites: edits_between(before.sites, after.sites),
     hops: edits_between(before.hops, after.hops),
-  }))
+  }
+
+  prove is_edited(before, delta, after)
+  spec written = delta
+  record = bytes.encode(Record.amendment(delta))
+  prove every state: Snapshot {
+    if state.revision + 1 == revision and state.network == before {
+      replayed(state, record) == Snapshot { revision, network: after }
+    }
+  } by {
+    if bytes.try_decode<Record>(record) is some(:amendment(read_back))
+        and replayed(state, record) is some(next) {
+      same_edits(before, written, after, state.network, read_back, next.network)
+    }
+  }
+
+  record
 }
 
 // Applies the next record to the state, which is none before the first. Returns false if the record
 // can't be read or is out of place.
 pub fn replay(edit state: Snapshot?, saved: [u8]) -> Bool {
+  claim if result and bytes.try_decode<Record>(saved) is some(:amendment(delta)) {
+    old state is some(before)
+      and state is some(after)
+      and is_edited(before.network, delta, after.network)
+  }
+
   record = bytes.try_decode<Record>(saved) else return false
   match take record {
     :checkpoint(snapshot) => {
@@ -47,6 +77,11 @@ pub fn replay(edit state: Snapshot?, saved: [u8]) -> Bool {
   }
 
   true
+}
+
+// What `replay` leaves, or none if it refuses the record. A claim can't call `replay` itself.
+pub fn replayed(take state: Snapshot?, record: [u8]) -> Snapshot? {
+  if replay(edit state, record) { state } else { none }
 }
 
 fn edits_between<V: Equal + Copy + Owned>(before: Map<Name, V>, after: Map<Name, V>) -> Edits<V> {
@@ -106,35 +141,34 @@ spec fn edited<V: Equal + Copy + Owned>(entries: Map<Name, V>, edits: Edits<V>, 
   }
 }
 
-// The next two functions exist for their claims, since a lemma can't call `replay`.
-
-// Replaying a checkpoint gives the register that was saved in it.
-pub fn checkpoint_replays(snapshot: Snapshot) -> Bool {
-  claim result
-
-  var state: Snapshot? = none
-  replay(edit state, checkpoint_record(snapshot)) and state == snapshot
+spec fn is_edited(before: Network, delta: Delta, after: Network) -> Bool {
+  (every name: Name {
+    after.band_plan.get(name) == edited(before.band_plan, delta.band_plan, name)
+  })
+    and (every name: Name {
+      after.sites.get(name) == edited(before.sites, delta.sites, name)
+    })
+    and every name: Name {
+      after.hops.get(name) == edited(before.hops, delta.hops, name)
+    }
 }
 
-// Replaying an amendment's record gives the register that was accepted.
-pub fn amendment_replays(before: Snapshot, after: Network) -> Bool {
-  require before.revision < Int.max_value()
-  claim result
+// Equal edits to equal networks leave them equal, whatever order their entries are in.
+proof fn same_edits(
+  a: Network,
+  a_delta: Delta,
+  a_after: Network,
+  b: Network,
+  b_delta: Delta,
+  b_after: Network,
+) {
+  require b == a, b_delta == a_delta
+  require is_edited(a, a_delta, a_after), is_edited(b, b_delta, b_after)
+  claim b_after == a_after
 
-  revision = before.revision + 1
-  var state: Snapshot? = before
-  if not replay(edit state, amendment_record(revision, before.network, after)) { return false }
-  replayed = state else return false
-  prove every name: Name {
-    replayed.network.band_plan.get(name) == after.band_plan.get(name)
-  }
-
-  prove every name: Name { replayed.network.sites.get(name) == after.sites.get(name) }
-  prove every name: Name { replayed.network.hops.get(name) == after.hops.get(name) }
-  proof same_entries(replayed.network.band_plan, after.band_plan)
-  proof same_entries(replayed.network.sites, after.sites)
-  proof same_entries(replayed.network.hops, after.hops)
-  replayed == Snapshot { revision, network: after }
+  same_entries(b_after.band_plan, a_after.band_plan)
+  same_entries(b_after.sites, a_after.sites)
+  same_entries(b_after.hops, a_after.hops)
 }
 
 proof fn same_entries<V: Equal + Copy + Owned>(a: Map<Name, V>, b: Map<Name, V>) {

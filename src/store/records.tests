@@ -1,8 +1,10 @@
 import checker/samples { sample }
 
 test "records replay to what was saved" (before: Network, after: Network) {
-  expect checkpoint_replays(Snapshot { revision: 4, network: before })
-  expect amendment_replays(Snapshot { revision: 4, network: before }, after)
+  start = Snapshot { revision: 4, network: before }
+  expect replayed(none, checkpoint_record(start)) == start
+  expect replayed(start, amendment_record(5, before, after))
+    == Snapshot { revision: 5, network: after }
 }
 
 test "an amendment's record leaves out what didn't change" {
