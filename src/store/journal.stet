@@ -6,7 +6,7 @@ import error
 import io
 import system
 import checker/network { Network }
-import checker/register { Register, check }
+import checker/register { Register, check, is_sound }
 import server/wal
 import ./records { Snapshot }
 
@@ -56,6 +56,9 @@ pub fn create(folder: Path) fails StoreError {
 // Opens the last accepted register. It also settles what a crash left, so that a power cut can't
 // take back what this returns.
 pub fn open(folder: Path) -> Journal fails StoreError {
+  claim before records.replay(state, _) { is_replayed_so_far(state) }
+  claim if succeeds { was_replayed(result.revision, result.register) }
+
   if not has_register(folder) { fail StoreError.no_register }
 
   turn = wait_for_turn(folder)
@@ -69,6 +72,8 @@ pub fn open(folder: Path) -> Journal fails StoreError {
 // Reads the register as `open` does, but also from a disk that's full or read-only, since crews
 // still need it then.
 pub fn read(folder: Path) -> Reading fails StoreError {
+  claim if succeeds { was_replayed(result.revision, result.register) }
+
   opened = open(folder) catch e {
     if not is_unwritable(e) { fail e }
     return read_unsettled(folder)
@@ -126,17 +131,38 @@ pub fn Journal.accept(edit self, take next: Register) fails StoreError {
 // A claim can't name a callback's calls, so always call `put` through this.
 fn put_in_checkpoint(put: fn([u8]), record: [u8]) { put(record) }
 
+// Replay starts from nothing, and each record is applied to what the one before it left.
+spec fn is_replayed_so_far(state: Snapshot?) -> Bool {
+  if records.replay called {
+    last records.replay(left, _) returned _ and identical(left, state)
+  } else {
+    state is none
+  }
+}
+
+// This is the register that the last record to be replayed left.
+spec fn was_replayed(revision: Int, register: Register) -> Bool {
+  last records.replay(left, _) returned _
+    and left is some(snapshot)
+    and snapshot.revision == revision
+    and identical(snapshot.network, register.network)
+}
+
 fn is_unwritable(reason: StoreError) -> Bool {
   reason is :unsettled
     or (reason is :not_opened(e) and system.fs_error_of(e) is some(:full | :read_only | :denied))
 }
 
 fn read_unsettled(folder: Path) -> Reading fails StoreError {
+  claim before records.replay(state, _) { is_replayed_so_far(state) }
+  claim if succeeds { was_replayed(result.revision, result.register) }
+
   var state: Snapshot? = none
   wal.read(log_folder(folder), log_name, record => records.replay(edit state, record)) catch e {
     fail StoreError.not_opened(e)
   }
 
+  prove is_replayed_so_far(state)
   (revision, register) = checked(state)
   Reading { revision, register, is_settled: false }
 }
@@ -183,6 +209,13 @@ fn append(edit log: wal.BlockingLog, record: [u8]) fails StoreError {
 }
 
 fn checked(take state: Snapshot?) -> (Int, Register) fails StoreError {
+  claim succeeds == (old state is some(snapshot) and is_sound(snapshot.network))
+  claim if succeeds {
+    old state is some(snapshot)
+      and result.0 == snapshot.revision
+      and identical(result.1.network, snapshot.network)
+  }
+
   Snapshot { revision, network } = take state else fail StoreError.emptied
   register = check(network) catch _ { fail StoreError.breaks_rules }
   (revision, register)
