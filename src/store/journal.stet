@@ -10,6 +10,10 @@ import checker/register { Register, check, is_sound }
 import server/wal
 import ./records { Snapshot }
 
+// These two are the only ways to write a record, so their claims cover the whole log.
+claim never uses wal.BlockingLog.append except [start_log, Journal.accept]
+claim never uses wal.BlockingLog.checkpoint_if_due except [Journal.accept]
+
 const log_name = "register"
 
 // Every command replays the log, so checkpoints come much sooner than a server's would. The log
@@ -91,6 +95,15 @@ pub fn Journal.accept(edit self, take next: Register) fails StoreError {
 
   claim if fails {
     @revision == old @revision and identical(@register, old @register)
+  }
+
+  // It only says that nothing was saved if the log has said so.
+  claim if fails StoreError.not_saved(_) {
+    any wal.BlockingLog.append(_, _) failed e { e.had_no_effect() }
+  }
+
+  claim if fails {
+    fails StoreError.not_saved(_) or fails StoreError.maybe_saved(_)
   }
 
   // An amendment is one record, so a crash keeps all of it or none.
@@ -178,6 +191,10 @@ fn wait_for_turn(folder: Path) -> io.Lock fails StoreError {
 }
 
 fn start_log(path: Path) fails StoreError {
+  claim before wal.BlockingLog.append(_, record) {
+    records.replayed(none, record) == Snapshot { revision: 0, network: Network {} }
+  }
+
   var state: Snapshot? = none
   var log = open_log(path, edit state)
 
