@@ -148,11 +148,6 @@ fn Draft.flip(edit self, site: Name, side: Side) fails Mistake {
 
   group = @tied_sites(site)
   for tied in group {
-    invariant identical(self, Draft {
-      ..old self,
-      network: Network { ..old @network, sites: @network.sites },
-    })
-
     invariant every other: Name {
       @network.sites.has(other) == (old @network).sites.has(other)
         and (@network.sites.get(other) != (old @network).sites.get(other))

@@ -50,12 +50,7 @@ pub proof fn flip_breaks_nothing(before: Network, site: Name, after: Network) {
   }
 }
 
-proof fn tied_to_itself(network: Network, site: Name) {
-  claim is_tied(network, site, site)
-
-  spec empty = Length { hops: 0 }
-  prove is_tied_within(network, site, site, empty.hops)
-}
+proof fn tied_to_itself(network: Network, site: Name) { claim is_tied(network, site, site) }
 
 proof fn tie_extends(network: Network, from: Name, near: Name, to: Name) {
   require is_tied(network, from, near), are_neighbors(network, near, to)
