@@ -259,6 +259,14 @@ test "two commands at once act as if one ran after the other" with scenarios {
   })
 }
 
+test "init and another command at once act as if one ran after the other" with scenarios {
+  scenarios.run(main, autostart: false, files: [("chain", chain)], () => {
+    check_concurrent("net init", each("net init", "net amend chain", "net show"), reads: [
+      "net show",
+    ])
+  })
+}
+
 // The register starts with two channels, six sites, and the hops 0-1, 1-2 and 3-4.
 fn first_model() -> Model {
   var model = Model {}

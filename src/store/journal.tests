@@ -61,3 +61,46 @@ test "a saved register that breaks the rules isn't opened" {
 
   expect open("net") fails :breaks_rules
 }
+
+// The log's files can't be opened for writing, so the next `read` has to do without `open`.
+fn deny_next_open() { Disk.lock.answer_next(:failed(:read_only)) }
+
+test "a record that's out of place is never skipped, even on a read-only disk" {
+  create("net")
+  save(sample("a", "", ""))
+  {
+    var journal = open("net")
+    journal.log.append(records.amendment_record(3, Network {}, sample("b", "", "")))
+  }
+
+  expect open("net") fails :not_opened(_)
+  expect read("net") fails :not_opened(_)
+  deny_next_open()
+  expect read("net") fails :not_opened(_)
+}
+
+test "a log that has no records isn't an empty register" {
+  io.make_folders("net")
+  var state: Snapshot? = none
+  with Log = Silence {} { _ = open_log("net/journal", edit state) }
+
+  expect open("net") fails :emptied
+  deny_next_open()
+  expect read("net") fails :emptied
+}
+
+test "a disk that fails in another way isn't taken for a read-only one" {
+  create("net")
+  Disk.lock.answer_next(:failed(:other))
+  expect read("net") fails :not_opened(_)
+}
+
+test "an amendment survives a power cut even if init was killed before its last sync" {
+  io.make_folders("net")
+  with Log = Silence {} { start_log("net/journal.new") }
+  io.rename("net/journal.new", "net/journal", durable: false)
+
+  save(sample("a", "b", "ab"))
+  Disk.restart(each(0..10))
+  expect saved() == Snapshot { revision: 1, network: sample("a", "b", "ab") }
+}

@@ -1,0 +1,11 @@
+import error
+
+// Exit code 3 promises that the register is as it was.
+test "only a save that may have happened is reported as unconfirmed" {
+  cause = error.other("the disk failed")
+  expect finish(() => fail StoreError.maybe_saved(cause)) == 4
+  expect finish(() => fail StoreError.not_saved(cause)) == 3
+  expect finish(() => fail StoreError.not_opened(cause)) == 3
+  expect finish(() => fail each(StoreError.emptied, StoreError.breaks_rules, StoreError.unsettled))
+    == 3
+}
