@@ -14,6 +14,7 @@ pub type Problem =
   | bad_side
   | bad_frequency
   | halves_out_of_order
+  | return_in_comment
 
 pub table Verb   | word: Str        | operands: Str {
   add_channel    | "add-channel"    | "CHANNEL LOW_MHZ HIGH_MHZ"
@@ -30,7 +31,13 @@ pub fn parse(text: Str) -> List<Line> fails BadLine {
   var lines = List<Line>()
   for index, line in text.trim_prefix("\u{feff}").lines() {
     number = index + 1
-    (code, _) = line.cut('#')
+    (code, comment) = line.cut('#')
+
+    // An editor may show a bare CR as a line's end, and the changes after it mustn't be skipped.
+    if (comment else "").trim_end().has('\r') {
+      fail BadLine { number, problem: :return_in_comment }
+    }
+
     words = unicode.words(code).list()
     if words.is_empty() { continue }
 
@@ -77,6 +84,7 @@ pub fn Problem.message(self) -> Text {
     :bad_side => "a side is high or low"
     :bad_frequency => "a frequency is a positive number of MHz, with up to six decimal places"
     :halves_out_of_order => "the low half has to be below the high half"
+    :return_in_comment => "a line has to end with LF or CR LF, and not with CR alone"
   }
 }
 

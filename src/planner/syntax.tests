@@ -18,6 +18,15 @@ test "comments, blank lines, CR LF and a byte-order mark are skipped" {
     == [Line { number: 3, change: :flip("a", :low) }]
 }
 
+test "a comment can't hide the changes after a bare CR" {
+  expect parse(each("# plan\rflip a low\r", "flip a low # why\rflip b low")) fails BadLine {
+    number: 1,
+    problem: :return_in_comment,
+  }
+
+  expect changes_in("flip a low # why\r\r\n") == [:flip("a", :low)]
+}
+
 test "a bad line is reported with its number" {
   expect parse("flip a low\nflop a low") fails BadLine { number: 2, problem: :unknown_verb }
   expect parse(each("flip a", "flip a low b")) fails BadLine {
