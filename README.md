@@ -62,13 +62,13 @@ If a hop would join two sites on the same side and no loop forces that, the reje
 - *Changes.* Each change does what the table above says and nothing else, in order. It's only refused if it adds a name that exists, or changes one that doesn't.
 - *Flips.* A flip turns over exactly the sites that are tied to the one named, by hops whose ends are on opposite sides. It never breaks a network that keeps the rules. A site keeps its side unless the amendment removes it, or old or new hops lead to it from a site that a flip names.
 - *Loops.* A loop that the check reports is a closed one, made of an odd number of the proposed hops, and no choice of sides can mend it. The check only reports a conflict without a loop if the network has no such loop, and only reports a missing site or channel if a hop lacks it.
-- *Saving.* Once `amend` has read the changes and opened the register, it succeeds exactly when they can all be made and leave a network that passes, unless the store fails. It has then saved that network, unless it's the same as before or this is a dry run. It saves nothing else, and nothing at all for a rejection, bad input or a dry run. No other command changes a register that exists.
-- *The journal.* An amendment is one record, and is only reported saved once the log has confirmed that. Replaying the record after the old register gives the new one, and so does the record that's built for a checkpoint, alone. Opening a register starts from nothing, applies each record to what the last one left, and returns the result.
+- *Saving.* Once `amend` has read the changes and opened the register, it succeeds exactly when they can all be made and leave a network that passes, unless the store fails. It has then saved that network, unless it's the same as before or this is a dry run. It saves nothing else, and nothing at all for a rejection, bad input or a dry run. No other command can save an amendment.
+- *The journal.* An amendment is one record, and is only reported saved once the log has confirmed that. Replaying the record after the old register gives the new one, and so does the record that's built for a checkpoint, alone. Opening a register starts from nothing, replays records one after another, and returns what the last one left.
 - *Sheets.* The rows of a site's sheet are its radios in the register that was read, each once, in order of hop. Each has its hop's far site and channel, and its frequencies under the right headings, with no digit rounded or lost.
 
 **Only tested.** The proofs stop at the text that goes in and out, and at the log's files:
 - Reading the command line and an amendment's text, the exit codes, and the words that are printed. That includes `show`, the list of flips, a rejection's text, and a sheet's first line and layout. The whole program is compared with a slow model, over histories with every kind of change.
-- That the files give back the last checkpoint and each confirmed record since, after a kill, a power cut or a failing disk, even during a checkpoint. That includes handing a checkpoint's record to the log, and refusing to open a log that has a record out of place.
+- That the files give back the last checkpoint and each confirmed record since, after a kill, a power cut or a failing disk, even during a checkpoint. That includes handing a checkpoint's record to the log, replaying all that the log holds, and refusing to open one that has a record out of place.
 - That `init` happens whole or not at all and never replaces a register, and that planners who work at once take turns.
 - That a loop passes each site once, and that the flips which a rejection suggests mend its hop.
 - That commands end without a panic. Indexes and arithmetic that aren't proved safe are checked at run time.

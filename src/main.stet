@@ -1,6 +1,10 @@
 // hopreg: a durable register of microwave hops. This file only reads the command line.
 import cli
 import planner/command
+import store/journal
+
+// Only `amend` saves a revision, so its claims cover every one.
+claim never uses journal.Journal.accept except [command.amend]
 
 // Keeps a register of microwave hops and their channels in FOLDER.
 data Options { folder: cli.File, action: Action }

@@ -13,9 +13,6 @@ import ./meaning { is_amended }
 import ./report
 import ./syntax { Line }
 
-// Only `amend` changes a register, so its claims cover every change.
-claim never uses journal.Journal.accept except [amend]
-
 pub table Status | exit_code: u8 {
   rejected       | 1
   bad_input      | 2
