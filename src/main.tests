@@ -236,6 +236,17 @@ test "a journal that has been emptied isn't taken for a new register" with scena
   })
 }
 
+test "a journal that has lost its last amendment isn't taken for the register" with scenarios {
+  with_chain(() => {
+    log = read_file_bytes("net/journal/register.0") else []
+    expect amend("flip Hill low").stdout.starts_with("accepted as revision 2")
+    write_file("net/journal/register.0", log)
+
+    result = run_command("net {each("site Hill", "show", "amend")}", input: "remove-hop h1")
+    expect result.stdout == "" and result.exit_code == 3 and result.stderr.contains("damaged")
+  })
+}
+
 // Each of the two hops is fine alone, and together they close a loop of five.
 table Concurrent | arguments: Str  | input: Str {
   first_hop      | "net amend"     | "add-hop h3 Tower East c1"
