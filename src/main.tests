@@ -1,7 +1,7 @@
 // These tests run the real main on a simulated machine.
 import server/scenarios {
-  CommandResult, check_all_or_nothing, check_concurrent, power_loss, read_file_bytes, run_command,
-  set_disk_fault, start_command, write_file,
+  CommandResult, check_all_or_nothing, check_concurrent, main_host, power_loss, read_file_bytes,
+  remove_file, run_command, set_disk_fault, start_command, write_file,
 }
 
 import ./model { Model, Site, Step }
@@ -244,6 +244,54 @@ test "a journal that has lost its last amendment isn't taken for the register" w
 
     result = run_command("net {each("site Hill", "show", "amend")}", input: "remove-hop h1")
     expect result.stdout == "" and result.exit_code == 3 and result.stderr.contains("damaged")
+  })
+}
+
+// What an unfinished copy or a bad disk may do to a file.
+type Damage = intact | removed | cut_in_half | end_cut | end_zeroed | byte_inverted
+
+fn damage_file(path: Str, damage: Damage) {
+  var bytes = read_file_bytes(path) else panic("it was listed")
+  used = (bytes.find_last_where(byte => byte != 0) else 0) + 1  // The log is padded with zeros.
+  near_end = max(used - 30, used / 2)  // In the log, this is inside the last record.
+  match damage {
+    :intact => return
+    :removed => return remove_file(path)
+    :cut_in_half => bytes.truncate(used / 2)
+    :end_cut => bytes.truncate(near_end)
+    :end_zeroed => for at in near_end..used { bytes[at] = 0 }
+    :byte_inverted => bytes[near_end] ^= 0xff
+  }
+
+  write_file(path, bytes)
+}
+
+test "whatever happens to its files, a register is the last accepted one or is refused"
+    with scenarios {
+  set_time_limit(120s)
+  with_chain(() => {
+    if each(false, true) { expect amend(large_rework()).exit_code == 0 }
+    if each(false, true) { expect amend("add-site New low").exit_code == 0 }
+    accepted = shown()
+
+    var is_damaged = false
+    for path in main_host().edit_disk(disk => disk.files.keys()).sorted() {
+      if not path.contains("net/") { continue }
+      damage = each(Damage.all)
+      damage_file(path, damage)
+      if damage != :intact { is_damaged = true }
+    }
+
+    // The first run may repair the files, and that mustn't hide the loss from the second.
+    for _ in 0..2 {
+      result = run_command("net show")
+      if result.exit_code == 0 {
+        expect result.stdout == accepted
+      } else {
+        expect is_damaged and result.exit_code == 3
+        expect result.stdout == "" and result.stderr.contains("damaged")
+      }
+    }
   })
 }
 
