@@ -63,21 +63,22 @@ If a hop would join two sites on the same side and no loop forces that, the reje
 - *Flips.* A flip turns over exactly the sites that are tied to the one named, by hops whose ends are on opposite sides. It never breaks a network that keeps the rules. A site keeps its side unless the amendment removes it, or old or new hops lead to it from a site that a flip names.
 - *Loops.* A loop that the check reports is a closed one, made of an odd number of the proposed hops, and no choice of sides can mend it. The check only reports a conflict without a loop if the network has no such loop, and only reports a missing site or channel if a hop lacks it.
 - *Saving.* Once `amend` has read the changes and opened the register, it succeeds exactly when they can all be made and leave a network that passes, unless the store fails. It has then saved that network, unless it's the same as before or this is a dry run. It saves nothing else, and nothing at all for a rejection, bad input or a dry run. No other command can save an amendment.
-- *The journal.* An amendment is one record, and is only reported saved once the log has confirmed that. Replaying the record after the old register gives the new one, and so does the record that's built for a checkpoint, alone. Opening a register starts from nothing, replays records one after another, and returns what the last one left.
+- *The journal.* An amendment is one record, and is only reported saved once the log has confirmed that and last-revision has been saved. Replaying the record after the old register gives the new one, and so does the record that's built for a checkpoint, alone. Opening a register starts from nothing, replays records one after another, and returns what the last one left. It fails if that's an earlier revision than the one read from last-revision.
 - *Sheets.* The rows of a site's sheet are its radios in the register that was read, each once, in order of hop. Each has its hop's far site and channel, and its frequencies under the right headings, with no digit rounded or lost.
 
 **Only tested.** The proofs stop at the text that goes in and out, and at the log's files:
 - Reading the command line and an amendment's text, the exit codes, and the words that are printed. That includes `show`, the list of flips, a rejection's text, and a sheet's first line and layout. The whole program is compared with a slow model, over histories with every kind of change.
 - That the files give back the last checkpoint and each confirmed record since, after a kill, a power cut or a failing disk, even during a checkpoint. That includes handing a checkpoint's record to the log, replaying all that the log holds, and refusing to open one that has a record out of place.
+- That last-revision is written and read correctly, and that damage to the files is noticed.
 - That `init` happens whole or not at all and never replaces a register, and that planners who work at once take turns.
 - That a loop passes each site once, and that the flips which a rejection suggests mend its hop.
 - That commands end without a panic. Indexes and arithmetic that aren't proved safe are checked at run time.
 
-A damaged record is reported, and the register then won't open. But a journal whose end is cut off or overwritten from outside, as by an unfinished copy, looks like an earlier revision.
+A register won't open if a record is damaged, or if its journal has lost its end, as in an unfinished copy. It tells that from FOLDER/journal/last-revision, which has the last revision that anyone was told of. So if that file is put back to an older copy along with the journal, it looks like the earlier revision.
 
 Each command loads the whole register. With 100,000 hops that takes up to about 0.3 s and 150 MB, and with a million about 3 s and 1.3 GB.
 
 ## The code
 - src/checker has the network's types, the high/low rule and the search for loops. It can't reach any file.
-- src/store has the journal and its checkpoints, which are kept in FOLDER/journal.
+- src/store has the journal, its checkpoints and the receipt for its last revision, which are kept in FOLDER/journal.
 - src/planner has amendments, their text and the commands. Its meaning.stet and ties.stet only say what an amendment means, for the claims.

@@ -1,4 +1,5 @@
 // These tests run the real main on a simulated machine.
+import codec
 import server/scenarios {
   CommandResult, check_all_or_nothing, check_concurrent, main_host, power_loss, read_file_bytes,
   remove_file, run_command, set_disk_fault, start_command, write_file,
@@ -244,6 +245,40 @@ test "a journal that has lost its last amendment isn't taken for the register" w
 
     result = run_command("net {each("site Hill", "show", "amend")}", input: "remove-hop h1")
     expect result.stdout == "" and result.exit_code == 3 and result.stderr.contains("damaged")
+  })
+}
+
+test "the owner is told what was lost, and can go on from what's left" with scenarios {
+  with_chain(() => {
+    log = read_file_bytes("net/journal/register.0") else []
+    expect amend("flip Hill low").exit_code == 0
+    write_file("net/journal/register.0", log)
+    expect run_command("net show") == failure(3, """
+      the register is damaged: its journal ends at revision 1, but revision 2 was accepted
+      Restore a backup. Or to go on from revision 1, run `echo 1 > FOLDER/journal/last-revision`.
+      """)
+
+    write_file("net/journal/last-revision", "1\n")
+    expect shown() == "# revision 1\n{chain}"
+  })
+}
+
+// The journal that a build with no receipts left, after `init` and `add-site Hill high`.
+const earlier_journal =
+  "0a323138343231333439362031200a0a3132333230323135383520313520c19b52828eb9ddd40083f415d642"
+    + "bdbd6060600a0a34373734353339373520353020c10ed684f415d6428eb9bdbd822cc09cf06060822cc09cf0"
+    + "606001822cc09cf060624448696c6cc020840a0a33303636333739373439203d3130370a"
+
+test "a register from before there were receipts opens, and is given one" with scenarios {
+  log = codec.from_hex(earlier_journal) else panic("it's hex")
+  scenarios.run(main, autostart: false, files: [("net/journal/register.0", log)], () => {
+    expect shown() == "# revision 1\nadd-site Hill high\n"
+    expect read_file_bytes("net/journal/last-revision") == "1\n".bytes
+
+    // From its next checkpoint on, it can't do without one.
+    expect amend("add-site {"x".repeat(17_000)} low").exit_code == 0
+    remove_file("net/journal/last-revision")
+    expect run_command("net show").exit_code == 3
   })
 }
 

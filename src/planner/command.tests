@@ -8,4 +8,5 @@ test "only a save that may have happened is reported as unconfirmed" {
   expect finish(() => fail StoreError.not_opened(cause)) == 3
   expect finish(() => fail each(StoreError.emptied, StoreError.breaks_rules, StoreError.unsettled))
     == 3
+  expect finish(() => fail each(StoreError.lost_end(1, 2), StoreError.no_receipt(1))) == 3
 }

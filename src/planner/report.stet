@@ -96,6 +96,10 @@ pub fn store_error(reason: StoreError) -> Text {
     :no_register => "there's no register in that folder. `init` creates one"
     :already_created => "there's already a register in that folder"
     :emptied => "the register is damaged: its journal is empty"
+    :lost_end(found, accepted) => "the register is damaged: its journal ends at revision {found}, but revision {accepted} was accepted\n"
+      + way_to_go_on(found)
+    :no_receipt(found) => "the register is damaged: journal/last-revision is missing or garbled, so amendments after revision {found} may have been lost\n"
+      + way_to_go_on(found)
     :breaks_rules => "the saved register breaks the rules, so it can't be used"
     :unsettled => "the register can't recover from a crash until its disk can be written"
     :not_opened(e) => "the register can't be opened: {e.operator_message()}"
@@ -103,4 +107,8 @@ pub fn store_error(reason: StoreError) -> Text {
     :maybe_saved(e) =>
       "it may or may not have been saved, so look at `show`: {e.operator_message()}"
   }
+}
+
+fn way_to_go_on(revision: Int) -> Text {
+  "Restore a backup. Or to go on from revision {revision}, run `echo {revision} > FOLDER/journal/last-revision`."
 }

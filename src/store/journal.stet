@@ -8,6 +8,7 @@ import system
 import checker/network { Network }
 import checker/register { Register, check, is_sound }
 import server/wal
+import ./receipt { Receipt }
 import ./records { Snapshot }
 
 // These two are the only ways to write a record, so their claims cover the whole log.
@@ -23,15 +24,18 @@ const min_bytes_between_checkpoints = 16 * 1024
 pub type StoreError =
   | no_register
   | already_created
-  | emptied       // The log has lost all of its records.
-  | breaks_rules  // The files were read, but what they hold fails the check.
-  | unsettled     // A crash has to be recovered from, and the disk won't allow it.
+  | emptied  // The log has lost all of its records.
+  | lost_end(found: Int, accepted: Int)
+  | no_receipt(found: Int)  // The log may have lost its end too.
+  | breaks_rules            // The files were read, but what they hold fails the check.
+  | unsettled               // A crash has to be recovered from, and the disk won't allow it.
   | not_opened(error.Error)
   | not_saved(error.Error)
   | maybe_saved(error.Error)
 
 // An open register. Other runs wait until it's dropped.
 pub unique type Journal {
+  folder: Path,
   log: wal.BlockingLog,
   // The log has a lock too, but that one turns other runs away instead of making them wait. Fields
   // are dropped in order, so the log is closed before the next run gets its turn.
@@ -61,22 +65,39 @@ pub fn create(folder: Path) fails StoreError {
 // take back what this returns.
 pub fn open(folder: Path) -> Journal fails StoreError {
   claim before records.replay(state, _) { is_replayed_so_far(state) }
-  claim if succeeds { was_replayed(result.revision, result.register) }
+  claim if succeeds {
+    was_replayed(result.revision, result.register) and was_replayed_whole()
+  }
+
+  // What it returns may be shown to a crew, so the receipt has to cover that too.
+  claim if succeeds {
+    (any receipt.read(_) returned found { found == :revision(result.revision) })
+      or receipt.save(revision: result.revision) returned _
+  }
 
   if not has_register(folder) { fail StoreError.no_register }
 
   turn = wait_for_turn(folder)
   io.sync(folder) catch e { fail StoreError.not_opened(e.error()) }
+  last_told = read_receipt(folder)
   var state: Snapshot? = none
   log = open_log(log_folder(folder), edit state)
-  (revision, register) = checked(state)
-  Journal { log, turn, revision, register }
+  prove is_replayed_so_far(state)
+  prove last receipt.read(_) returned found and found == last_told
+  (revision, register) = checked(state, last_told)
+  if last_told != :revision(revision) {
+    receipt.save(log_folder(folder), revision) catch e { fail StoreError.not_opened(e.error()) }
+  }
+
+  Journal { folder, log, turn, revision, register }
 }
 
 // Reads the register as `open` does, but also from a disk that's full or read-only, since crews
 // still need it then.
 pub fn read(folder: Path) -> Reading fails StoreError {
-  claim if succeeds { was_replayed(result.revision, result.register) }
+  claim if succeeds {
+    was_replayed(result.revision, result.register) and was_replayed_whole()
+  }
 
   opened = open(folder) catch e {
     if not is_unwritable(e) { fail e }
@@ -89,11 +110,14 @@ pub fn read(folder: Path) -> Reading fails StoreError {
 // Saves the register as the next revision, and returns once that's on disk.
 pub fn Journal.accept(edit self, take next: Register) fails StoreError {
   claim if succeeds { wal.BlockingLog.append returned _ }
-  claim if succeeds {
-    @revision == old @revision + 1 and identical(@register, old next)
+  claim if succeeds { receipt.save(revision: @revision) returned _ }
+  claim before receipt.save(_, revision) {
+    wal.BlockingLog.append returned _ and revision == old @revision + 1
   }
 
-  claim if fails {
+  claim if wal.BlockingLog.append returned _ {
+    @revision == old @revision + 1 and identical(@register, old next)
+  } else {
     @revision == old @revision and identical(@register, old @register)
   }
 
@@ -131,12 +155,14 @@ pub fn Journal.accept(edit self, take next: Register) fails StoreError {
   append(edit @log, records.amendment_record(revision, @register.network, next.network))
   @revision = revision
   @register = next
+  receipt.save(log_folder(@folder), revision) catch e { fail StoreError.maybe_saved(e.error()) }
   @log.checkpoint_if_due(put => {
     claim put_in_checkpoint.calls.size == 1
 
     put_in_checkpoint(put, records.checkpoint_record(Snapshot {
       revision,
       network: @register.network,
+      has_receipt: true,
     }))
   })
 }
@@ -161,6 +187,19 @@ spec fn was_replayed(revision: Int, register: Register) -> Bool {
     and identical(snapshot.network, register.network)
 }
 
+// The receipt has been read, and shows that the replayed log hasn't lost its end.
+spec fn was_replayed_whole() -> Bool {
+  last receipt.read(_) returned last_told
+    and last records.replay(left, _) returned _
+    and left is some(snapshot)
+    and is_whole(snapshot, last_told)
+}
+
+spec fn is_whole(snapshot: Snapshot, last_told: Receipt) -> Bool {
+  (last_told is :revision(accepted) and accepted <= snapshot.revision)
+    or (last_told is :missing and not snapshot.has_receipt)
+}
+
 fn is_unwritable(reason: StoreError) -> Bool {
   reason is :unsettled
     or (reason is :not_opened(e) and system.fs_error_of(e) is some(:full | :read_only | :denied))
@@ -168,15 +207,20 @@ fn is_unwritable(reason: StoreError) -> Bool {
 
 fn read_unsettled(folder: Path) -> Reading fails StoreError {
   claim before records.replay(state, _) { is_replayed_so_far(state) }
-  claim if succeeds { was_replayed(result.revision, result.register) }
+  claim if succeeds {
+    was_replayed(result.revision, result.register) and was_replayed_whole()
+  }
 
+  // Another run may be saving, so the receipt has to be read first, or it could be ahead of the
+  // log.
+  last_told = read_receipt(folder)
   var state: Snapshot? = none
   wal.read(log_folder(folder), log_name, record => records.replay(edit state, record)) catch e {
     fail StoreError.not_opened(e)
   }
 
   prove is_replayed_so_far(state)
-  (revision, register) = checked(state)
+  (revision, register) = checked(state, last_told)
   Reading { revision, register, is_settled: false }
 }
 
@@ -186,13 +230,18 @@ fn has_register(folder: Path) -> Bool fails StoreError {
   io.exists(log_folder(folder)) catch e { fail StoreError.not_opened(e.error()) }
 }
 
+fn read_receipt(folder: Path) -> Receipt fails StoreError {
+  receipt.read(log_folder(folder)) catch e { fail StoreError.not_opened(e.error()) }
+}
+
 fn wait_for_turn(folder: Path) -> io.Lock fails StoreError {
   io.lock("{folder}/") catch e { fail StoreError.not_opened(e.error()) }
 }
 
 fn start_log(path: Path) fails StoreError {
   claim before wal.BlockingLog.append(_, record) {
-    records.replayed(none, record) == Snapshot { revision: 0, network: Network {} }
+    records.replayed(none, record)
+      == Snapshot { revision: 0, network: Network {}, has_receipt: true }
   }
 
   var state: Snapshot? = none
@@ -200,8 +249,11 @@ fn start_log(path: Path) fails StoreError {
 
   // A run that crashed may have got this far already.
   if state is none {
-    append(edit log, records.checkpoint_record(Snapshot { revision: 0, network: Network {} }))
+    empty = Snapshot { revision: 0, network: Network {}, has_receipt: true }
+    append(edit log, records.checkpoint_record(empty))
   }
+
+  receipt.save(path, 0) catch e { fail StoreError.not_saved(e.error()) }
 }
 
 fn open_log(path: Path, edit state: Snapshot?) -> wal.BlockingLog fails StoreError {
@@ -225,15 +277,24 @@ fn append(edit log: wal.BlockingLog, record: [u8]) fails StoreError {
   }
 }
 
-fn checked(take state: Snapshot?) -> (Int, Register) fails StoreError {
-  claim succeeds == (old state is some(snapshot) and is_sound(snapshot.network))
+fn checked(take state: Snapshot?, last_told: Receipt) -> (Int, Register) fails StoreError {
+  claim succeeds
+    == (old state is some(snapshot)
+      and is_sound(snapshot.network)
+      and is_whole(snapshot, last_told))
   claim if succeeds {
     old state is some(snapshot)
       and result.0 == snapshot.revision
       and identical(result.1.network, snapshot.network)
   }
 
-  Snapshot { revision, network } = take state else fail StoreError.emptied
+  Snapshot { revision, network, has_receipt } = take state else fail StoreError.emptied
+  match last_told {
+    :revision(accepted) => if revision < accepted { fail StoreError.lost_end(revision, accepted) }
+    :missing => if has_receipt { fail StoreError.no_receipt(revision) }
+    :garbled => fail StoreError.no_receipt(revision)
+  }
+
   register = check(network) catch _ { fail StoreError.breaks_rules }
   (revision, register)
 }

@@ -89,6 +89,40 @@ test "a log that has no records isn't an empty register" {
   expect read("net") fails :emptied
 }
 
+test "a log that doesn't reach its receipt isn't read, even on a read-only disk" {
+  create("net")
+  save(sample("a", "", ""))
+  is_read_only = each(false, true)
+
+  receipt.save("net/journal", 2)
+  if is_read_only { deny_next_open() }
+  expect read("net") fails :lost_end(1, 2)
+
+  io.save("net/journal/last-revision", each("", "1", "\n", "-1\n", "1 2\n"))
+  if is_read_only { deny_next_open() }
+  expect read("net") fails :no_receipt(1)
+}
+
+test "opening a register brings a receipt that a crash left behind up to date" {
+  create("net")
+  save(sample("a", "", ""))
+  receipt.save("net/journal", 0)
+  expect read("net").revision == 1
+  expect receipt.read("net/journal") == :revision(1)
+}
+
+test "an amendment isn't confirmed without its receipt" {
+  create("net")
+  {
+    var journal = open("net")
+    Fs.denied = ["net/journal/last-revision"]
+    expect journal.accept(check(sample("a", "", ""))) fails :maybe_saved(_)
+  }
+
+  Fs.denied = []
+  expect saved() == Snapshot { revision: 1, network: sample("a", "", "") }
+}
+
 test "a disk that fails in another way isn't taken for a read-only one" {
   create("net")
   Disk.lock.answer_next(:failed(:other))

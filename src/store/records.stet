@@ -5,7 +5,11 @@ import bytes { Bytes }
 import checker/network { ChannelPair, Hop, Name, Network, Side }
 
 // A revision is the number of amendments that have been accepted.
-pub data Snapshot { revision: Int, network: Network }
+pub data Snapshot {
+  revision: Int,
+  network: Network,
+  has_receipt: Bool = false,  // Earlier builds kept none, so their logs can be opened without one.
+}
 
 type Record = checkpoint(Snapshot) | amendment(Delta)
 Record is Bytes { is_saved = true }
@@ -23,7 +27,7 @@ pub fn checkpoint_record(take snapshot: Snapshot) -> List<u8> {
 pub fn amendment_record(revision: Int, before: Network, after: Network) -> List<u8> {
   claim every state: Snapshot {
     if state.revision + 1 == revision and state.network == before {
-      replayed(state, result) == Snapshot { revision, network: after }
+      replayed(state, result) == Snapshot { ..state, revision, network: after }
     }
   }
 
@@ -39,7 +43,7 @@ pub fn amendment_record(revision: Int, before: Network, after: Network) -> List<
   record = bytes.encode(Record.amendment(delta))
   prove every state: Snapshot {
     if state.revision + 1 == revision and state.network == before {
-      replayed(state, record) == Snapshot { revision, network: after }
+      replayed(state, record) == Snapshot { ..state, revision, network: after }
     }
   } by {
     if bytes.try_decode<Record>(record) is some(:amendment(read_back))
