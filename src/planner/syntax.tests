@@ -27,6 +27,10 @@ test "a comment can't hide the changes after a bare CR" {
   expect changes_in("flip a low # why\r\r\n") == [:flip("a", :low)]
 }
 
+test "a comment can't hide the changes after a Unicode line separator" {
+  expect parse("# plan\u{2028}flip a low\n") fails BadLine { number: 1, .. }
+}
+
 test "a bad line is reported with its number" {
   expect parse("flip a low\nflop a low") fails BadLine { number: 2, problem: :unknown_verb }
   expect parse(each("flip a", "flip a low b")) fails BadLine {
