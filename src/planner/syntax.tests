@@ -31,6 +31,30 @@ test "a comment can't hide the changes after a Unicode line separator" {
   expect parse("# plan\u{2028}flip a low\n") fails BadLine { number: 1, .. }
 }
 
+// These are all of the ways to end a line in Unicode's standard (section 5.8, Newline Guidelines).
+const line_ends: List<Text> = [
+  "\n",
+  "\r\n",
+  "\r",
+  "\u{b}",
+  "\u{c}",
+  "\u{85}",
+  "\u{2028}",
+  "\u{2029}",
+]
+
+test "however its lines end, an amendment is read whole or refused" {
+  ends = [each(line_ends), each(line_ends), each(line_ends)]
+  text = "{each("", "# plan", "remove-hop a", "remove-hop a # why")}{ends[0]}"
+    + "{each("", "# why", "remove-hop b", "remove-hop b#")}{ends[1]}remove-hop c # why{ends[2]}"
+  changes = changes_in(text) catch _ {
+    expect ends[..2].any(end => not end.ends_with("\n"))
+    return
+  }
+
+  expect changes.size == text.count("remove-hop")
+}
+
 test "a bad line is reported with its number" {
   expect parse("flip a low\nflop a low") fails BadLine { number: 2, problem: :unknown_verb }
   expect parse(each("flip a", "flip a low b")) fails BadLine {
