@@ -16,7 +16,7 @@
 
 ## Other rules
 - A name is one word, with no `#` or control characters, and is compared exactly, so Hill and hill differ. Sites, hops and channels each have their own names.
-- A line ends with LF or CR LF. A comment that goes on after a bare CR is bad input, since it could hide changes.
+- A line ends with LF or CR LF. A comment that goes on after any other line end (a bare CR, VT, FF, U+0085, U+2028 or U+2029) is bad input, since it could hide changes.
 - A frequency is positive and exact to the hertz, and a pair's low half is below its high half. Pairs aren't compared with each other.
 - Hops may share a channel, even at one site, and two sites may have several hops between them. A hop from a site to itself is rejected as a loop of one.
 - Adding a name that exists, or changing one that doesn't, rejects the amendment. So does leaving a hop without its site or its channel.

@@ -14,7 +14,7 @@ pub type Problem =
   | bad_side
   | bad_frequency
   | halves_out_of_order
-  | return_in_comment
+  | line_end_in_comment
 
 pub table Verb   | word: Str        | operands: Str {
   add_channel    | "add-channel"    | "CHANNEL LOW_MHZ HIGH_MHZ"
@@ -32,11 +32,7 @@ pub fn parse(text: Str) -> List<Line> fails BadLine {
   for index, line in text.trim_prefix("\u{feff}").lines() {
     number = index + 1
     (code, comment) = line.cut('#')
-
-    // An editor may show a bare CR as a line's end, and the changes after it mustn't be skipped.
-    if (comment else "").trim_end().has('\r') {
-      fail BadLine { number, problem: :return_in_comment }
-    }
+    if has_second_line(comment else "") { fail BadLine { number, problem: :line_end_in_comment } }
 
     words = unicode.words(code).list()
     if words.is_empty() { continue }
@@ -46,6 +42,17 @@ pub fn parse(text: Str) -> List<Line> fails BadLine {
   }
 
   lines
+}
+
+// An editor may show any of these as a line's end, and the changes after it mustn't be skipped.
+fn has_second_line(comment: Str) -> Bool {
+  var has_ended = false
+  for char in comment.chars {
+    if has_ended and not char.is_space() { return true }
+    if char is '\r' | '\u{b}' | '\u{c}' | '\u{85}' | '\u{2028}' | '\u{2029}' { has_ended = true }
+  }
+
+  false
 }
 
 fn parse_change(word: Str, operands: [Str]) -> Change fails Problem {
@@ -84,7 +91,8 @@ pub fn Problem.message(self) -> Text {
     :bad_side => "a side is high or low"
     :bad_frequency => "a frequency is a positive number of MHz, with up to six decimal places"
     :halves_out_of_order => "the low half has to be below the high half"
-    :return_in_comment => "a line has to end with LF or CR LF, and not with CR alone"
+    :line_end_in_comment =>
+      "a line has to end with LF or CR LF, and not with CR alone or another separator"
   }
 }
 

@@ -21,7 +21,7 @@ test "comments, blank lines, CR LF and a byte-order mark are skipped" {
 test "a comment can't hide the changes after a bare CR" {
   expect parse(each("# plan\rflip a low\r", "flip a low # why\rflip b low")) fails BadLine {
     number: 1,
-    problem: :return_in_comment,
+    problem: :line_end_in_comment,
   }
 
   expect changes_in("flip a low # why\r\r\n") == [:flip("a", :low)]
