@@ -23,6 +23,17 @@ test "a register has to be created, and only once" {
   expect saved() == Snapshot { revision: 1, network: sample("a", "", "") }
 }
 
+test "creating a register doesn't adopt or replace another that's in journal.new" {
+  create("net")
+  save(sample("a", "b", "ab"))
+  io.rename("net/journal", "net/journal.new")
+
+  expect create("net") fails _
+  expect open("net") fails :no_register
+  io.rename("net/journal.new", "net/journal")
+  expect saved() == Snapshot { revision: 1, network: sample("a", "b", "ab") }
+}
+
 test "what was accepted survives a power cut" {
   create("net")
   save(sample("a", "b", "ab"))
