@@ -50,6 +50,9 @@ pub data Reading { revision: Int, register: Register, is_settled: Bool }
 
 // Makes an empty register, and its folder if that's missing.
 pub fn create(folder: Path) fails StoreError {
+  // The log that's put into service is empty, whether this run began it or an earlier one did.
+  claim before io.rename_new(_, _) { start_log returned _ and found_nothing_amended() }
+
   io.make_private_folders(folder) catch e { fail StoreError.not_opened(e.error()) }
   _turn = wait_for_turn(folder)
   if has_register(folder) { fail StoreError.already_created }
@@ -187,6 +190,13 @@ spec fn was_replayed(revision: Int, register: Register) -> Bool {
     and identical(snapshot.network, register.network)
 }
 
+// Any records that have been replayed left an empty register.
+spec fn found_nothing_amended() -> Bool {
+  if last records.replay(left, _) returned _ and left is some(snapshot) {
+    snapshot.revision == 0 and snapshot.network == Network {}
+  }
+}
+
 // The receipt has been read, and shows that the replayed log hasn't lost its end.
 spec fn was_replayed_whole() -> Bool {
   last receipt.read(_) returned last_told
@@ -239,6 +249,8 @@ fn wait_for_turn(folder: Path) -> io.Lock fails StoreError {
 }
 
 fn start_log(path: Path) fails StoreError {
+  claim before records.replay(state, _) { is_replayed_so_far(state) }
+  claim if succeeds { found_nothing_amended() }
   claim before wal.BlockingLog.append(_, record) {
     records.replayed(none, record)
       == Snapshot { revision: 0, network: Network {}, has_receipt: true }
@@ -246,6 +258,7 @@ fn start_log(path: Path) fails StoreError {
 
   var state: Snapshot? = none
   var log = open_log(path, edit state)
+  prove is_replayed_so_far(state)
 
   // A run that crashed may have got this far already.
   if state is none {
