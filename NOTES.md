@@ -24,6 +24,7 @@
 - A flip doesn't cross a hop whose ends are on the same side at that point in the amendment, so it mends such a hop whether it comes before or after it.
 - An amendment that leaves the register as it was succeeds, and gets no revision. So a flip that's run again after a crash doesn't undo itself.
 - A rejection gives one reason. A missing site or channel comes first, then a loop, and then a conflict that a flip would mend.
+- `init` builds the register in FOLDER/journal.new, and refuses if one that has been amended is already there.
 - A command waits for any other that's using the register.
 - If the journal ends before the revision in journal/last-revision, or that file is missing or garbled, the register is refused until the owner restores it or writes there the revision to go on from. A register from before that file existed is given one when it's opened, and needs it from its next checkpoint on.
 - On a full or read-only disk, `show` and `site` still answer. If they couldn't settle the journal, the answer begins with a warning that the last amendment may be unconfirmed.

@@ -95,6 +95,7 @@ pub fn store_error(reason: StoreError) -> Text {
   match reason {
     :no_register => "there's no register in that folder. `init` creates one"
     :already_created => "there's already a register in that folder"
+    :in_the_way => "there's already a register in that folder's journal.new. Rename it to journal, or move it away"
     :emptied => "the register is damaged: its journal is empty"
     :lost_end(found, accepted) => "the register is damaged: its journal ends at revision {found}, but revision {accepted} was accepted\n"
       + way_to_go_on(found)

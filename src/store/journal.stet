@@ -24,7 +24,8 @@ const min_bytes_between_checkpoints = 16 * 1024
 pub type StoreError =
   | no_register
   | already_created
-  | emptied  // The log has lost all of its records.
+  | in_the_way  // Another register is where a new one has to be built.
+  | emptied     // The log has lost all of its records.
   | lost_end(found: Int, accepted: Int)
   | no_receipt(found: Int)  // The log may have lost its end too.
   | breaks_rules            // The files were read, but what they hold fails the check.
@@ -260,8 +261,10 @@ fn start_log(path: Path) fails StoreError {
   var log = open_log(path, edit state)
   prove is_replayed_so_far(state)
 
-  // A run that crashed may have got this far already.
-  if state is none {
+  // A run that crashed may have got this far already. One that got further wasn't an init.
+  if state is some(found) {
+    if found.revision != 0 or found.network != Network {} { fail StoreError.in_the_way }
+  } else {
     empty = Snapshot { revision: 0, network: Network {}, has_receipt: true }
     append(edit log, records.checkpoint_record(empty))
   }

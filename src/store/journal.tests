@@ -28,7 +28,7 @@ test "creating a register doesn't adopt or replace another that's in journal.new
   save(sample("a", "b", "ab"))
   io.rename("net/journal", "net/journal.new")
 
-  expect create("net") fails _
+  expect create("net") fails :in_the_way
   expect open("net") fails :no_register
   io.rename("net/journal.new", "net/journal")
   expect saved() == Snapshot { revision: 1, network: sample("a", "b", "ab") }
