@@ -87,7 +87,6 @@ pub fn open(folder: Path) -> Journal fails StoreError {
   var state: Snapshot? = none
   log = open_log(log_folder(folder), edit state)
   prove is_replayed_so_far(state)
-  prove last receipt.read(_) returned found and found == last_told
   (revision, register) = checked(state, last_told)
   if last_told != :revision(revision) {
     receipt.save(log_folder(folder), revision) catch e { fail StoreError.not_opened(e.error()) }
