@@ -4,6 +4,10 @@
 - **What if a new hop joins two sites on the same side, and no loop forces that?** The register could mend it by flipping one of the two networks, but crews may have installed those radios. So it rejects the amendment, and names the flips that would mend it. This is the one high/low rejection that comes with no loop, since there is none.
 - **Does flipping a site flip just that site?** Alone, that could never be accepted for a site with a hop. So a flip also turns over every site that hops tie to it, and the answer lists them all.
 - **Where does the band plan come from?** The spec gives none, so it's part of the register, and amendments add and remove its channel pairs.
+- **Should the band plan refuse pairs that overlap?** Pairs aren't compared, since the spec's rule is about each pair's own halves. So if one pair's low half is another's high half, a site that uses both is accepted, though it transmits on a frequency that it receives.
+- **Should names that look alike be refused?** They're compared exactly, so Hill with a pasted zero-width space, or an accent that's encoded another way, is a second site once it's added. One mast could then be listed on both sides.
+- **Should an amendment be rejected if one of its flips undoes another?** Changes are made in order, so the later flip wins. With a hop between Hill and Mill, `flip Hill low` and then `flip Mill low` succeeds, and leaves Hill high.
+- **Should an amendment have to mark its end?** It needn't, so one that's cut short is accepted if what's left keeps the rules. That includes a backup from `show`.
 
 ## Rules that must always hold
 1. No site has radios transmitting on both sides.
