@@ -101,6 +101,38 @@ test "other bad amendments say why, and change nothing" with scenarios {
   })
 }
 
+// The high half of c1 is the low half of c2.
+const overlapping = """
+  add-channel c1 17727.5 18737.5
+  add-channel c2 18737.5 19747.5
+  add-site Farm high
+  add-site Hill high
+  add-site Mill low
+  add-site Tower low
+  add-hop h1 Hill Mill c1
+  add-hop h2 Farm Tower c2
+
+  """
+
+// Runs the scene with a register in net/ whose first revision is `overlapping`.
+fn with_overlap(scene: fn()) {
+  scenarios.run(main, autostart: false, () => {
+    expect run_command("net init").exit_code == 0
+    expect amend(overlapping) == CommandResult { stdout: "accepted as revision 1\n" }
+    scene()
+  })
+}
+
+test "a site can't be left transmitting on a frequency that it receives" with scenarios {
+  with_overlap(() => {
+    before = shown()
+    expect run_command(each("net amend", "net amend --dry-run"), input: "add-hop h3 Hill Tower c2")
+      == failure(1, "rejected: Hill would transmit 18737.5 MHz on hop h1 and receive it on hop h3")
+    expect shown() == before
+    expect amend("add-hop h3 Hill Mill c1").exit_code == 0
+  })
+}
+
 test "a crew's sheet has each of the site's radios" with scenarios {
   with_chain(() => {
     expect amend("add-hop h0 Tower Mill c1\nadd-site Farm low").exit_code == 0
