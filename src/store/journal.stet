@@ -5,6 +5,7 @@ pub module
 import error
 import io
 import system
+import checker/clashes { has_no_clash }
 import checker/network { Network }
 import checker/register { Register, check, is_sound }
 import server/wal
@@ -112,6 +113,9 @@ pub fn read(folder: Path) -> Reading fails StoreError {
 
 // Saves the register as the next revision, and returns once that's on disk.
 pub fn Journal.accept(edit self, take next: Register) fails StoreError {
+  // A Register may have a clash, since earlier builds saved some that do. No new revision may.
+  proved require has_no_clash(next.network)
+
   claim if succeeds { wal.BlockingLog.append returned _ }
   claim if succeeds { receipt.save(revision: @revision) returned _ }
   claim before receipt.save(_, revision) {
