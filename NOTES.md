@@ -4,7 +4,6 @@
 - **What if a new hop joins two sites on the same side, and no loop forces that?** The register could mend it by flipping one of the two networks, but crews may have installed those radios. So it rejects the amendment, and names the flips that would mend it. This is the one high/low rejection that comes with no loop, since there is none.
 - **Does flipping a site flip just that site?** Alone, that could never be accepted for a site with a hop. So a flip also turns over every site that hops tie to it, and the answer lists them all.
 - **Where does the band plan come from?** The spec gives none, so it's part of the register, and amendments add and remove its channel pairs.
-- **Should the band plan refuse pairs that overlap?** Pairs aren't compared, since the spec's rule is about each pair's own halves. So if one pair's low half is another's high half, a site that uses both is accepted, though it transmits on a frequency that it receives.
 - **Should names that look alike be refused?** They're compared exactly, so Hill with a pasted zero-width space, or an accent that's encoded another way, is a second site once it's added. One mast could then be listed on both sides.
 - **Should an amendment be rejected if one of its flips undoes another?** Changes are made in order, so the later flip wins. With a hop between Hill and Mill, `flip Hill low` and then `flip Mill low` succeeds, and leaves Hill high.
 - **Should an amendment have to mark its end?** It needn't, so one that's cut short is accepted if what's left keeps the rules. That includes a backup from `show`.
@@ -17,17 +16,18 @@
 5. If a loop of hops forces a conflict, the rejection shows such a loop, and it's a real one.
 6. After a crash or a restart, the register is the last one that was accepted.
 7. A site only changes side when a planner asks for it.
+8. No accepted amendment leaves a site transmitting on a frequency that it receives.
 
 ## Other rules
 - A name is one word, with no `#` or control characters, and is compared exactly, so Hill and hill differ. Sites, hops and channels each have their own names.
 - A line ends with LF or CR LF. A comment that goes on after any other line end (a bare CR, VT, FF, U+0085, U+2028 or U+2029) is bad input, since it could hide changes.
-- A frequency is positive and exact to the hertz, and a pair's low half is below its high half. Pairs aren't compared with each other.
+- A frequency is positive and exact to the hertz, and a pair's low half is below its high half.
 - Hops may share a channel, even at one site, and two sites may have several hops between them. A hop from a site to itself is rejected as a loop of one.
 - Adding a name that exists, or changing one that doesn't, rejects the amendment. So does leaving a hop without its site or its channel.
 - Removing something and adding it again in one amendment replaces it. That's how to change a pair's frequencies under the hops that use it.
 - A flip doesn't cross a hop whose ends are on the same side at that point in the amendment, so it mends such a hop whether it comes before or after it.
-- An amendment that leaves the register as it was succeeds, and gets no revision. So a flip that's run again after a crash doesn't undo itself.
-- A rejection gives one reason. A missing site or channel comes first, then a loop, and then a conflict that a flip would mend.
+- An amendment that leaves the register as it was succeeds, and gets no revision, unless the register has a clash. So a flip that's run again after a crash doesn't undo itself.
+- A rejection gives one reason. A missing site or channel comes first, then a loop, then a conflict that a flip would mend, and then a frequency clash. Of several clashes, it gives the first site by name, its lowest such frequency, and the first hops by name.
 - `init` builds the register in FOLDER/journal.new, and refuses if one that has been amended is already there.
 - A command waits for any other that's using the register.
 - If the journal ends before the revision in journal/last-revision, or that file is missing or garbled, the register is refused until the owner restores it or writes there the revision to go on from. A register from before that file existed is given one when it's opened, and needs it from its next checkpoint on.

@@ -1,5 +1,6 @@
 // These tests run the real main on a simulated machine.
 import codec
+import random
 import server/scenarios {
   CommandResult, check_all_or_nothing, check_concurrent, main_host, power_loss, read_file_bytes,
   remove_file, run_command, set_disk_fault, start_command, write_file,
@@ -130,6 +131,55 @@ test "a site can't be left transmitting on a frequency that it receives" with sc
       == failure(1, "rejected: Hill would transmit 18737.5 MHz on hop h1 and receive it on hop h3")
     expect shown() == before
     expect amend("add-hop h3 Hill Mill c1").exit_code == 0
+  })
+}
+
+test "moving a hop, or changing a pair under it, can't make a clash either" with scenarios {
+  with_overlap(() => {
+    expect amend("add-channel c3 18737.500001 19747.5\nadd-hop h3 Hill Mill c3").exit_code == 0
+    expect amend(each("move-channel h3 c2", "remove-channel c3\nadd-channel c3 18737.50 19000"))
+      == failure(1, "rejected: Hill would transmit 18737.5 MHz on hop h1 and receive it on hop h3")
+  })
+}
+
+test "of several clashes, it gives the first site, its lowest frequency and the first hops"
+    with scenarios {
+  with_overlap(() => {
+    expect amend("""
+      add-channel c0 9000 17727.5
+      add-site Abbey low
+      add-hop h4 Hill Abbey c2
+      add-hop h9 Hill Abbey c0
+      add-hop h8 Farm Abbey c0
+      add-hop h7 Hill Abbey c1
+      add-hop h6 Farm Abbey c1
+      """)
+      == failure(1, "rejected: Abbey would transmit 17727.5 MHz on hop h6 and receive it on hop h8")
+  })
+}
+
+// The journal of a build that allowed clashes. Hill has h1 on c1 of `overlapping`, and h3 on c2.
+const clashing_journal =
+  "0a323138343231333439362031200a0a3131373635383430303120313520c19b52838eb9ddd48cd80083f415"
+    + "d642bdbd606060010a0a3231323135343734393620353320c10ed684f415d6428eb9bdbd822cc09cf0606442"
+    + "633182d02520841ce02ea420041c608fd75c0442633282d02520841c608fd75c041ce0effb4a9904822cc09c"
+    + "f06064426831836673257fc090426331444d696c6c4448696c6c426833836673257fc09042633245546f7765"
+    + "724448696c6c01822cc09cf060664448696c6cc02084444d696c6cc0d02545546f776572c0d0250a0a333137"
+    + "33313831313534203d3231360a"
+
+test "a register that was saved with a clash can be read, and only amended to mend it"
+    with scenarios {
+  log = codec.from_hex(clashing_journal) else panic("it's hex")
+  scenarios.run(main, autostart: false, files: [("net/journal/register.0", log)], () => {
+    write_file("net/journal/last-revision", "1\n")
+    expect shown().contains("add-hop h1 Hill Mill c1\nadd-hop h3 Hill Tower c2\n")
+    expect run_command("net site Hill").stdout.count("18737.5") == 2
+
+    expect amend(each("", "add-site Farm low"))
+      == failure(1, "rejected: Hill would transmit 18737.5 MHz on hop h1 and receive it on hop h3")
+    expect amend("flip Hill low")
+      == failure(1, "rejected: Hill would transmit 18737.5 MHz on hop h3 and receive it on hop h1")
+    expect amend("move-channel h3 c1") == CommandResult { stdout: "accepted as revision 2\n" }
   })
 }
 
@@ -432,6 +482,7 @@ fn compare_with_model(history: [List<Step>]) {
           accepted = proposed
         }
         :lacks_site_or_channel => expect is_rejected_for(result, proposed.gap_reasons())
+        :rejected(reason) => expect is_rejected_for(result, [reason])
         :needs_flip => expect is_rejected_for(result, proposed.flip_reasons())
         :forced_by_loop =>
           expect result.exit_code == 1 and proposed.has_loop(result.stderr.lines()[1..])
@@ -464,6 +515,29 @@ test "any history of hops and flips matches the model" (history: History) with s
       )
     )
   )
+}
+
+// Generated frequencies are seldom equal, so in these histories every pair is drawn from 1 to 5 Hz.
+test "any history with overlapping pairs matches the model" (seed: Int) with scenarios {
+  var rng = random.new(seed), history = List<List<Step>>()
+  for _ in 0..4 {
+    var steps = List<Step>()
+    for channel in 0..3 {
+      steps.push(:add_channel(channel, 1 + rng.below(3), 1 + rng.below(2)))
+    }
+
+    for _ in 0..rng.below(6) {
+      hop = rng.below(8)
+      steps.extend([
+        :add_hop(hop, 2 * rng.below(3), 2 * rng.below(3) + 1),
+        :move(hop, rng.below(3)),
+      ])
+    }
+
+    history.push(steps)
+  }
+
+  compare_with_model(history)
 }
 
 test "an amendment that only edits the band plan, or only the sites, is kept" with scenarios {

@@ -27,7 +27,7 @@ pub data Model {
   hops: Map<HopId, ModelHop> = Map(),
 }
 
-pub type Verdict = accepted | lacks_site_or_channel | forced_by_loop | needs_flip
+pub type Verdict = accepted | lacks_site_or_channel | forced_by_loop | needs_flip | rejected(Text)
 
 // Makes the step, and returns its lines of an amendment.
 pub fn Model.make(edit self, step: Step) -> Text {
@@ -85,7 +85,7 @@ fn Model.flip(edit self, site: Site) -> Text {
 
 pub fn Model.verdict(self) -> Verdict {
   if not @gap_reasons().is_empty() { return :lacks_site_or_channel }
-  if @works_with(site => @is_high[site]) { return :accepted }
+  if @works_with(site => @is_high[site]) { return :rejected(@clash_reason() else return :accepted) }
   for choice in 0..64 {
     if @works_with(site => ((choice >> site) & 1) == 1) { return :needs_flip }
   }
@@ -125,6 +125,27 @@ pub fn Model.flip_reasons(self) -> List<Text> {
     "hop h{id} would join s{a} and s{b}, which both transmit {@side(a)}\n"
       + "No loop forces that. To mend it, add `flip s{a} {other}` or `flip s{b} {other}`."
   })
+}
+
+// What a rejection says if a site would receive a frequency that it transmits.
+fn Model.clash_reason(self) -> Text? {
+  var clashes = List<(Int, Int, Int, Int)>()
+  for site, is_high in @is_high {
+    ids = @hops.keys().filter(id => @hops[id].ends.0 == site or @hops[id].ends.1 == site)
+    for sender in ids {
+      for receiver in ids {
+        sent = @pairs[@hops[sender].channel]
+        heard = @pairs[@hops[receiver].channel]
+        hertz = if is_high { sent.high_hertz } else { sent.low_hertz }
+        if hertz == if is_high { heard.low_hertz } else { heard.high_hertz } {
+          clashes.push((site, hertz, sender, receiver))
+        }
+      }
+    }
+  }
+
+  (site, hertz, sender, receiver) = try clashes.min()
+  "s{site} would transmit {megahertz(hertz)} MHz on hop h{sender} and receive it on hop h{receiver}"
 }
 
 // Whether lines such as "h1: s0 -> s3" go round an odd number of the model's hops.

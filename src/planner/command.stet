@@ -4,6 +4,7 @@ pub module
 // slow reader takes the output.
 
 import io
+import checker/clashes { find_clash, has_no_clash }
 import checker/network { Name }
 import checker/radios { radios_at }
 import checker/register { Register, check, is_sound }
@@ -130,12 +131,16 @@ fn propose(current: Register, lines: [Line]) -> Register fails Failure {
     fail rejection("line {lines[bad.index].number}: {report.mistake(bad.mistake)}")
   }
 
-  check(proposed) catch violation { fail rejection(report.violation(violation, proposed)) }
+  next = check(proposed) catch violation { fail rejection(report.violation(violation, proposed)) }
+  if find_clash(next) is some(clash) { fail rejection(report.clash(clash)) }
+  next
 }
 
 // All of the changes can be made, and they leave a network that keeps the rules.
 spec fn is_acceptable(current: Register, lines: [Line]) -> Bool {
-  amendment.draft(current.network, changes_of(lines)) returns whole and is_sound(whole)
+  amendment.draft(current.network, changes_of(lines)) returns whole
+    and is_sound(whole)
+    and has_no_clash(whole)
 }
 
 spec fn changes_of(lines: [Line]) -> List<Change> { lines.map(line => line.change) }

@@ -1,6 +1,7 @@
 // The words of the commands' answers.
 
 import unicode
+import checker/clashes { Clash }
 import checker/loops { Leg }
 import checker/network { Network }
 import checker/radios { Radio }
@@ -89,6 +90,11 @@ fn odd_loop(legs: [Leg]) -> Text {
     + "because of this loop of {legs.size.with_noun("hop", "hops")}:"
   for leg in legs { text.add("\n  {leg.hop}: {leg.from} -> {leg.to}") }
   text
+}
+
+pub fn clash(reason: Clash) -> Text {
+  "{reason.site} would transmit {frequency_text(reason.frequency)} MHz "
+    + "on hop {reason.transmitting_hop} and receive it on hop {reason.receiving_hop}"
 }
 
 pub fn store_error(reason: StoreError) -> Text {
