@@ -52,6 +52,16 @@ test "a flip lists every site that it turns over, and repeating it does nothing"
   })
 }
 
+test "an amendment is rejected if one of its flips undoes another" with scenarios {
+  with_chain(() => {
+    command = each("net amend", "net amend --dry-run")
+    expect run_command(command, input: "flip Hill low\nflip Mill low")
+      == failure(1, "rejected: line 1 puts Hill low, but line 2 would leave it high")
+    expect amend("flip Hill low\nflip Mill low\nflip Mill high").stdout
+      == "accepted as revision 2\nHill flips to low\nMill flips to high\nTower flips to low\n"
+  })
+}
+
 test "a dry run gives the verdict and saves nothing" with scenarios {
   with_chain(() => {
     expect run_command("net amend --dry-run", input: "remove-hop h2\nflip Tower low")
