@@ -10,7 +10,7 @@ import checker/radios { radios_at }
 import checker/register { Register, check, is_sound }
 import store/journal { StoreError }
 import ./amendment { Change }
-import ./meaning { is_amended }
+import ./meaning { is_amended, keeps_flips }
 import ./report
 import ./syntax { Line }
 
@@ -41,6 +41,11 @@ pub fn amend(folder: Path, file: Path?, is_dry_run: Bool) -> Text {
           and is_amended(opened.register.network, changes_of(lines), next.network)
       }
     }
+  }
+
+  // In it, each site that was flipped by name is on the side that was last asked for.
+  claim before journal.Journal.accept(_, next) {
+    any read_amendment(_) returned lines { keeps_flips(changes_of(lines), next.network) }
   }
 
   // It succeeds for every sound amendment, unless the store fails. It has then saved the amendment,
@@ -140,6 +145,7 @@ fn propose(current: Register, lines: [Line]) -> Register fails Failure {
 spec fn is_acceptable(current: Register, lines: [Line]) -> Bool {
   amendment.draft(current.network, changes_of(lines)) returns whole
     and is_sound(whole)
+    and keeps_flips(changes_of(lines), whole)
     and has_no_clash(whole)
 }
 

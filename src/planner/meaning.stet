@@ -22,6 +22,25 @@ pub spec fn is_stuck_at(before: Network, changes: [Change], index: Int) -> Bool 
   }
 }
 
+// Each site ends on the side of the last flip that names it, unless it's removed after that.
+pub spec fn keeps_flips(changes: [Change], after: Network) -> Bool {
+  every index in 0..changes.size { not is_undone(changes, index, after) }
+}
+
+pub spec fn is_undone(changes: [Change], index: Int, after: Network) -> Bool {
+  0 <= index < changes.size
+    and changes[index] is :flip(site, side)
+    and after.sites.get(site) != side
+    and every later in index + 1..changes.size { not flips_or_removes(changes[later], site) }
+}
+
+pub spec fn flips_or_removes(change: Change, site: Name) -> Bool {
+  match change {
+    :flip(name, _) | :remove_site(name) => name == site
+    else => false
+  }
+}
+
 // A name has to be new to be added, and has to exist to be changed.
 pub spec fn can_make(network: Network, change: Change) -> Bool {
   match change {
