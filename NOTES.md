@@ -5,7 +5,6 @@
 - **Does flipping a site flip just that site?** Alone, that could never be accepted for a site with a hop. So a flip also turns over every site that hops tie to it, and the answer lists them all.
 - **Where does the band plan come from?** The spec gives none, so it's part of the register, and amendments add and remove its channel pairs.
 - **Should names that look alike be refused?** They're compared exactly, so Hill with a pasted zero-width space, or an accent that's encoded another way, is a second site once it's added. One mast could then be listed on both sides.
-- **Should an amendment be rejected if one of its flips undoes another?** Changes are made in order, so the later flip wins. With a hop between Hill and Mill, `flip Hill low` and then `flip Mill low` succeeds, and leaves Hill high.
 - **Should an amendment have to mark its end?** It needn't, so one that's cut short is accepted if what's left keeps the rules. That includes a backup from `show`.
 
 ## Rules that must always hold
@@ -17,6 +16,7 @@
 6. After a crash or a restart, the register is the last one that was accepted.
 7. A site only changes side when a planner asks for it.
 8. No accepted amendment leaves a site transmitting on a frequency that it receives.
+9. After an accepted amendment, each site that it flipped by name, and didn't then remove, is on the side last asked for.
 
 ## Other rules
 - A name is one word, with no `#` or control characters, and is compared exactly, so Hill and hill differ. Sites, hops and channels each have their own names.
@@ -27,7 +27,7 @@
 - Removing something and adding it again in one amendment replaces it. That's how to change a pair's frequencies under the hops that use it.
 - A flip doesn't cross a hop whose ends are on the same side at that point in the amendment, so it mends such a hop whether it comes before or after it.
 - An amendment that leaves the register as it was succeeds, and gets no revision, unless the register has a clash. So a flip that's run again after a crash doesn't undo itself.
-- A rejection gives one reason. A missing site or channel comes first, then a loop, then a conflict that a flip would mend, and then a frequency clash. Of several clashes, it gives the first site by name, its lowest such frequency, and the first hops by name.
+- A rejection gives one reason. A missing site or channel comes first, then a loop, then a conflict that a flip would mend, then an undone flip, and then a frequency clash. Of several undone flips, it gives the first line, and the last flip that turned that site over. Of several clashes, it gives the first site by name, its lowest such frequency, and the first hops by name.
 - `init` builds the register in FOLDER/journal.new, and refuses if one that has been amended is already there.
 - A command waits for any other that's using the register.
 - If the journal ends before the revision in journal/last-revision, or that file is missing or garbled, the register is refused until the owner restores it or writes there the revision to go on from. A register from before that file existed is given one when it's opened, and needs it from its next checkpoint on.

@@ -56,16 +56,18 @@ An amendment has one change on each line, and `#` begins a comment. The changes 
 
 If a hop would join two sites on the same side and no loop forces that, the rejection names the flips that would mend it.
 
+Each site has to end on the side given by the last flip that names it, even if it had that side already, unless a later line removes the site. An amendment in which another flip undoes that is rejected, with both lines.
+
 Pairs in the band plan may overlap, but an amendment is rejected if it would leave a *clash*: a site that transmits a frequency on one hop and receives it on another. **Only equal frequencies clash.** The register has no channel widths, so it accepts two that are a hertz apart. A register that an earlier build saved with a clash can still be read, but `amend` only succeeds there if it leaves none. To restore such a register's backup, add the changes that mend it.
 
 ## What's proved, and what isn't
 **Proved,** of any run that doesn't panic or hang:
 - *The rules.* The check passes a network exactly when every hop uses a pair from the band plan and joins a high site to a low one. No other network can be saved or opened. In one that has passed, a site's radios all transmit on one side, each end of a hop receives what the other transmits, and both use the halves of that hop's pair.
 - *Changes.* Each change does what the table above says and nothing else, in order. It's only refused if it adds a name that exists, or changes one that doesn't.
-- *Flips.* A flip turns over exactly the sites that are tied to the one named, by hops whose ends are on opposite sides. It never breaks a network that keeps the rules. A site keeps its side unless the amendment removes it, or old or new hops lead to it from a site that a flip names.
+- *Flips.* A flip turns over exactly the sites that are tied to the one named, by hops whose ends are on opposite sides. It never breaks a network that keeps the rules. A site keeps its side unless the amendment removes it, or old or new hops lead to it from a site that a flip names. In a saved amendment, each site that was flipped by name and not then removed is on the side last asked for. The first flip that breaks that rule is the one that's found.
 - *Loops.* A loop that the check reports is a closed one, made of an odd number of the proposed hops, and no choice of sides can mend it. The check only reports a conflict without a loop if the network has no such loop, and only reports a missing site or channel if a hop lacks it.
 - *Clashes.* No revision is saved in which a site transmits on a frequency that it receives. A clash is found exactly when there is one, and it's the first by site, then frequency, then hops.
-- *Saving.* Once `amend` has read the changes and opened the register, it succeeds exactly when they can all be made and leave a network that passes and has no clash, unless the store fails. It has then saved that network, unless it's the same as before or this is a dry run. It saves nothing else, and nothing at all for a rejection, bad input or a dry run. No other command can save an amendment.
+- *Saving.* Once `amend` has read the changes and opened the register, it succeeds exactly when they can all be made and leave a network that passes, with no undone flip and no clash, unless the store fails. It has then saved that network, unless it's the same as before or this is a dry run. It saves nothing else, and nothing at all for a rejection, bad input or a dry run. No other command can save an amendment.
 - *The journal.* An amendment is one record, and is only reported saved once the log has confirmed that and last-revision has been saved. Replaying the record after the old register gives the new one, and so does the record that's built for a checkpoint, alone. Opening a register starts from nothing, replays records one after another, and returns what the last one left. It fails if that's an earlier revision than the one read from last-revision.
 - *Sheets.* The rows of a site's sheet are its radios in the register that was read, each once, in order of hop. Each has its hop's far site and channel, and its frequencies under the right headings, with no digit rounded or lost.
 
@@ -74,7 +76,7 @@ Pairs in the band plan may overlap, but an amendment is rejected if it would lea
 - That the files give back the last checkpoint and each confirmed record since, after a kill, a power cut or a failing disk, even during a checkpoint. That includes handing a checkpoint's record to the log, replaying all that the log holds, and refusing to open one that has a record out of place.
 - That last-revision is written and read correctly, and that damage to the files is noticed.
 - That `init` happens whole or not at all and never replaces a register, and that planners who work at once take turns.
-- That a loop passes each site once, and that the flips which a rejection suggests mend its hop.
+- That a loop passes each site once, that the flips which a rejection suggests mend its hop, and which line is blamed for undoing a flip.
 - That commands end without a panic. Indexes and arithmetic that aren't proved safe are checked at run time.
 
 A register won't open if a record is damaged, or if its journal has lost its end, as in an unfinished copy. It tells that from FOLDER/journal/last-revision, which has the last revision that anyone was told of. So if that file is put back to an older copy along with the journal, it looks like the earlier revision.

@@ -6,7 +6,7 @@ import server/scenarios {
   remove_file, run_command, set_disk_fault, start_command, write_file,
 }
 
-import ./model { Model, Site, Step }
+import ./model { Model, Site, Step, Written }
 
 const chain = """
   add-channel c1 17727.5 18737.5
@@ -59,6 +59,28 @@ test "an amendment is rejected if one of its flips undoes another" with scenario
       == failure(1, "rejected: line 1 puts Hill low, but line 2 would leave it high")
     expect amend("flip Hill low\nflip Mill low\nflip Mill high").stdout
       == "accepted as revision 2\nHill flips to low\nMill flips to high\nTower flips to low\n"
+  })
+}
+
+test "it gives the first flip that's undone, and the last that turned its site over"
+    with scenarios {
+  with_chain(() => {
+    expect amend(
+      "# keep\nflip Tower high\n\nflip Hill low\nflip Mill low\nflip Mill high\nflip Mill high"
+    ) == failure(1, "rejected: line 2 puts Tower high, but line 6 would leave it low")
+    expect amend("flip Hill low\nflip Mill low\nflip Hill low")
+      == failure(1, "rejected: line 2 puts Mill low, but line 3 would leave it high")
+  })
+}
+
+test "a flip doesn't bind a site that's removed after it" with scenarios {
+  with_chain(() => {
+    replace_hill = "remove-site Hill\nadd-site Hill high"
+    expect amend("{replace_hill}\nflip Hill low\nflip Mill low")
+      == failure(1, "rejected: line 3 puts Hill low, but line 4 would leave it high")
+    expect amend(
+      "flip Hill low\nflip Mill low\n{each(replace_hill, "remove-site Hill\nremove-hop h1")}"
+    ).exit_code == 0
   })
 }
 
@@ -165,6 +187,18 @@ test "of several clashes, it gives the first site, its lowest frequency and the 
       add-hop h6 Farm Abbey c1
       """)
       == failure(1, "rejected: Abbey would transmit 17727.5 MHz on hop h6 and receive it on hop h8")
+  })
+}
+
+test "an undone flip comes after the other reasons to reject, but before a clash" with scenarios {
+  with_overlap(() => {
+    both = "add-hop h3 Hill Tower c2\nflip Hill low\nflip Mill low\n"
+    expect amend(both)
+      == failure(1, "rejected: line 2 puts Hill low, but line 3 would leave it high")
+    expect amend("{both}remove-hop h9") == failure(1, "rejected: line 4: there's no hop h9")
+    expect amend("{both}add-hop h4 Hill Farm c1").stderr.contains("loop of 3 hops")
+    expect amend("{both}add-site Quay high\nadd-hop h4 Hill Quay c1").stderr
+      .contains("No loop forces that")
   })
 }
 
@@ -473,14 +507,18 @@ fn compare_with_model(history: [List<Step>]) {
     expect run_command("net init").exit_code == 0 and amend(accepted.listing()).exit_code == 0
 
     for steps in history {
-      var proposed = copy accepted, text = ""
-      for step in steps { text += proposed.make(step) }
+      var proposed = copy accepted, text = "", written = List<Written>()
+      for step in steps {
+        lines = proposed.make(step)
+        text += lines
+        for line in lines.lines() { written.push(Written { line, is_high: proposed.is_high }) }
+      }
 
       tried = run_command("net amend --dry-run", input: text)
       result = amend(text)
       if not result.stdout.starts_with("accepted") { expect tried == result }
 
-      match proposed.verdict() {
+      match proposed.verdict(written) {
         :accepted if proposed == accepted => expect result
           == CommandResult { stdout: "nothing to change in revision {revision}\n" }
         :accepted => {
@@ -521,10 +559,36 @@ test "any history of hops and flips matches the model" (history: History) with s
   compare_with_model(
     history.map(
       steps => steps.filter(
-        step => step is :add_hop(_, _, _) | :remove_hop(_) | :move(_, _) | :flip(_)
+        step => step is :add_hop(_, _, _)
+          | :remove_hop(_)
+          | :move(_, _)
+          | :flip(_)
+          | :flip_to_same_side(_)
       )
     )
   )
+}
+
+// Here flips meet each other often, while sites are replaced and hops come and go.
+test "any amendment that's mostly flips matches the model" (seed: Int) with scenarios {
+  var rng = random.new(seed), history = List<List<Step>>()
+  for _ in 0..4 {
+    var steps = List<Step>()
+    for _ in 0..rng.below(8) {
+      site = rng.below(6)
+      steps.push(match rng.below(8) {
+        0 => :add_site(site, rng.below(2) == 0)
+        1 => :remove_hop(rng.below(4))
+        2 => :add_hop(rng.below(4), site, (site + 1) % 6)
+        3 => :flip_to_same_side(site)
+        else => :flip(site)
+      })
+    }
+
+    history.push(steps)
+  }
+
+  compare_with_model(history)
 }
 
 // Generated frequencies are seldom equal, so in these histories every pair is drawn from 1 to 5 Hz.

@@ -13,6 +13,7 @@ pub type Step =
   | remove_hop(HopId)
   | move(HopId, Channel)
   | flip(Site)
+  | flip_to_same_side(Site)
   | add_channel(Channel, low: Hertz, spacing: Hertz)
   | remove_channel(Channel)
   | add_site(Site, is_high: Bool)
@@ -44,6 +45,7 @@ pub fn Model.make(edit self, step: Step) -> Text {
       "move-channel h{id} c{channel}\n"
     }
     :flip(site) => @flip(site)
+    :flip_to_same_side(site) => if @is_high.has(site) { "flip s{site} {@side(site)}\n" } else { "" }
     :add_channel(id, low, spacing) => {
       removal = @make(:remove_channel(id))
       @pairs[id] = ModelPair { low_hertz: low, high_hertz: low + spacing }
@@ -83,9 +85,16 @@ fn Model.flip(edit self, site: Site) -> Text {
   "flip s{site} {@side(site)}\n"
 }
 
-pub fn Model.verdict(self) -> Verdict {
+// A line of an amendment, and the sides as its step left them.
+pub data Written { line: Text, is_high: Map<Site, Bool> }
+
+// The verdict on the amendment that left this model.
+pub fn Model.verdict(self, amendment: [Written]) -> Verdict {
   if not @gap_reasons().is_empty() { return :lacks_site_or_channel }
-  if @works_with(site => @is_high[site]) { return :rejected(@clash_reason() else return :accepted) }
+  if @works_with(site => @is_high[site]) {
+    return :rejected(@undone_reason(amendment) else @clash_reason() else return :accepted)
+  }
+
   for choice in 0..64 {
     if @works_with(site => ((choice >> site) & 1) == 1) { return :needs_flip }
   }
@@ -125,6 +134,30 @@ pub fn Model.flip_reasons(self) -> List<Text> {
     "hop h{id} would join s{a} and s{b}, which both transmit {@side(a)}\n"
       + "No loop forces that. To mend it, add `flip s{a} {other}` or `flip s{b} {other}`."
   })
+}
+
+// What a rejection says if a site isn't on the side that was last asked for.
+fn Model.undone_reason(self, amendment: [Written]) -> Text? {
+  for at, written in amendment {
+    ["flip", name, asked] = written.line.words().list() else continue
+    if amendment[at + 1..].any(
+      later => later.line.starts_with("flip {name} ") or later.line == "remove-site {name}"
+    ) {
+      continue
+    }
+
+    site = @is_high.keys().first_where(site => "s{site}" == name) else panic("it wasn't removed")
+    if @side(site) == asked { continue }
+
+    var turned_at = at
+    for later in at + 1..amendment.size {
+      if amendment[later].is_high[site] != amendment[later - 1].is_high[site] { turned_at = later }
+    }
+
+    return "line {at + 1} puts {name} {asked}, but line {turned_at + 1} would leave it {@side(site)}"
+  }
+
+  none
 }
 
 // What a rejection says if a site would receive a frequency that it transmits.

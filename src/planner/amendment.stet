@@ -4,7 +4,9 @@
 import graph
 import checker/links { Links }
 import checker/network { ChannelPair, Hop, Name, Network, Side }
-import ./meaning { can_make, is_amended, is_made, is_stuck_at }
+import ./meaning {
+  can_make, flips_or_removes, is_amended, is_made, is_stuck_at, is_undone, keeps_flips,
+}
 import ./ties { are_neighbors, has_all_neighbors, is_tied, is_turned_over }
 
 pub type Change =
@@ -25,16 +27,22 @@ pub type Mistake = already_exists(Kind, Name) | not_found(Kind, Name)
 
 pub data BadChange { index: Int, mistake: Mistake }
 
+pub data Outcome {
+  network: Network,
+  // For each site that a flip names, the index of the last flip to name it or turn it over.
+  last_flips: Map<Name, Int>,
+}
+
 // Returns the network as the amendment would leave it, which has yet to be checked.
-pub fn draft(network: Network, changes: [Change]) -> Network fails BadChange {
-  claim if succeeds { is_amended(network, changes, result) }
+pub fn draft(network: Network, changes: [Change]) -> Outcome fails BadChange {
+  claim if succeeds { is_amended(network, changes, result.network) }
   claim if fails BadChange { index, .. } { is_stuck_at(network, changes, index) }
 
   // A site keeps its side unless it's removed, or hops lead to it from a site that's flipped.
   claim if succeeds {
     every region: Set<Name> {
       if contains_flips(region, network, changes) {
-        keeps_sides_outside(region, network, changes, result)
+        keeps_sides_outside(region, network, changes, result.network)
       }
     }
   }
@@ -49,10 +57,44 @@ pub fn draft(network: Network, changes: [Change]) -> Network fails BadChange {
       }
     }
 
-    work.apply(change) catch mistake { fail BadChange { index, mistake } }
+    work.apply(index, change) catch mistake { fail BadChange { index, mistake } }
   }
 
-  work.network
+  Outcome { network: work.network, last_flips: work.last_flips }
+}
+
+// Returns the index of the first flip whose site ends on the other side, with no later change
+// flipping that site by name or removing it.
+pub fn find_undone_flip(changes: [Change], after: Network) -> Int? {
+  claim (result is none) == keeps_flips(changes, after)
+  claim if result is some(first) {
+    is_undone(changes, first, after)
+      and every index in 0..first { not is_undone(changes, index, after) }
+  }
+
+  var first: Int? = none, named_later = Set<Name>()
+  for index, change in reverse changes {
+    invariant every site: Name {
+      named_later.has(site)
+        == any later in index..changes.size { flips_or_removes(changes[later], site) }
+    }
+
+    invariant if first is some(found) { index <= found and is_undone(changes, found, after) }
+    invariant every other in index..(first else changes.size) {
+      not is_undone(changes, other, after)
+    }
+
+    match change {
+      :flip(site, side) => {
+        if not named_later.has(site) and after.sites.get(site) != side { first = index }
+        named_later.add(site)
+      }
+      :remove_site(site) => named_later.add(site)
+      else => {}
+    }
+  }
+
+  first
 }
 
 // Every flip names a site in the region, and no hop leaves it, whether old or new.
@@ -83,10 +125,10 @@ spec fn keeps_sides_outside(
   }
 }
 
-type Draft { network: Network, links: Links }
+type Draft { network: Network, links: Links, last_flips: Map<Name, Int> = Map() }
   claim @links.is_index_of(@network.hops)
 
-fn Draft.apply(edit self, change: Change) fails Mistake {
+fn Draft.apply(edit self, index: Int, change: Change) fails Mistake {
   claim succeeds == can_make(old @network, change)
   claim if succeeds { is_made(old @network, change, @network) }
   claim every region: Set<Name> {
@@ -120,7 +162,7 @@ fn Draft.apply(edit self, change: Change) fails Mistake {
         ties.ties_stay_inside(@network, region, site)
       }
 
-      @flip(site, side)
+      @flip(index, site, side)
     }
   }
 }
@@ -135,7 +177,7 @@ fn remove<V>(edit entries: Map<Name, V>, kind: Kind, name: Name) -> V fails Mist
 }
 
 // Puts the site on the side, and turns over every site that's tied to it.
-fn Draft.flip(edit self, site: Name, side: Side) fails Mistake {
+fn Draft.flip(edit self, index: Int, site: Name, side: Side) fails Mistake {
   claim succeeds == (old @network).sites.has(site)
   claim if fails or (old @network).sites.get(site) == side {
     identical(@network, old @network)
@@ -144,6 +186,7 @@ fn Draft.flip(edit self, site: Name, side: Side) fails Mistake {
   }
 
   current = @network.sites.get(site) else fail Mistake.not_found(:site, site)
+  @last_flips[site] = index
   if current == side { return }
 
   group = @tied_sites(site)
@@ -155,6 +198,7 @@ fn Draft.flip(edit self, site: Name, side: Side) fails Mistake {
     }
 
     @network.sites[tied] = @network.sites[tied].opposite()
+    if edit @last_flips.get(tied) is some(last_flip) { last_flip = index }
   }
 }
 

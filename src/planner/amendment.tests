@@ -11,20 +11,20 @@ test "changes build a network and take it down, in any order" {
     :add_site("a", :high),
     :add_site("b", :low),
     :add_channel("c1", pair),
-  ])
+  ]).network
   expect built == sample("a", "b", "ab")
   expect draft(built, [
     :remove_channel("c1"),
     :remove_site("a"),
     :remove_hop("ab"),
     :remove_site("b"),
-  ]) == Network {}
+  ]).network == Network {}
 }
 
 test "moving a channel changes just that hop" {
   var expected = sample("a", "b c", "ab ac")
   expected.hops["ab"].channel = "c2"
-  expect draft(sample("a", "b c", "ab ac"), [:move_channel("ab", "c2")]) == expected
+  expect draft(sample("a", "b c", "ab ac"), [:move_channel("ab", "c2")]).network == expected
 }
 
 test "a name can't be added twice, or changed if it's missing" {
@@ -50,21 +50,21 @@ test "a name can't be added twice, or changed if it's missing" {
 
 test "a flip turns over the sites that are tied to it, and no others" {
   network = sample("a c x", "b y", "ab bc xy")
-  expect draft(network, [:flip("a", :low)]) == sample("b x", "a c y", "ab bc xy")
-  expect draft(network, [:flip("a", :high)]) == network
+  expect draft(network, [:flip("a", :low)]).network == sample("b x", "a c y", "ab bc xy")
+  expect draft(network, [:flip("a", :high)]).network == network
 }
 
 test "a flip mends a hop between two networks, before or after it's added" {
   network = sample("a x", "b y", "ab xy")
   join = Change.add_hop("ax", hop("a", "x"))
   joined = sample("a y", "b x", "ab xy ax")
-  expect check(draft(network, [join])) fails :same_side("ax")
-  expect draft(network, [join, :flip("x", :low)]) == joined
-  expect draft(network, [:flip("x", :low), join]) == joined
+  expect check(draft(network, [join]).network) fails :same_side("ax")
+  expect draft(network, [join, :flip("x", :low)]).network == joined
+  expect draft(network, [:flip("x", :low), join]).network == joined
 }
 
 test "a flip doesn't cross a hop that was removed, or reach a site that's missing" {
   network = sample("a c", "b", "ab bc")
-  expect draft(network, [:remove_hop("bc"), :flip("a", :low)]) == sample("b c", "a", "ab")
-  expect draft(network, [:remove_site("b"), :flip("a", :low)]) == sample("c", "a", "ab bc")
+  expect draft(network, [:remove_hop("bc"), :flip("a", :low)]).network == sample("b c", "a", "ab")
+  expect draft(network, [:remove_site("b"), :flip("a", :low)]).network == sample("c", "a", "ab bc")
 }

@@ -9,7 +9,7 @@ import checker/network { Name }
 import checker/radios { radios_at }
 import checker/register { Register, check, is_sound }
 import store/journal { StoreError }
-import ./amendment { Change }
+import ./amendment { Change, Outcome, find_undone_flip }
 import ./meaning { is_amended, keeps_flips }
 import ./report
 import ./syntax { Line }
@@ -60,7 +60,7 @@ pub fn amend(folder: Path, file: Path?, is_dry_run: Bool) -> Text {
     any read_amendment(_) returned lines {
       any journal.open(_) returned opened {
         amendment.draft(opened.register.network, changes_of(lines)) returns whole
-          and (whole == opened.register.network) == (journal.Journal.accept never called)
+          and (whole.network == opened.register.network) == (journal.Journal.accept never called)
       }
     }
   }
@@ -127,16 +127,24 @@ fn read_amendment(file: Path?) -> List<Line> fails Failure {
 fn propose(current: Register, lines: [Line]) -> Register fails Failure {
   claim succeeds == is_acceptable(current, lines)
   claim if succeeds {
-    identical(result.network, amendment.draft(current.network, changes_of(lines)))
+    identical(result.network, amendment.draft(current.network, changes_of(lines)).network)
   }
 
   claim if fails Failure { status, .. } { status == :rejected }
 
-  proposed = amendment.draft(current.network, lines.map(line => line.change)) catch bad {
+  changes = lines.map(line => line.change)
+  Outcome { network: proposed, last_flips } = amendment.draft(current.network, changes) catch bad {
     fail rejection("line {lines[bad.index].number}: {report.mistake(bad.mistake)}")
   }
 
   next = check(proposed) catch violation { fail rejection(report.violation(violation, proposed)) }
+  if find_undone_flip(changes, next.network) is some(index) {
+    :flip(name, side) = changes[index] else panic("it found a flip")
+    fail rejection(
+      report.undone_flip(lines[index].number, name, side, lines[last_flips[name]].number)
+    )
+  }
+
   if find_clash(next) is some(clash) { fail rejection(report.clash(clash)) }
   next
 }
@@ -144,9 +152,9 @@ fn propose(current: Register, lines: [Line]) -> Register fails Failure {
 // All of the changes can be made, and they leave a network that keeps the rules.
 spec fn is_acceptable(current: Register, lines: [Line]) -> Bool {
   amendment.draft(current.network, changes_of(lines)) returns whole
-    and is_sound(whole)
-    and keeps_flips(changes_of(lines), whole)
-    and has_no_clash(whole)
+    and is_sound(whole.network)
+    and keeps_flips(changes_of(lines), whole.network)
+    and has_no_clash(whole.network)
 }
 
 spec fn changes_of(lines: [Line]) -> List<Change> { lines.map(line => line.change) }

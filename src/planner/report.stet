@@ -3,7 +3,7 @@
 import unicode
 import checker/clashes { Clash }
 import checker/loops { Leg }
-import checker/network { Network }
+import checker/network { Name, Network, Side }
 import checker/radios { Radio }
 import checker/register { Violation }
 import store/journal { Reading, StoreError }
@@ -90,6 +90,10 @@ fn odd_loop(legs: [Leg]) -> Text {
     + "because of this loop of {legs.size.with_noun("hop", "hops")}:"
   for leg in legs { text.add("\n  {leg.hop}: {leg.from} -> {leg.to}") }
   text
+}
+
+pub fn undone_flip(line: Int, site: Name, side: Side, undoing_line: Int) -> Text {
+  "line {line} puts {site} {side.name}, but line {undoing_line} would leave it {side.opposite().name}"
 }
 
 pub fn clash(reason: Clash) -> Text {

@@ -77,5 +77,5 @@ test "a channel pair is two exact frequencies, the lower first" {
 }
 
 test "a network's text builds the same network" (network: Network) {
-  expect draft(Network {}, changes_in(network_text(network))) == network
+  expect draft(Network {}, changes_in(network_text(network))).network == network
 }
