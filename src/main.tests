@@ -261,6 +261,19 @@ test "a crew's sheet has each frequency to the hertz" with scenarios {
   })
 }
 
+test "a backup that's cut short isn't restored" with scenarios {
+  with_chain(() => {
+    expect amend("add-channel c12 18000 19010\nmove-channel h2 c12").exit_code == 0
+    (before_h2, _) = shown().cut_text("add-hop h2")
+    cut = "{before_h2}{each("", "add-hop h2 Mill Tower c1")}"
+
+    expect run_command("copy init").exit_code == 0
+    expect run_command("copy amend", input: cut)
+      == failure(2, "line 2: this begin has no end, so the text may be cut short")
+    expect run_command("copy show").stdout.starts_with("# revision 0\n")
+  })
+}
+
 test "only init creates a register, and it never replaces one" with scenarios {
   with_chain(() => {
     expect run_command("typo {each("show", "amend chain")}")
