@@ -274,6 +274,27 @@ test "a backup that's cut short isn't restored" with scenarios {
   })
 }
 
+test "wherever a backup is cut, it's restored whole or changes nothing" with scenarios {
+  with_chain(() => {
+    expect amend("add-site Åre low\nadd-hop h3 Tower Åre c1").exit_code == 0
+    backup = shown()
+    expect run_command("copy init").exit_code == 0
+    empty = run_command("copy show")
+
+    begun = "# revision 2\nbegin".size
+    for size in 0..backup.size - 1 {
+      result = run_command("copy amend", input: backup.bytes[..size])
+      expect run_command("copy show") == empty
+      if size >= begun {
+        expect result == failure(2, "line 2: this begin has no end, so the text may be cut short")
+      }
+    }
+
+    expect run_command("copy amend", input: backup[..backup.size - each(0, 1)]).exit_code == 0
+    expect run_command("copy show").stdout == backup.replace("revision 2", "revision 1")
+  })
+}
+
 test "only init creates a register, and it never replaces one" with scenarios {
   with_chain(() => {
     expect run_command("typo {each("show", "amend chain")}")

@@ -79,3 +79,12 @@ test "a channel pair is two exact frequencies, the lower first" {
 test "a network's text builds the same network" (network: Network) {
   expect draft(Network {}, changes_in(network_text(network))).network == network
 }
+
+test "wherever a network's text is cut, it gives all of its changes or none" (network: Network) {
+  text = network_text(network)
+  whole = changes_in(text)
+  for size in 0..text.size {
+    changes = changes_in(text.first_bytes(size)) catch _ { continue }
+    expect changes.is_empty() or changes == whole
+  }
+}
