@@ -5,7 +5,6 @@
 - **Does flipping a site flip just that site?** Alone, that could never be accepted for a site with a hop. So a flip also turns over every site that hops tie to it, and the answer lists them all.
 - **Where does the band plan come from?** The spec gives none, so it's part of the register, and amendments add and remove its channel pairs.
 - **Should names that look alike be refused?** They're compared exactly, so Hill with a pasted zero-width space, or an accent that's encoded another way, is a second site once it's added. One mast could then be listed on both sides.
-- **Should an amendment have to mark its end?** It needn't, so one that's cut short is accepted if what's left keeps the rules. That includes a backup from `show`.
 
 ## Rules that must always hold
 1. No site has radios transmitting on both sides.
@@ -17,10 +16,12 @@
 7. A site only changes side when a planner asks for it.
 8. No accepted amendment leaves a site transmitting on a frequency that it receives.
 9. After an accepted amendment, each site that it flipped by name, and didn't then remove, is on the side last asked for.
+10. A backup that has lost any of its changes off its end never changes a register.
 
 ## Other rules
 - A name is one word, with no `#` or control characters, and is compared exactly, so Hill and hill differ. Sites, hops and channels each have their own names.
 - A line ends with LF or CR LF. A comment that goes on after any other line end (a bare CR, VT, FF, U+0085, U+2028 or U+2029) is bad input, since it could hide changes.
+- A missing `end` is reported at the line of its `begin`, also if the last line is unreadable or stops inside a character, as a cut may leave it. A bad line before the last is reported as itself. A backup that's cut before its `begin` has no changes, so it's an empty amendment or bad input.
 - A frequency is positive and exact to the hertz, and a pair's low half is below its high half.
 - Hops may share a channel, even at one site, and two sites may have several hops between them. A hop from a site to itself is rejected as a loop of one.
 - Adding a name that exists, or changing one that doesn't, rejects the amendment. So does leaving a hop without its site or its channel.

@@ -38,7 +38,7 @@ h2   Tower     c2       18765         17755
 |-|-|
 | `hopreg FOLDER init` | Creates an empty register, which only its owner can open |
 | `hopreg FOLDER amend [--dry-run] [FILE]` | Proposes the amendment in FILE, or on standard input. A dry run gives the verdict and saves nothing |
-| `hopreg FOLDER show` | Prints the register, as an amendment that would build it again. Keep that as a backup |
+| `hopreg FOLDER show` | Prints the register, as an amendment that would build it again, between the lines `begin` and `end`. Keep that as a backup |
 | `hopreg FOLDER site NAME` | Prints the settings of a site's radios, for a field crew |
 
 It exits with 0 for success, 1 for a rejected amendment, 2 for bad input and 3 if the register can't be read or written. None of those failures changes the register. After 4, the command may have taken effect without confirming it, so look at `show`.
@@ -60,6 +60,8 @@ Each site has to end on the side given by the last flip that names it, even if i
 
 Pairs in the band plan may overlap, but an amendment is rejected if it would leave a *clash*: a site that transmits a frequency on one hop and receives it on another. **Only equal frequencies clash.** The register has no channel widths, so it accepts two that are a hertz apart. A register that an earlier build saved with a clash can still be read, but `amend` only succeeds there if it leaves none. To restore such a register's backup, add the changes that mend it.
 
+The lines `begin` and `end` change nothing, and may be anywhere. But a `begin` needs an `end` before the next `begin` or the end of the text, and an `end` needs an open `begin`, or else it's bad input. So a backup that's cut short is refused. Text with neither line, such as an older backup, has no such protection. To restore a backup, `init` a new folder and give the backup to `amend`.
+
 ## What's proved, and what isn't
 **Proved,** of any run that doesn't panic or hang:
 - *The rules.* The check passes a network exactly when every hop uses a pair from the band plan and joins a high site to a low one. No other network can be saved or opened. In one that has passed, a site's radios all transmit on one side, each end of a hop receives what the other transmits, and both use the halves of that hop's pair.
@@ -73,6 +75,7 @@ Pairs in the band plan may overlap, but an amendment is rejected if it would lea
 
 **Only tested.** The proofs stop at the text that goes in and out, and at the log's files:
 - Reading the command line and an amendment's text, the exit codes, and the words that are printed. That includes `show`, the list of flips, a rejection's text, and a sheet's first line and layout. The whole program is compared with a slow model, over histories with every kind of change.
+- That a backup which is cut short changes nothing. That's tried at every byte.
 - That the files give back the last checkpoint and each confirmed record since, after a kill, a power cut or a failing disk, even during a checkpoint. That includes handing a checkpoint's record to the log, replaying all that the log holds, and refusing to open one that has a record out of place.
 - That last-revision is written and read correctly, and that damage to the files is noticed.
 - That `init` happens whole or not at all and never replaces a register, and that planners who work at once take turns.

@@ -23,6 +23,8 @@ fn amend(text: Str) -> CommandResult { run_command("net amend", input: text) }
 
 fn shown() -> Text { run_command("net show").stdout }
 
+fn listing(revision: Int, changes: Str) -> Text { "# revision {revision}\nbegin\n{changes}end\n" }
+
 fn failure(exit_code: Int, message: Str) -> CommandResult {
   CommandResult { exit_code, stderr: "hopreg: {message}\n" }
 }
@@ -38,9 +40,9 @@ fn with_chain(scene: fn()) {
 
 test "an accepted amendment is there in the next run" with scenarios {
   with_chain(() => {
-    expect shown() == "# revision 1\n{chain}"
+    expect shown() == listing(1, chain)
     expect amend("move-channel h2 c1") == CommandResult { stdout: "accepted as revision 2\n" }
-    expect shown() == "# revision 2\n{chain.replace("Tower c2", "Tower c1")}"
+    expect shown() == listing(2, chain.replace("Tower c2", "Tower c1"))
   })
 }
 
@@ -89,7 +91,7 @@ test "a dry run gives the verdict and saves nothing" with scenarios {
     expect run_command("net amend --dry-run", input: "remove-hop h2\nflip Tower low")
       == CommandResult { stdout: "would be accepted after revision 1\nTower flips to low\n" }
     expect run_command("net amend --dry-run", input: "add-hop h3 Tower Hill c1").exit_code == 1
-    expect shown() == "# revision 1\n{chain}"
+    expect shown() == listing(1, chain)
   })
 }
 
@@ -101,7 +103,7 @@ test "an amendment that closes an odd loop is rejected whole, with the loop" wit
         h1: Mill -> Hill
         h3: Hill -> Tower
       """)
-    expect shown() == "# revision 1\n{chain}"
+    expect shown() == listing(1, chain)
   })
 }
 
@@ -129,8 +131,13 @@ test "other bad amendments say why, and change nothing" with scenarios {
     expect amend("add-site Hill low") == failure(1, "rejected: line 1: there's already a site Hill")
     expect amend("remove-hop h1\nflip Hill") == failure(2, "line 2: expected flip SITE high|low")
     expect run_command("net amend", input: [255]) == failure(2, "the amendment isn't UTF-8")
+    expect run_command("net amend", input: concat([each("flip ", "begin\nend # "), "Å".bytes[..1]]))
+      == failure(2, "the amendment isn't UTF-8")
+    expect amend("remove-hop h1\nend") == failure(2, "line 2: this end has no begin")
+    expect amend("begin\nend now")
+      == failure(2, "line 2: only a comment can follow begin or end on its line")
     expect run_command("net amend x") == failure(2, "x: no such file or folder")
-    expect shown() == "# revision 1\n{chain}"
+    expect shown() == listing(1, chain)
   })
 }
 
@@ -270,7 +277,7 @@ test "a backup that's cut short isn't restored" with scenarios {
     expect run_command("copy init").exit_code == 0
     expect run_command("copy amend", input: cut)
       == failure(2, "line 2: this begin has no end, so the text may be cut short")
-    expect run_command("copy show").stdout.starts_with("# revision 0\n")
+    expect run_command("copy show").stdout == "# revision 0\nbegin\nend\n"
   })
 }
 
@@ -300,7 +307,7 @@ test "only init creates a register, and it never replaces one" with scenarios {
     expect run_command("typo {each("show", "amend chain")}")
       == failure(3, "there's no register in that folder. `init` creates one")
     expect run_command("net init") == failure(3, "there's already a register in that folder")
-    expect shown() == "# revision 1\n{chain}"
+    expect shown() == listing(1, chain)
   })
 }
 
@@ -353,7 +360,7 @@ test "whatever fails, the exit code is honest and what's been shown stays" with 
     simulate(() => { exit_code = amend(rework).exit_code })
     seen = shown()
     if exit_code == 0 { expect seen.starts_with("# revision 2\n") }
-    if exit_code is 2 | 3 { expect seen == "# revision 1\n{chain}" }
+    if exit_code is 2 | 3 { expect seen == listing(1, chain) }
     expect exit_code != 1
 
     power_loss()
@@ -366,11 +373,11 @@ test "a full disk refuses amendments, and crews can still read" with scenarios {
     set_disk_fault(:full)
     expect amend(large_rework()).exit_code == 3
     caution = "# The register can't be written, so its last amendment may be unconfirmed.\n"
-    expect shown() == "{caution}# revision 1\n{chain}"
+    expect shown() == caution + listing(1, chain)
     expect run_command("net site Hill").stdout.starts_with("{caution}Hill transmits high")
 
     set_disk_fault(:ok)
-    expect shown() == "# revision 1\n{chain}"
+    expect shown() == listing(1, chain)
     expect amend(rework).exit_code == 0
   })
 }
@@ -419,7 +426,7 @@ test "the owner is told what was lost, and can go on from what's left" with scen
       """)
 
     write_file("net/journal/last-revision", "1\n")
-    expect shown() == "# revision 1\n{chain}"
+    expect shown() == listing(1, chain)
   })
 }
 
@@ -432,7 +439,7 @@ const earlier_journal =
 test "a register from before there were receipts opens, and is given one" with scenarios {
   log = codec.from_hex(earlier_journal) else panic("it's hex")
   scenarios.run(main, autostart: false, files: [("net/journal/register.0", log)], () => {
-    expect shown() == "# revision 1\nadd-site Hill high\n"
+    expect shown() == listing(1, "add-site Hill high\n")
     expect read_file_bytes("net/journal/last-revision") == "1\n".bytes
 
     // From its next checkpoint on, it can't do without one.
@@ -571,7 +578,7 @@ fn compare_with_model(history: [List<Step>]) {
       }
 
       power_loss()
-      expect shown() == "# revision {revision}\n{accepted.listing()}"
+      expect shown() == listing(revision, accepted.listing())
       for site in 0..6 {
         expect run_command("net site s{site}") == match accepted.sheet(site, revision) {
           some(sheet) => CommandResult { stdout: sheet }

@@ -4,9 +4,11 @@
 set -eu
 
 awk 'BEGIN {
+  print "begin"
   print "add-channel c1 17727.5 18737.5"
   for (i = 0; i <= 100000; i++) print "add-site s" i, (i % 2 ? "low" : "high")
   for (i = 0; i < 100000; i++) print "add-hop h" i, "s" i, "s" (i + 1), "c1"
+  print "end"
 }' > plan
 
 "$PROGRAM" net init > out

@@ -36,7 +36,12 @@ echo 'add-hop h3 Tower Hill c1' | expect_exit 1 "$PROGRAM" net amend
 expect_text err 'loop of 3 hops'
 
 expect_exit 0 "$PROGRAM" net show
-{ echo '# revision 1'; cat plan; } | diff - out
+{ echo '# revision 1'; echo begin; cat plan; echo end; } | diff - out
+
+head -n 7 out > cut
+expect_exit 0 "$PROGRAM" copy init
+expect_exit 2 "$PROGRAM" copy amend cut
+expect_text err 'cut short'
 
 expect_exit 0 "$PROGRAM" --help
 expect_text out usage

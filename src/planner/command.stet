@@ -118,10 +118,19 @@ fn read_amendment(file: Path?) -> List<Line> fails Failure {
   }
 
   text = contents.utf8()
-    else fail Failure { status: :bad_input, message: "the amendment isn't UTF-8" }
-  syntax.parse(text) catch bad {
-    fail Failure { status: :bad_input, message: "line {bad.number}: {bad.problem.message()}" }
+    else fail Failure { status: :bad_input, message: not_utf8_reason(contents) }
+  syntax.parse(text) catch bad { fail Failure { status: :bad_input, message: bad.message() } }
+}
+
+// A backup that's cut inside a character is reported like any other that's cut short.
+fn not_utf8_reason(contents: [u8]) -> Text {
+  if contents.trim_partial_char().utf8() is some(start) {
+    _ = syntax.parse(start) catch bad {
+      if bad.problem is :missing_end { return bad.message() }
+    }
   }
+
+  "the amendment isn't UTF-8"
 }
 
 fn propose(current: Register, lines: [Line]) -> Register fails Failure {

@@ -1,4 +1,6 @@
-// The text of an amendment, which has one change on each line. A # begins a comment.
+// The text of an amendment, which has one change on each line. A # begins a comment. The lines
+// `begin` and `end` change nothing, but have to be paired, so text that's cut between them is
+// refused.
 
 import unicode
 import checker/network { ChannelPair, Hop, Megahertz, Name, Network, Side }
@@ -15,6 +17,9 @@ pub type Problem =
   | bad_frequency
   | halves_out_of_order
   | line_end_in_comment
+  | missing_end
+  | missing_begin
+  | words_after_marker
 
 pub table Verb   | word: Str        | operands: Str {
   add_channel    | "add-channel"    | "CHANNEL LOW_MHZ HIGH_MHZ"
@@ -28,20 +33,40 @@ pub table Verb   | word: Str        | operands: Str {
 }
 
 pub fn parse(text: Str) -> List<Line> fails BadLine {
-  var lines = List<Line>()
-  for index, line in text.trim_prefix("\u{feff}").lines() {
+  var lines = List<Line>(), open_begin: Int? = none
+  all_lines = text.trim_prefix("\u{feff}").lines()
+  for index, line in all_lines {
     number = index + 1
     (code, comment) = line.cut('#')
     if has_second_line(comment else "") { fail BadLine { number, problem: :line_end_in_comment } }
 
     words = unicode.words(code).list()
-    if words.is_empty() { continue }
+    match words {
+      [] => {}
+      ["begin"] => {
+        check_ended(open_begin)
+        open_begin = number
+      }
+      ["end"] => if open_begin.take() is none { fail BadLine { number, problem: :missing_begin } }
+      ["begin" | "end", ..] => fail BadLine { number, problem: :words_after_marker }
+      else => {
+        change = parse_change(words[0], words[1..]) catch problem {
+          // A cut can leave half of a line, and then it's the cut that has to be reported.
+          if number == all_lines.size { check_ended(open_begin) }
+          fail BadLine { number, problem }
+        }
 
-    change = parse_change(words[0], words[1..]) catch problem { fail BadLine { number, problem } }
-    lines.push(Line { number, change })
+        lines.push(Line { number, change })
+      }
+    }
   }
 
+  check_ended(open_begin)
   lines
+}
+
+fn check_ended(open_begin: Int?) fails BadLine {
+  if open_begin is some(number) { fail BadLine { number, problem: :missing_end } }
 }
 
 // An editor may show any of these as a line's end, and the changes after it mustn't be skipped.
@@ -83,7 +108,9 @@ fn channel_pair(low_word: Str, high_word: Str) -> ChannelPair fails Problem {
   ChannelPair { low, high }
 }
 
-pub fn Problem.message(self) -> Text {
+pub fn BadLine.message(self) -> Text { "line {@number}: {@problem.message()}" }
+
+fn Problem.message(self) -> Text {
   match self {
     :unknown_verb => "a change begins with one of {Verb.all.map(verb => verb.word).join(", ")}"
     :wrong_operands(verb) => "expected {verb.word} {verb.operands}"
@@ -93,6 +120,9 @@ pub fn Problem.message(self) -> Text {
     :halves_out_of_order => "the low half has to be below the high half"
     :line_end_in_comment =>
       "a line has to end with LF or CR LF, and not with CR alone or another separator"
+    :missing_end => "this begin has no end, so the text may be cut short"
+    :missing_begin => "this end has no begin"
+    :words_after_marker => "only a comment can follow begin or end on its line"
   }
 }
 
@@ -111,7 +141,7 @@ pub spec fn is_written_as(frequency: Megahertz, text: [u8]) -> Bool {
 
 // Returns an amendment that builds the network from nothing, with each kind sorted by name.
 pub fn network_text(network: Network) -> Text {
-  var text = ""
+  var text = "begin\n"
   for channel in network.band_plan.keys().sorted() {
     pair = network.band_plan[channel]
     text.add("add-channel {channel} {frequency_text(pair.low)} {frequency_text(pair.high)}\n")
@@ -126,5 +156,6 @@ pub fn network_text(network: Network) -> Text {
     text.add("add-hop {hop_name} {hop.first} {hop.second} {hop.channel}\n")
   }
 
+  text.add("end\n")
   text
 }

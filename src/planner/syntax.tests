@@ -66,6 +66,30 @@ test "a bad line is reported with its number" {
   expect parse("flip a\u{1b} low") fails BadLine { number: 1, problem: :bad_name }
 }
 
+test "begin and end may be anywhere, and change nothing" {
+  expect parse("flip a low\n begin # one\r\nflip begin low\nend# one\nbegin\nend\nflip end low")
+      .map(line => line.number)
+    == [1, 3, 7]
+}
+
+test "each begin needs an end, and each end a begin" {
+  expect parse(
+    "#\nbegin\n{each("", "flip a low\n", "flip a", "en", "# end", "begin\nend\nend")}"
+  ) fails BadLine { number: 2, problem: :missing_end }
+  expect parse("begin\nend\nbegin") fails BadLine { number: 3, problem: :missing_end }
+  expect parse(each("\n\nend\nbegin", "begin\nend\nend")) fails BadLine {
+    number: 3,
+    problem: :missing_begin,
+  }
+
+  expect parse(each("\nbegin now\nend", "begin\nend now")) fails BadLine {
+    number: 2,
+    problem: :words_after_marker,
+  }
+
+  expect parse("begin\nflip a\nend") fails BadLine { number: 2, problem: :wrong_operands(:flip) }
+}
+
 test "a channel pair is two exact frequencies, the lower first" {
   frequency = each("0", "-1", "x", "1.0000001", "99999999999999999999")
   expect parse("add-channel c {frequency} 9") fails BadLine { problem: :bad_frequency, .. }
