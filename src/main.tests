@@ -390,8 +390,22 @@ test "damage to an accepted amendment is reported, even if it's the last" with s
     log[at] = 'Z'
     write_file("net/journal/register.0", log)
 
-    result = run_command("net show")
-    expect result.exit_code == 3 and result.stdout == "" and result.stderr.contains("damaged")
+    expect run_command("net {each("show", "site Hill", "amend chain")}") == failure(
+      3,
+      "the register is damaged: a record in net/journal can't be read, so keep the files and restore a backup",
+    )
+  })
+}
+
+fn all_files() -> Map<Text, List<u8>> { main_host().edit_disk(disk => disk.files) }
+
+test "a journal that has neither of its files is reported, and nothing is created" with scenarios {
+  file = each("net/journal/last-revision", "net/journal/diary.txt")
+  scenarios.run(main, autostart: false, files: [(file, "7\n")], () => {
+    before = all_files()
+    expect run_command("net {each("show", "site Hill", "amend", "amend --dry-run")}", input: chain)
+      == failure(3, "the register is damaged: its journal's files are missing")
+    expect all_files() == before
   })
 }
 
