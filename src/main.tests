@@ -464,7 +464,7 @@ test "a register from before there were receipts opens, and is given one" with s
 }
 
 // What an unfinished copy or a bad disk may do to a file.
-type Damage = intact | removed | cut_in_half | end_cut | end_zeroed | byte_inverted
+type Damage = intact | removed | emptied | cut_in_half | end_cut | end_zeroed | byte_inverted
 
 fn damage_file(path: Str, damage: Damage) {
   var bytes = read_file_bytes(path) else panic("it was listed")
@@ -473,6 +473,7 @@ fn damage_file(path: Str, damage: Damage) {
   match damage {
     :intact => return
     :removed => return remove_file(path)
+    :emptied => bytes.clear()
     :cut_in_half => bytes.truncate(used / 2)
     :end_cut => bytes.truncate(near_end)
     :end_zeroed => for at in near_end..used { bytes[at] = 0 }
@@ -498,6 +499,9 @@ test "whatever happens to its files, a register is the last accepted one or is r
       if damage != :intact { is_damaged = true }
     }
 
+    damaged_files = all_files()
+    has_lost_log = log_files().all(file => file.is_empty())
+
     // The first run may repair the files, and that mustn't hide the loss from the second.
     for _ in 0..2 {
       result = run_command("net show")
@@ -505,8 +509,12 @@ test "whatever happens to its files, a register is the last accepted one or is r
         expect result.stdout == accepted
       } else {
         expect is_damaged and result.exit_code == 3
-        expect result.stdout == "" and result.stderr.contains("damaged")
+        expect result.stdout == "" and result.stderr.contains("hopreg: the register is damaged: ")
       }
+
+      // A planner doesn't have the toolchain, and only init may begin a log.
+      expect not result.stderr.contains("stet") and not result.stderr.contains("created")
+      if has_lost_log { expect all_files() == damaged_files }
     }
   })
 }
