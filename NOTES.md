@@ -32,4 +32,5 @@
 - `init` builds the register in FOLDER/journal.new, and refuses if one that has been amended is already there.
 - A command waits for any other that's using the register.
 - If the journal ends before the revision in journal/last-revision, or that file is missing or garbled, the register is refused until the owner restores it or writes there the revision to go on from. A register from before that file existed is given one when it's opened, and needs it from its next checkpoint on.
+- If FOLDER/journal has neither register.0 nor register.1, or they're empty, `show`, `site` and `amend` exit with 3 and create nothing. For a damaged record, they say to keep the files and restore a backup.
 - On a full or read-only disk, `show` and `site` still answer. If they couldn't settle the journal, the answer begins with a warning that the last amendment may be unconfirmed.

@@ -82,7 +82,7 @@ The lines `begin` and `end` change nothing, and may be anywhere. But a `begin` n
 - That a loop passes each site once, that the flips which a rejection suggests mend its hop, and which line is blamed for undoing a flip.
 - That commands end without a panic. Indexes and arithmetic that aren't proved safe are checked at run time.
 
-A register won't open if a record is damaged, or if its journal has lost its end, as in an unfinished copy. It tells that from FOLDER/journal/last-revision, which has the last revision that anyone was told of. So if that file is put back to an older copy along with the journal, it looks like the earlier revision.
+A register won't open if its journal's files are missing, if a record is damaged, or if its journal has lost its end, as in an unfinished copy. It tells that from FOLDER/journal/last-revision, which has the last revision that anyone was told of. So if that file is put back to an older copy along with the journal, it looks like the earlier revision.
 
 Each command loads the whole register. With 100,000 hops that takes up to about 0.3 s and 150 MB, and with a million about 3 s and 1.3 GB.
 

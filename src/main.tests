@@ -397,15 +397,19 @@ test "damage to an accepted amendment is reported, even if it's the last" with s
   })
 }
 
-fn all_files() -> Map<Text, List<u8>> { main_host().edit_disk(disk => disk.files) }
+fn files_in_net() -> Map<Text, List<u8>> {
+  var files = main_host().edit_disk(disk => disk.files)
+  files.retain((path, _) => path.starts_with("net/"))
+  files
+}
 
 test "a journal that has neither of its files is reported, and nothing is created" with scenarios {
   file = each("net/journal/last-revision", "net/journal/diary.txt")
   scenarios.run(main, autostart: false, files: [(file, "7\n")], () => {
-    before = all_files()
+    before = files_in_net()
     expect run_command("net {each("show", "site Hill", "amend", "amend --dry-run")}", input: chain)
       == failure(3, "the register is damaged: its journal's files are missing")
-    expect all_files() == before
+    expect files_in_net() == before
   })
 }
 
@@ -492,14 +496,13 @@ test "whatever happens to its files, a register is the last accepted one or is r
     accepted = shown()
 
     var is_damaged = false
-    for path in main_host().edit_disk(disk => disk.files.keys()).sorted() {
-      if not path.contains("net/") { continue }
+    for path in files_in_net().keys().sorted() {
       damage = each(Damage.all)
       damage_file(path, damage)
       if damage != :intact { is_damaged = true }
     }
 
-    damaged_files = all_files()
+    damaged_files = files_in_net()
     has_lost_log = log_files().all(file => file.is_empty())
 
     // The first run may repair the files, and that mustn't hide the loss from the second.
@@ -514,7 +517,7 @@ test "whatever happens to its files, a register is the last accepted one or is r
 
       // A planner doesn't have the toolchain, and only init may begin a log.
       expect not result.stderr.contains("stet") and not result.stderr.contains("created")
-      if has_lost_log { expect all_files() == damaged_files }
+      if has_lost_log { expect files_in_net() == damaged_files }
     }
   })
 }

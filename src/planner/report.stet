@@ -106,6 +106,8 @@ pub fn store_error(reason: StoreError) -> Text {
     :no_register => "there's no register in that folder. `init` creates one"
     :already_created => "there's already a register in that folder"
     :in_the_way => "there's already a register in that folder's journal.new. Rename it to journal, or move it away"
+    :files_missing => "the register is damaged: its journal's files are missing"
+    :damaged(log_folder) => "the register is damaged: a record in {log_folder} can't be read, so keep the files and restore a backup"
     :emptied => "the register is damaged: its journal is empty"
     :lost_end(found, accepted) => "the register is damaged: its journal ends at revision {found}, but revision {accepted} was accepted\n"
       + way_to_go_on(found)

@@ -26,7 +26,9 @@ pub type StoreError =
   | no_register
   | already_created
   | in_the_way  // Another register is where a new one has to be built.
-  | emptied     // The log has lost all of its records.
+  | files_missing
+  | damaged(log_folder: Path)  // A record can't be read, or is out of place.
+  | emptied                    // The log has lost all of its records.
   | lost_end(found: Int, accepted: Int)
   | no_receipt(found: Int)  // The log may have lost its end too.
   | breaks_rules            // The files were read, but what they hold fails the check.
@@ -81,6 +83,7 @@ pub fn open(folder: Path) -> Journal fails StoreError {
   }
 
   if not has_register(folder) { fail StoreError.no_register }
+  check_log_exists(folder)
 
   turn = wait_for_turn(folder)
   io.sync(folder) catch e { fail StoreError.not_opened(e.error()) }
@@ -230,7 +233,7 @@ fn read_unsettled(folder: Path) -> Reading fails StoreError {
   last_told = read_receipt(folder)
   var state: Snapshot? = none
   wal.read(log_folder(folder), log_name, record => records.replay(edit state, record)) catch e {
-    fail StoreError.not_opened(e)
+    fail replay_failure(log_folder(folder), e)
   }
 
   prove is_replayed_so_far(state)
@@ -242,6 +245,21 @@ fn log_folder(folder: Path) -> Path { "{folder}/journal" }
 
 fn has_register(folder: Path) -> Bool fails StoreError {
   io.exists(log_folder(folder)) catch e { fail StoreError.not_opened(e.error()) }
+}
+
+// The library would begin a new log in place of files that are missing or empty.
+fn check_log_exists(folder: Path) fails StoreError {
+  files = [0, 1].filter_map(number => io.stat("{log_folder(folder)}/{log_name}.{number}")) catch e {
+    fail StoreError.not_opened(e.error())
+  }
+
+  if files.is_empty() { fail StoreError.files_missing }
+  if files.all(file => file.size == 0) { fail StoreError.emptied }
+}
+
+// The library's own words for damage point to its documentation, which planners don't have.
+fn replay_failure(path: Path, take reason: error.Error) -> StoreError {
+  if reason.cause is :damaged { :damaged(path) } else { :not_opened(reason) }
 }
 
 fn read_receipt(folder: Path) -> Receipt fails StoreError {
@@ -281,7 +299,7 @@ fn open_log(path: Path, edit state: Snapshot?) -> wal.BlockingLog fails StoreErr
     log_name,
     record => records.replay(edit state, record),
   ) catch e {
-    fail StoreError.not_opened(e)
+    fail replay_failure(path, e)
   }
 
   if not log.repair() { fail StoreError.unsettled }

@@ -34,6 +34,12 @@ test "creating a register doesn't adopt or replace another that's in journal.new
   expect saved() == Snapshot { revision: 1, network: sample("a", "b", "ab") }
 }
 
+test "creating a register reports a damaged one that's in journal.new" {
+  io.make_folders("net/journal.new")
+  io.save("net/journal.new/register.0", "nonsense\n")
+  expect create("net") fails :damaged(_)
+}
+
 test "what was accepted survives a power cut" {
   create("net")
   save(sample("a", "b", "ab"))
@@ -84,10 +90,10 @@ test "a record that's out of place is never skipped, even on a read-only disk" {
     journal.log.append(records.amendment_record(3, Network {}, sample("b", "", "")))
   }
 
-  expect open("net") fails :not_opened(_)
-  expect read("net") fails :not_opened(_)
+  expect open("net") fails :damaged(_)
+  expect read("net") fails :damaged(_)
   deny_next_open()
-  expect read("net") fails :not_opened(_)
+  expect read("net") fails :damaged(_)
 }
 
 test "a log that has no records isn't an empty register" {
