@@ -322,6 +322,22 @@ test "a lost answer isn't reported as a rejection" with scenarios {
   })
 }
 
+test "a survey is refused a clash, an undone flip and a cut, and then backed up" with scenarios {
+  scenarios.run(main, autostart: false, () => {
+    expect run_command("net init").exit_code == 0
+    expect amend("begin # first survey\n{overlapping}end\n").stdout == "accepted as revision 1\n"
+    expect amend("add-hop h3 Hill Tower c2\n").exit_code == 1
+    expect run_command("net amend --dry-run", input: "flip Hill low\nflip Mill low\n").exit_code
+      == 1
+    expect amend("flip Hill low\nflip Mill low\nflip Mill high\nadd-hop h3 Hill Mill c1\n").stdout
+      == "accepted as revision 2\nHill flips to low\nMill flips to high\n"
+    expect amend("# new spur\nbegin\nadd-site Quay low\nadd-hop h4 Mill Quay c1")
+      == failure(2, "line 2: this begin has no end, so the text may be cut short")
+    flipped = overlapping.replace("Hill high", "Hill low").replace("Mill low", "Mill high")
+    expect shown() == listing(2, "{flipped}add-hop h3 Hill Mill c1\n")
+  })
+}
+
 // Crashes, failing disks and planners who work at the same time.
 
 const rework = "add-site Farm high\nadd-hop h3 Tower Farm c1\nflip Tower low\nremove-hop h1"

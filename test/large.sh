@@ -28,5 +28,20 @@ echo 'flip s0 high' | "$PROGRAM" net amend > out
 grep -qx 's777 transmits low in revision 3' out
 [ "$(wc -l < out)" -eq 4 ]
 
+code=0
+printf 'flip s0 low\nflip s100000 high\n' | "$PROGRAM" net amend 2> err || code=$?
+[ "$code" = 1 ]
+grep -q 'line 1 puts s0 low, but line 2 would leave it high' err
+
+code=0
+printf 'add-channel c2 18737.5 19747.5\nmove-channel h99998 c2\n' | "$PROGRAM" net amend 2> err || code=$?
+[ "$code" = 1 ]
+grep -q 's99998 would transmit 18737.5 MHz on hop h99997 and receive it on hop h99998' err
+
+code=0
+sed '$d' plan | "$PROGRAM" net amend 2> err || code=$?
+[ "$code" = 2 ]
+grep -q 'line 1: .* cut short' err
+
 "$PROGRAM" net show | sed 1d | sort > shown
 sort plan | cmp - shown
