@@ -1,10 +1,7 @@
 # Notes
 
 ## Open questions about the spec
-- **What if a new hop joins two sites on the same side, and no loop forces that?** The register could mend it by flipping one of the two networks, but crews may have installed those radios. So it rejects the amendment, and names the flips that would mend it. This is the one high/low rejection that comes with no loop, since there is none.
-- **Does flipping a site flip just that site?** Alone, that could never be accepted for a site with a hop. So a flip also turns over every site that hops tie to it, and the answer lists them all.
-- **Where does the band plan come from?** The spec gives none, so it's part of the register, and amendments add and remove its channel pairs.
-- **Should names that look alike be refused?** They're compared exactly, so Hill with a pasted zero-width space, or an accent that's encoded another way, is a second site once it's added. One mast could then be listed on both sides.
+- **Should the backup of a register that has a clash restore as it is?** It's an amendment like any other, so it's rejected until changes that mend the clash are added to it. If such a register is damaged, crews can't get their old sheets back.
 
 ## Rules that must always hold
 1. No site has radios transmitting on both sides.
@@ -19,13 +16,16 @@
 10. A backup that has lost any of its changes off its end never changes a register.
 
 ## Other rules
-- A name is one word, with no `#` or control characters, and is compared exactly, so Hill and hill differ. Sites, hops and channels each have their own names.
+- A name is one word, with no `#` or control characters, and is compared exactly, so Hill and hill differ, and so do names that only look alike. Sites, hops and channels each have their own names.
 - A line ends with LF or CR LF. A comment that goes on after any other line end (a bare CR, VT, FF, U+0085, U+2028 or U+2029) is bad input, since it could hide changes.
 - A missing `end` is reported at the line of its `begin`, also if the last line is unreadable or stops inside a character, as a cut may leave it. A bad line before the last is reported as itself. A backup that's cut before its `begin` has no changes, so it's an empty amendment or bad input.
+- The band plan is part of the register, and amendments add and remove its channel pairs.
 - A frequency is positive and exact to the hertz, and a pair's low half is below its high half.
 - Hops may share a channel, even at one site, and two sites may have several hops between them. A hop from a site to itself is rejected as a loop of one.
 - Adding a name that exists, or changing one that doesn't, rejects the amendment. So does leaving a hop without its site or its channel.
 - Removing something and adding it again in one amendment replaces it. That's how to change a pair's frequencies under the hops that use it.
+- A hop that would join two sites on the same side, with no loop to force that, is rejected with the flips that would mend it. The register never makes them itself, since crews may have installed those radios.
+- A flip turns over every site that hops tie to the one named, and the answer lists them all.
 - A flip doesn't cross a hop whose ends are on the same side at that point in the amendment, so it mends such a hop whether it comes before or after it.
 - An amendment that leaves the register as it was succeeds, and gets no revision, unless the register has a clash. So a flip that's run again after a crash doesn't undo itself.
 - A rejection gives one reason. A missing site or channel comes first, then a loop, then a conflict that a flip would mend, then an undone flip, and then a frequency clash. Of several undone flips, it gives the first line, and the last flip that turned that site over. Of several clashes, it gives the first site by name, its lowest such frequency, and the first hops by name.

@@ -54,6 +54,8 @@ An amendment has one change on each line, and `#` begins a comment. The changes 
 | `move-channel HOP CHANNEL` | Moves a hop to another channel pair |
 | `flip SITE high`, `flip SITE low` | Puts a site on that side, and turns over every site that hops tie to it |
 
+Names are compared exactly, even if they look alike. Hill with a pasted zero-width space, or a name whose accent is encoded another way, is a different site, so take care not to list one mast twice.
+
 If a hop would join two sites on the same side and no loop forces that, the rejection names the flips that would mend it.
 
 Each site has to end on the side given by the last flip that names it, even if it had that side already, unless a later line removes the site. An amendment in which another flip undoes that is rejected, with both lines.
@@ -84,7 +86,7 @@ The lines `begin` and `end` change nothing, and may be anywhere. But a `begin` n
 
 A register won't open if its journal's files are missing, if a record is damaged, or if its journal has lost its end, as in an unfinished copy. It tells that from FOLDER/journal/last-revision, which has the last revision that anyone was told of. So if that file is put back to an older copy along with the journal, it looks like the earlier revision.
 
-Each command loads the whole register. With 100,000 hops that takes up to about 0.3 s and 150 MB, and with a million about 3 s and 1.3 GB.
+Each command loads the whole register. With 100,000 hops that takes up to about 0.3 s and 150 MB, and with a million about 3 to 4 s and 1.3 GB.
 
 ## The code
 - src/checker has the network's types, the high/low rule and the searches for loops and clashes. It can't reach any file.
