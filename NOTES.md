@@ -27,7 +27,7 @@
 - A hop that would join two sites on the same side, with no loop to force that, is rejected with the flips that would mend it. The register never makes them itself, since crews may have installed those radios.
 - A flip turns over every site that hops tie to the one named, and the answer lists them all.
 - A flip doesn't cross a hop whose ends are on the same side at that point in the amendment, so it mends such a hop whether it comes before or after it.
-- An amendment that leaves the register as it was succeeds, and gets no revision, unless the register has a clash. So a flip that's run again after a crash doesn't undo itself.
+- An amendment that leaves the register as it was succeeds, and gets no revision. So a flip that's run again after a crash doesn't undo itself. It's still rejected for an undone flip, or for a clash that was already there.
 - A rejection gives one reason. A missing site or channel comes first, then a loop, then a conflict that a flip would mend, then an undone flip, and then a frequency clash. Of several undone flips, it gives the first line, and the last flip that turned that site over. Of several clashes, it gives the first site by name, its lowest such frequency, and the first hops by name.
 - `init` builds the register in FOLDER/journal.new, and refuses if one that has been amended is already there.
 - A command waits for any other that's using the register.

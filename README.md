@@ -62,7 +62,7 @@ Each site has to end on the side given by the last flip that names it, even if i
 
 Pairs in the band plan may overlap, but an amendment is rejected if it would leave a *clash*: a site that transmits a frequency on one hop and receives it on another. **Only equal frequencies clash.** The register has no channel widths, so it accepts two that are a hertz apart. A register that an earlier build saved with a clash can still be read, but `amend` only succeeds there if it leaves none. To restore such a register's backup, add the changes that mend it.
 
-The lines `begin` and `end` change nothing, and may be anywhere. But a `begin` needs an `end` before the next `begin` or the end of the text, and an `end` needs an open `begin`, or else it's bad input. So a backup that's cut short is refused. Text with neither line, such as an older backup, has no such protection. To restore a backup, `init` a new folder and give the backup to `amend`.
+The lines `begin` and `end` change nothing, and may be anywhere. But a `begin` needs an `end` before the next `begin` or the end of the text, and an `end` needs an open `begin`, or else it's bad input. So a backup that's cut short can't change a register. Text with neither line, such as an older backup, has no such protection. To restore a backup, `init` a new folder and give the backup to `amend`.
 
 ## What's proved, and what isn't
 **Proved,** of any run that doesn't panic or hang:
@@ -70,7 +70,7 @@ The lines `begin` and `end` change nothing, and may be anywhere. But a `begin` n
 - *Changes.* Each change does what the table above says and nothing else, in order. It's only refused if it adds a name that exists, or changes one that doesn't.
 - *Flips.* A flip turns over exactly the sites that are tied to the one named, by hops whose ends are on opposite sides. It never breaks a network that keeps the rules. A site keeps its side unless the amendment removes it, or old or new hops lead to it from a site that a flip names. In a saved amendment, each site that was flipped by name and not then removed is on the side last asked for. The first flip that breaks that rule is the one that's found.
 - *Loops.* A loop that the check reports is a closed one, made of an odd number of the proposed hops, and no choice of sides can mend it. The check only reports a conflict without a loop if the network has no such loop, and only reports a missing site or channel if a hop lacks it.
-- *Clashes.* No revision is saved in which a site transmits on a frequency that it receives. A clash is found exactly when there is one, and it's the first by site, then frequency, then hops.
+- *Clashes.* No amendment is saved that leaves a site transmitting on a frequency that it receives. A clash is found exactly when there is one, and it's the first by site, then frequency, then hops.
 - *Saving.* Once `amend` has read the changes and opened the register, it succeeds exactly when they can all be made and leave a network that passes, with no undone flip and no clash, unless the store fails. It has then saved that network, unless it's the same as before or this is a dry run. It saves nothing else, and nothing at all for a rejection, bad input or a dry run. No other command can save an amendment.
 - *The journal.* An amendment is one record, and is only reported saved once the log has confirmed that and last-revision has been saved. Replaying the record after the old register gives the new one, and so does the record that's built for a checkpoint, alone. Opening a register starts from nothing, replays records one after another, and returns what the last one left. It fails if that's an earlier revision than the one read from last-revision.
 - *Sheets.* The rows of a site's sheet are its radios in the register that was read, each once, in order of hop. Each has its hop's far site and channel, and its frequencies under the right headings, with no digit rounded or lost.
