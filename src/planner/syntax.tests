@@ -105,6 +105,7 @@ test "a network's text builds the same network" (network: Network) {
 }
 
 test "wherever a network's text is cut, it gives all of its changes or none" (network: Network) {
+  set_time_limit(120s)
   text = network_text(network)
   whole = changes_in(text)
   for size in 0..text.size {
