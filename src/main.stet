@@ -1,6 +1,7 @@
 // hopreg: a durable register of microwave hops. This file only reads the command line.
 import cli
 import planner/command
+import planner/numeral { Numeral }
 import store/journal
 
 // Only `amend` saves a revision, so its claims cover every one.
@@ -16,17 +17,19 @@ type Action =
   | site(name: Text)               // print the settings of a site's radios, for a field crew
 
 data Amend {
-  dry_run: Bool,  // check it and list the sites that would flip, but don't save it
+  dry_run: Bool,    // check it and list the sites that would flip, but don't save it
+  after: Numeral?,  // reject it unless N is the latest revision
 }
 
 Options is cli.Cli { folder as "FOLDER", action as "COMMAND" }
+Amend is cli.Cli { after as "--after N" }
 
 fn main() -> u8 {
   options = cli.read<Options>("hopreg") catch e { return cli.report(e) }
   folder = options.folder.path()
   command.finish(() => match options.action {
     :init => command.init(folder)
-    :amend(file, amend) => command.amend(folder, file?.path(), amend.dry_run)
+    :amend(file, amend) => command.amend(folder, file?.path(), amend.dry_run, amend.after)
     :show => command.show(folder)
     :site(name) => command.site(folder, name)
   })

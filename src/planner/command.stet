@@ -11,6 +11,7 @@ import checker/register { Register, check, is_sound }
 import store/journal { StoreError }
 import ./amendment { Change, Outcome, find_undone_flip }
 import ./meaning { is_amended, keeps_flips }
+import ./numeral { Numeral }
 import ./report
 import ./syntax { Line }
 
@@ -28,7 +29,7 @@ pub fn init(folder: Path) -> Text {
   "created an empty register\n"
 }
 
-pub fn amend(folder: Path, file: Path?, is_dry_run: Bool) -> Text {
+pub fn amend(folder: Path, file: Path?, is_dry_run: Bool, planned_after: Numeral?) -> Text {
   // The amendment is read from the file, and the register from the folder, once each.
   claim before read_amendment(from) { from == file and not read_amendment called }
   claim before journal.open(from) { from == folder and not journal.open called }
@@ -48,11 +49,16 @@ pub fn amend(folder: Path, file: Path?, is_dry_run: Bool) -> Text {
     any read_amendment(_) returned lines { keeps_flips(changes_of(lines), next.network) }
   }
 
-  // It succeeds for every sound amendment, unless the store fails. It has then saved the amendment,
-  // unless that changes nothing or this is a dry run.
+  // With `--after N`, it's only saved on top of revision N, and so as revision N + 1.
+  claim before journal.Journal.accept(into, _) { is_up_to_date(planned_after, into.revision) }
+
+  // It succeeds for every sound amendment that isn't out of date, unless the store fails. It has
+  // then saved the amendment, unless that changes nothing or this is a dry run.
   claim succeeds
     == (any read_amendment(_) returned lines {
-      any journal.open(_) returned opened { is_acceptable(opened.register, lines) }
+      any journal.open(_) returned opened {
+        is_up_to_date(planned_after, opened.revision) and is_acceptable(opened.register, lines)
+      }
     } and journal.Journal.accept never failed)
 
   claim if fails { read_amendment failed _ or journal.open called }
@@ -73,6 +79,10 @@ pub fn amend(folder: Path, file: Path?, is_dry_run: Bool) -> Text {
 
   lines = read_amendment(file)
   var saved = journal.open(folder)
+  if planned_after is some(planned) and numeral.value(planned) != saved.revision {
+    fail rejection(report.out_of_date(planned, saved.revision))
+  }
+
   next = propose(saved.register, lines)
   if next.network == saved.register.network {
     return "nothing to change in revision {saved.revision}\n"
@@ -156,6 +166,10 @@ fn propose(current: Register, lines: [Line]) -> Register fails Failure {
 
   if find_clash(next) is some(clash) { fail rejection(report.clash(clash)) }
   next
+}
+
+spec fn is_up_to_date(planned_after: Numeral?, latest: Int) -> Bool {
+  if planned_after is some(planned) { value_of_digits(planned, 10) == latest }
 }
 
 // All of the changes can be made, and they leave a network that keeps the rules.

@@ -8,6 +8,7 @@ import checker/radios { Radio }
 import checker/register { Violation }
 import store/journal { Reading, StoreError }
 import ./amendment { Mistake }
+import ./numeral { Numeral }
 import ./syntax { frequency_text, is_written_as }
 
 // A line for each site that changes side, since its radios will have to be retuned.
@@ -60,6 +61,10 @@ spec fn is_row_for(row: [Text], radio: Radio) -> Bool {
     and channel == radio.channel
     and is_written_as(radio.transmits, transmits)
     and is_written_as(radio.receives, receives)
+}
+
+pub fn out_of_date(planned_after: Numeral, latest: Int) -> Text {
+  "it was planned after revision {numeral.text(planned_after)}, but the register is at revision {latest}"
 }
 
 pub fn mistake(reason: Mistake) -> Text {
