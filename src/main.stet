@@ -18,6 +18,7 @@ type Action =
 
 data Amend {
   dry_run: Bool,    // check it and list the sites that would flip, but don't save it
+  work: Bool,       // also list the crews' work for it
   after: Numeral?,  // reject it unless N is the latest revision
 }
 
@@ -29,7 +30,8 @@ fn main() -> u8 {
   folder = options.folder.path()
   command.finish(() => match options.action {
     :init => command.init(folder)
-    :amend(file, amend) => command.amend(folder, file?.path(), amend.dry_run, amend.after)
+    :amend(file, amend) =>
+      command.amend(folder, file?.path(), amend.dry_run, amend.work, amend.after)
     :show => command.show(folder)
     :site(name) => command.site(folder, name)
   })

@@ -381,6 +381,60 @@ test "bad input comes before the wrong --after" with scenarios {
   })
 }
 
+const no_work = "0 to remove, 0 to retune, 0 to install\n"
+
+test "--work follows each successful answer with the amendment's work" with scenarios {
+  with_chain(() => {
+    text = "flip Hill low\nremove-hop h2\nadd-site Quay low\nadd-hop h2 Mill Quay c2"
+    rest = """
+      Hill flips to low
+      Mill flips to high
+      Tower flips to low
+      2 to remove, 2 to retune, 2 to install
+      site   job      hop  far site  channel  transmit MHz  receive MHz
+      Hill   retune   h1   Mill      c1       17727.5       18737.5
+      Mill   remove   h2   Tower     c2       17755         18765
+      Mill   retune   h1   Hill      c1       18737.5       17727.5
+      Mill   install  h2   Quay      c2       18765         17755
+      Quay   install  h2   Mill      c2       17755         18765
+      Tower  remove   h2   Mill      c2       18765         17755
+
+      """
+    expect run_command("net amend --work --dry-run", input: text).stdout
+      == "would be accepted after revision 1\n{rest}"
+    expect run_command("net amend --work", input: text).stdout == "accepted as revision 2\n{rest}"
+    expect run_command("net amend --work").stdout == "nothing to change in revision 2\n{no_work}"
+    expect run_command("net amend --work", input: "remove-hop h9")
+      == failure(1, "rejected: line 1: there's no hop h9")
+  })
+}
+
+test "a change that leaves every radio's frequencies alone is no work" with scenarios {
+  with_chain(() => {
+    text = each(
+      "add-channel d1 17727.50 18737.5\nmove-channel h1 d1",
+      "remove-hop h1\nadd-hop h1 Mill Hill c1",
+      "add-site Farm low",
+    )
+    expect run_command("net amend --work", input: text).stdout
+      == "accepted as revision 2\n{no_work}"
+  })
+}
+
+test "changing one half of a pair retunes both ends of its hops" with scenarios {
+  with_chain(() => {
+    text = "remove-channel c1\nadd-channel c1 17727.5 18737.500001"
+    expect run_command("net amend --work", input: text).stdout == """
+      accepted as revision 2
+      0 to remove, 2 to retune, 0 to install
+      site  job     hop  far site  channel  transmit MHz  receive MHz
+      Hill  retune  h1   Mill      c1       18737.500001  17727.5
+      Mill  retune  h1   Hill      c1       17727.5       18737.500001
+
+      """
+  })
+}
+
 // Crashes, failing disks and planners who work at the same time.
 
 const rework = "add-site Farm high\nadd-hop h3 Tower Farm c1\nflip Tower low\nremove-hop h1"
@@ -654,7 +708,10 @@ fn compare_with_model(history: [List<Step>]) {
       }
 
       tried = run_command("net amend --dry-run", input: text)
+      signed_off = run_command("net amend --dry-run --work --after {revision}", input: text)
       result = amend(text)
+      work_list = if tried.exit_code == 0 { accepted.work_to(proposed) } else { "" }
+      expect signed_off == CommandResult { ..tried, stdout: tried.stdout + work_list }
       if not result.stdout.starts_with("accepted") { expect tried == result }
 
       match proposed.verdict(written) {

@@ -228,6 +228,61 @@ pub fn Model.sheet(self, site: Site, revision: Int) -> Text? {
     + if rows.size == 1 { "It has no radios.\n" } else { lined_up(rows) }
 }
 
+data ModelRadio { channel: Channel, transmit_hertz: Int, receive_hertz: Int }
+
+// Each radio, by its site, its hop and its far site.
+fn Model.radios(self) -> Map<(Site, HopId, Site), ModelRadio> {
+  var radios = Map<(Site, HopId, Site), ModelRadio>()
+  for id, hop in @hops {
+    low = @pairs[hop.channel].low_hertz
+    high = @pairs[hop.channel].high_hertz
+    for (near, far) in [hop.ends, (hop.ends.1, hop.ends.0)] {
+      (transmit_hertz, receive_hertz) = if @is_high[near] { (high, low) } else { (low, high) }
+      radios[(near, id, far)] = ModelRadio { channel: hop.channel, transmit_hertz, receive_hertz }
+    }
+  }
+
+  radios
+}
+
+// The counts and the table of the work at these sites that leads to the other model.
+pub fn Model.work_to(self, other: Model, sites: [Site] = [0, 1, 2, 3, 4, 5]) -> Text {
+  from = @radios()
+  to = other.radios()
+  var rows: List<List<Text>> = [
+    ["site", "job", "hop", "far site", "channel", "transmit MHz", "receive MHz"],
+  ]
+  for site in sites {
+    for job in ["remove", "retune", "install"] {
+      settings = if job == "remove" { from } else { to }
+      for key in settings.keys().sorted() {
+        if key.0 != site or job_for(from.get(key), to.get(key)) != job { continue }
+        radio = settings[key]
+        rows.push([
+          "s{site}",
+          job,
+          "h{key.1}",
+          "s{key.2}",
+          "c{radio.channel}",
+          megahertz(radio.transmit_hertz),
+          megahertz(radio.receive_hertz),
+        ])
+      }
+    }
+  }
+
+  "{rows.count(row => row[1] == "remove")} to remove, "
+    + "{rows.count(row => row[1] == "retune")} to retune, "
+    + "{rows.count(row => row[1] == "install")} to install\n"
+    + if rows.size == 1 { "" } else { lined_up(rows) }
+}
+
+fn job_for(from: ModelRadio?, to: ModelRadio?) -> Str {
+  before = from else return "install"
+  after = to else return "remove"
+  if ModelRadio { ..before, channel: after.channel } == after { "nothing" } else { "retune" }
+}
+
 fn lined_up(rows: [List<Text>]) -> Text {
   var text = ""
   for row in rows {

@@ -8,6 +8,7 @@ import checker/clashes { find_clash, has_no_clash }
 import checker/network { Name }
 import checker/radios { radios_at }
 import checker/register { Register, check, is_sound }
+import checker/work { work_between }
 import store/journal { StoreError }
 import ./amendment { Change, Outcome, find_undone_flip }
 import ./meaning { is_amended, keeps_flips }
@@ -29,7 +30,13 @@ pub fn init(folder: Path) -> Text {
   "created an empty register\n"
 }
 
-pub fn amend(folder: Path, file: Path?, is_dry_run: Bool, planned_after: Numeral?) -> Text {
+pub fn amend(
+  folder: Path,
+  file: Path?,
+  is_dry_run: Bool,
+  lists_work: Bool,
+  planned_after: Numeral?,
+) -> Text {
   // The amendment is read from the file, and the register from the folder, once each.
   claim before read_amendment(from) { from == file and not read_amendment called }
   claim before journal.open(from) { from == folder and not journal.open called }
@@ -84,17 +91,18 @@ pub fn amend(folder: Path, file: Path?, is_dry_run: Bool, planned_after: Numeral
   }
 
   next = propose(saved.register, lines)
+  work_list = if lists_work { report.work_list(work_between(saved.register, next)) } else { "" }
   if next.network == saved.register.network {
-    return "nothing to change in revision {saved.revision}\n"
+    return "nothing to change in revision {saved.revision}\n{work_list}"
   }
 
   flips = report.flips(saved.register.network, next.network)
   if is_dry_run {
-    return "would be accepted after revision {saved.revision}\n{flips}"
+    return "would be accepted after revision {saved.revision}\n{flips}{work_list}"
   }
 
   saved.accept(next)
-  "accepted as revision {saved.revision}\n{flips}"
+  "accepted as revision {saved.revision}\n{flips}{work_list}"
 }
 
 pub fn show(folder: Path) -> Text {

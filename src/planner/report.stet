@@ -6,6 +6,7 @@ import checker/loops { Leg }
 import checker/network { Name, Network, Side }
 import checker/radios { Radio }
 import checker/register { Violation }
+import checker/work { Job, Task }
 import store/journal { Reading, StoreError }
 import ./amendment { Mistake }
 import ./numeral { Numeral }
@@ -61,6 +62,33 @@ spec fn is_row_for(row: [Text], radio: Radio) -> Bool {
     and channel == radio.channel
     and is_written_as(radio.transmits, transmits)
     and is_written_as(radio.receives, receives)
+}
+
+// The number of each job, and then a row for each task.
+pub fn work_list(tasks: [Task]) -> Text {
+  counts = Job.all.map(job => "{tasks.count(task => task.job == job)} to {job.name}").join(", ")
+  "{counts}\n{work_table(tasks)}"
+}
+
+fn work_table(tasks: [Task]) -> Text {
+  if tasks.is_empty() { return "" }
+
+  var rows: List<List<Text>> = [
+    ["site", "job", "hop", "far site", "channel", "transmit MHz", "receive MHz"],
+  ]
+  for task in tasks {
+    rows.push([
+      task.site,
+      task.job.name,
+      task.radio.hop,
+      task.radio.far_site,
+      task.radio.channel,
+      frequency_text(task.radio.transmits),
+      frequency_text(task.radio.receives),
+    ])
+  }
+
+  unicode.format_table(rows, [])
 }
 
 pub fn out_of_date(planned_after: Numeral, latest: Int) -> Text {
