@@ -610,6 +610,7 @@ test "whatever happens to its files, a register is the last accepted one or is r
 
     var is_damaged = false
     for path in files_in_net().keys().sorted() {
+      if path.contains("/history/") { continue }  // The next test has those.
       damage = each(Damage.all)
       damage_file(path, damage)
       if damage != :intact { is_damaged = true }
@@ -632,6 +633,22 @@ test "whatever happens to its files, a register is the last accepted one or is r
       expect not result.stderr.contains("stet") and not result.stderr.contains("created")
       if has_lost_log { expect files_in_net() == damaged_files }
     }
+  })
+}
+
+test "whatever happens to its history, the latest revision is read and amended" with scenarios {
+  with_chain(() => {
+    for text in ["flip Hill low", large_rework(), "add-site New low"] {
+      expect amend(text).exit_code == 0
+    }
+
+    accepted = shown()
+    for revision in 1..=3 {
+      damage_file("net/journal/history/{revision}", each(Damage.all))
+    }
+
+    expect shown() == accepted
+    expect amend("remove-site New").stdout == "accepted as revision 5\n"
   })
 }
 

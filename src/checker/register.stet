@@ -8,6 +8,8 @@ import ./network { Name, Network, Side }
 pub type Register { pub readonly network: Network }
   claim is_sound(@network)
 
+pub fn Register.into_network(take self) -> Network { take @network }
+
 // Every hop uses a pair from the band plan, and joins a high site to a low one.
 pub spec fn is_sound(network: Network) -> Bool {
   every _, hop in network.hops {

@@ -146,6 +146,7 @@ pub fn store_error(reason: StoreError) -> Text {
       + way_to_go_on(found)
     :no_receipt(found) => "the register is damaged: journal/last-revision is missing or garbled, so amendments after revision {found} may have been lost\n"
       + way_to_go_on(found)
+    :history_lost(revision) => "the register's history is damaged: journal/history/{revision} is missing or isn't the file that was saved, so revision {revision} and earlier ones can't be read"
     :breaks_rules => "the saved register breaks the rules, so it can't be used"
     :unsettled => "the register can't recover from a crash until its disk can be written"
     :not_opened(e) => "the register can't be opened: {e.operator_message()}"

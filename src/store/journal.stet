@@ -1,6 +1,7 @@
 pub module
 
-// Keeps the register in a folder, as a write-ahead log of the records in ./records.
+// Keeps the register in a folder, as a write-ahead log of the records in ./records. Past
+// revisions are worked out from the latest, with the undo records in ./history.
 
 import error
 import io
@@ -9,8 +10,11 @@ import checker/clashes { has_no_clash }
 import checker/network { Network }
 import checker/register { Register, check, is_sound }
 import server/wal
+import ./history
 import ./receipt { Receipt }
 import ./records { Snapshot }
+
+pub type History = records.History
 
 // These two are the only ways to write a record, so their claims cover the whole log.
 claim never uses wal.BlockingLog.append except [start_log, Journal.accept]
@@ -30,9 +34,10 @@ pub type StoreError =
   | damaged(log_folder: Path)  // A record can't be read, or is out of place.
   | emptied                    // The log has lost all of its records.
   | lost_end(found: Int, accepted: Int)
-  | no_receipt(found: Int)  // The log may have lost its end too.
-  | breaks_rules            // The files were read, but what they hold fails the check.
-  | unsettled               // A crash has to be recovered from, and the disk won't allow it.
+  | no_receipt(found: Int)       // The log may have lost its end too.
+  | history_lost(revision: Int)  // The undo record that leads to it is missing or damaged.
+  | breaks_rules                 // The files were read, but what they hold fails the check.
+  | unsettled                    // A crash has to be recovered from, and the disk won't allow it.
   | not_opened(error.Error)
   | not_saved(error.Error)
   | maybe_saved(error.Error)
@@ -46,11 +51,15 @@ pub unique type Journal {
   turn: io.Lock,
   pub readonly revision: Int,
   pub readonly register: Register,
+  history: History?,
 }
 
 // `is_settled` is false if the disk couldn't be written. The last amendment may then be one whose
 // run crashed, which a power cut could still take back.
-pub data Reading { revision: Int, register: Register, is_settled: Bool }
+pub data Reading { revision: Int, register: Register, history: History?, is_settled: Bool }
+
+// The first of the revisions that have been kept without a gap. Revision 0 needs no keeping.
+pub fn Reading.earliest(self) -> Int { @history?.earliest else @revision }
 
 // Makes an empty register, and its folder if that's missing.
 pub fn create(folder: Path) fails StoreError {
@@ -91,12 +100,12 @@ pub fn open(folder: Path) -> Journal fails StoreError {
   var state: Snapshot? = none
   log = open_log(log_folder(folder), edit state)
   prove is_replayed_so_far(state)
-  (revision, register) = checked(state, last_told)
+  (revision, register, kept) = checked(state, last_told)
   if last_told != :revision(revision) {
     receipt.save(log_folder(folder), revision) catch e { fail StoreError.not_opened(e.error()) }
   }
 
-  Journal { folder, log, turn, revision, register }
+  Journal { folder, log, turn, revision, register, history: kept }
 }
 
 // Reads the register as `open` does, but also from a disk that's full or read-only, since crews
@@ -111,7 +120,42 @@ pub fn read(folder: Path) -> Reading fails StoreError {
     return read_unsettled(folder)
   }
 
-  Reading { revision: opened.revision, register: opened.register, is_settled: true }
+  Reading {
+    revision: opened.revision,
+    register: opened.register,
+    history: opened.history,
+    is_settled: true,
+  }
+}
+
+// Returns the reading as it was at a revision that's been kept. It writes nothing, and needs no
+// turn, since later amendments leave the undo records of earlier ones alone.
+pub fn rewind(folder: Path, take reading: Reading, revision: Int) -> Reading fails StoreError {
+  require revision == 0 or reading.earliest() <= revision <= reading.revision
+
+  if revision == reading.revision { return reading }
+
+  Reading { revision: latest, register, history: kept, is_settled } = take reading
+  var snapshot = if revision == 0 {
+    Snapshot { revision, network: Network {} }
+  } else {
+    Snapshot { revision: latest, network: register.into_network(), history: kept }
+  }
+
+  while snapshot.revision > revision { step_back(folder, edit snapshot) }
+
+  past = check(take snapshot.network) catch _ { fail StoreError.breaks_rules }
+  Reading { revision, register: past, history: snapshot.history, is_settled }
+}
+
+fn step_back(folder: Path, edit snapshot: Snapshot) fails StoreError {
+  previous = snapshot.revision - 1
+  found = history.read(log_folder(folder), previous) catch e {
+    fail StoreError.not_opened(e.error())
+  }
+
+  record = found else fail StoreError.history_lost(previous)
+  if not records.undo(edit snapshot, record) { fail StoreError.history_lost(previous) }
 }
 
 // Saves the register as the next revision, and returns once that's on disk.
@@ -131,9 +175,10 @@ pub fn Journal.accept(edit self, take next: Register) fails StoreError {
     @revision == old @revision and identical(@register, old @register)
   }
 
-  // It only says that nothing was saved if the log has said so.
+  // It only says that nothing was saved if the log wasn't given the record, or has said so.
   claim if fails StoreError.not_saved(_) {
-    any wal.BlockingLog.append(_, _) failed e { e.had_no_effect() }
+    wal.BlockingLog.append never called
+      or any wal.BlockingLog.append(_, _) failed e { e.had_no_effect() }
   }
 
   claim if fails {
@@ -162,9 +207,11 @@ pub fn Journal.accept(edit self, take next: Register) fails StoreError {
   }
 
   revision = @revision + 1
-  append(edit @log, records.amendment_record(revision, @register.network, next.network))
+  kept = @save_undo_record(next)
+  append(edit @log, records.amendment_record(revision, @register.network, next.network, kept))
   @revision = revision
   @register = next
+  @history = kept
   receipt.save(log_folder(@folder), revision) catch e { fail StoreError.maybe_saved(e.error()) }
   @log.checkpoint_if_due(put => {
     claim put_in_checkpoint.calls.size == 1
@@ -173,8 +220,22 @@ pub fn Journal.accept(edit self, take next: Register) fails StoreError {
       revision,
       network: @register.network,
       has_receipt: true,
+      history: kept,
     }))
   })
+}
+
+// Saves the way back from `next` to the latest revision, and returns the history that `next` will
+// have. This has to be on disk before the log has a record that depends on it.
+fn Journal.save_undo_record(self, next: Register) -> History? fails StoreError {
+  if @revision == 0 { return none }  // That's always the empty register.
+
+  record = records.amendment_record(@revision, next.network, @register.network, @history)
+  history.save(log_folder(@folder), @revision, record) catch e {
+    fail StoreError.not_saved(e.error())
+  }
+
+  records.extended(@history, @revision, record)
 }
 
 // A claim can't name a callback's calls, so always call `put` through this.
@@ -237,8 +298,8 @@ fn read_unsettled(folder: Path) -> Reading fails StoreError {
   }
 
   prove is_replayed_so_far(state)
-  (revision, register) = checked(state, last_told)
-  Reading { revision, register, is_settled: false }
+  (revision, register, kept) = checked(state, last_told)
+  Reading { revision, register, history: kept, is_settled: false }
 }
 
 fn log_folder(folder: Path) -> Path { "{folder}/journal" }
@@ -314,7 +375,8 @@ fn append(edit log: wal.BlockingLog, record: [u8]) fails StoreError {
   }
 }
 
-fn checked(take state: Snapshot?, last_told: Receipt) -> (Int, Register) fails StoreError {
+fn checked(take state: Snapshot?, last_told: Receipt) -> (Int, Register, History?)
+    fails StoreError {
   claim succeeds
     == (old state is some(snapshot)
       and is_sound(snapshot.network)
@@ -323,9 +385,11 @@ fn checked(take state: Snapshot?, last_told: Receipt) -> (Int, Register) fails S
     old state is some(snapshot)
       and result.0 == snapshot.revision
       and identical(result.1.network, snapshot.network)
+      and result.2 == snapshot.history
   }
 
-  Snapshot { revision, network, has_receipt } = take state else fail StoreError.emptied
+  Snapshot { revision, network, has_receipt, history: kept } =
+    take state else fail StoreError.emptied
   match last_told {
     :revision(accepted) => if revision < accepted { fail StoreError.lost_end(revision, accepted) }
     :missing => if has_receipt { fail StoreError.no_receipt(revision) }
@@ -333,7 +397,7 @@ fn checked(take state: Snapshot?, last_told: Receipt) -> (Int, Register) fails S
   }
 
   register = check(network) catch _ { fail StoreError.breaks_rules }
-  (revision, register)
+  (revision, register, kept)
 }
 
 // The library warns when it has to create a log, which is just what `create` asks of it.

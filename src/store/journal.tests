@@ -155,3 +155,41 @@ test "an amendment survives a power cut even if init was killed before its last 
   Disk.restart(each(0..10))
   expect saved() == Snapshot { revision: 1, network: sample("a", "b", "ab") }
 }
+
+fn network_at(revision: Int) -> Network { rewind("net", read("net"), revision).register.network }
+
+test "every revision is kept, through checkpoints and a power cut" {
+  create("net")
+  networks = [Network {}] + List.filled_by(20, round => sample("{round}".repeat(2_000), "b", ""))
+  for network in networks[1..] { save(network) }
+
+  Disk.restart(each(0..3))
+  if each(false, true) { deny_next_open() }
+  expect read("net").earliest() == 1
+  for revision, network in networks { expect network_at(revision) == network }
+}
+
+test "an amendment isn't saved without its undo record" {
+  create("net")
+  save(sample("a", "", ""))
+  Fs.denied = ["net/journal/history"]
+  expect save(sample("b", "", "")) fails :not_saved(_)
+
+  Fs.denied = []
+  expect saved() == Snapshot { revision: 1, network: sample("a", "", "") }
+}
+
+test "lost history only takes the revisions that need it" {
+  create("net")
+  for site in ["a", "b", "c", "d"] { save(sample(site, "", "")) }
+  if each(false, true) {
+    io.remove("net/journal/history/2")
+  } else {
+    io.copy_file("net/journal/history/3", "net/journal/history/2")
+  }
+
+  save(sample("e", "", ""))
+  expect network_at(each(1, 2)) fails :history_lost(2)
+  expect network_at(3) == sample("c", "", "") and network_at(4) == sample("d", "", "")
+  expect network_at(0) == Network {}
+}

@@ -1,7 +1,9 @@
 // What the journal holds: a checkpoint, and then a record for each amendment since. That record has
 // the amendment's effects and not its changes, so replay never has to work out a flip again.
+// An undo record is the same thing in the other direction, and is kept by ./history.
 
 import bytes { Bytes }
+import xxh
 import checker/network { ChannelPair, Hop, Name, Network, Side }
 
 // A revision is the number of amendments that have been accepted.
@@ -9,12 +11,24 @@ pub data Snapshot {
   revision: Int,
   network: Network,
   has_receipt: Bool = false,  // Earlier builds kept none, so their logs can be opened without one.
+  history: History? = none,   // This is none if no earlier revision has an undo record.
 }
+
+// The checksum is that of the undo record which leads to the revision before. That record has the
+// History of its own revision, so the latest vouches for every record back to the earliest.
+pub data History { earliest: Int, checksum: u64 }
 
 type Record = checkpoint(Snapshot) | amendment(Delta)
 Record is Bytes { is_saved = true }
 
-data Delta { revision: Int, band_plan: Edits<ChannelPair>, sites: Edits<Side>, hops: Edits<Hop> }
+data Delta {
+  revision: Int,
+  band_plan: Edits<ChannelPair>,
+  sites: Edits<Side>,
+  hops: Edits<Hop>,
+  history: History? = none,
+}
+
 data Edits<V> { put: Map<Name, V>, removed: Set<Name> }
 
 pub fn checkpoint_record(take snapshot: Snapshot) -> List<u8> {
@@ -23,11 +37,17 @@ pub fn checkpoint_record(take snapshot: Snapshot) -> List<u8> {
   bytes.encode(Record.checkpoint(snapshot))
 }
 
-// The record that takes the register from `before` to `after`, which is then this revision.
-pub fn amendment_record(revision: Int, before: Network, after: Network) -> List<u8> {
+// The record that takes the register from `before` to `after`, which is then this revision and has
+// this history. It's an undo record if the revision is the one before.
+pub fn amendment_record(
+  revision: Int,
+  before: Network,
+  after: Network,
+  history: History? = none,
+) -> List<u8> {
   claim every state: Snapshot {
     if state.revision + 1 == revision and state.network == before {
-      replayed(state, result) == Snapshot { ..state, revision, network: after }
+      replayed(state, result) == Snapshot { ..state, revision, network: after, history }
     }
   }
 
@@ -36,6 +56,7 @@ pub fn amendment_record(revision: Int, before: Network, after: Network) -> List<
     band_plan: edits_between(before.band_plan, after.band_plan),
     sites: edits_between(before.sites, after.sites),
     hops: edits_between(before.hops, after.hops),
+    history,
   }
 
   prove is_edited(before, delta, after)
@@ -43,7 +64,7 @@ pub fn amendment_record(revision: Int, before: Network, after: Network) -> List<
   record = bytes.encode(Record.amendment(delta))
   prove every state: Snapshot {
     if state.revision + 1 == revision and state.network == before {
-      replayed(state, record) == Snapshot { ..state, revision, network: after }
+      replayed(state, record) == Snapshot { ..state, revision, network: after, history }
     }
   } by {
     if bytes.try_decode<Record>(record) is some(:amendment(read_back))
@@ -73,10 +94,7 @@ pub fn replay(edit state: Snapshot?, saved: [u8]) -> Bool {
     :amendment(delta) => {
       edit snapshot = state else return false
       if snapshot.revision.checked_add(1) != delta.revision { return false }
-      snapshot.revision = delta.revision
-      apply(edit snapshot.network.band_plan, delta.band_plan)
-      apply(edit snapshot.network.sites, delta.sites)
-      apply(edit snapshot.network.hops, delta.hops)
+      apply_delta(edit snapshot, delta)
     }
   }
 
@@ -86,6 +104,31 @@ pub fn replay(edit state: Snapshot?, saved: [u8]) -> Bool {
 // What `replay` leaves, or none if it refuses the record. A claim can't call `replay` itself.
 pub fn replayed(take state: Snapshot?, record: [u8]) -> Snapshot? {
   if replay(edit state, record) { state } else { none }
+}
+
+// The history of the next revision, given this one's and the undo record that leads back to it.
+pub fn extended(history: History?, revision: Int, undo_record: [u8]) -> History {
+  History { earliest: history?.earliest else revision, checksum: checksum(undo_record) }
+}
+
+// Takes the snapshot back one revision. Returns false if this isn't the record that was saved for
+// that.
+pub fn undo(edit snapshot: Snapshot, saved: [u8]) -> Bool {
+  if snapshot.history?.checksum != checksum(saved) { return false }
+  some(:amendment(delta)) = bytes.try_decode<Record>(saved) else return false
+  if snapshot.revision.checked_sub(1) != delta.revision { return false }
+  apply_delta(edit snapshot, delta)
+  true
+}
+
+fn checksum(record: [u8]) -> u64 { xxh.xxh64(record) }
+
+fn apply_delta(edit snapshot: Snapshot, delta: Delta) {
+  snapshot.revision = delta.revision
+  snapshot.history = delta.history
+  apply(edit snapshot.network.band_plan, delta.band_plan)
+  apply(edit snapshot.network.sites, delta.sites)
+  apply(edit snapshot.network.hops, delta.hops)
 }
 
 fn edits_between<V: Equal + Copy + Owned>(before: Map<Name, V>, after: Map<Name, V>) -> Edits<V> {

@@ -26,3 +26,31 @@ test "a record that's out of place or unreadable is refused" {
   expect not replay(edit state, "nonsense")
   expect state == start
 }
+
+test "an undo record leads back to what was there" (
+  before: Network,
+  after: Network,
+  history: History?,
+) {
+  record = amendment_record(4, after, before, history)
+  var snapshot = Snapshot { revision: 5, network: after, history: extended(history, 4, record) }
+  expect undo(edit snapshot, record)
+  expect snapshot == Snapshot { revision: 4, network: before, history }
+}
+
+test "only the undo record that was saved is accepted" {
+  site = sample("a", "", "")
+  record = amendment_record(4, site, Network {})
+  start = Snapshot { revision: 5, network: site, history: extended(none, 4, record) }
+  var snapshot = copy start
+  expect not undo(edit snapshot, amendment_record(4, site, sample("b", "", "")))
+  for at in 0..record.size {
+    var damaged = copy record
+    damaged[at] ^= 1
+    expect not undo(edit snapshot, damaged) and not undo(edit snapshot, record[..at])
+  }
+
+  expect snapshot == start
+  snapshot = each(Snapshot { ..start, history: none }, Snapshot { ..start, revision: 6 })
+  expect not undo(edit snapshot, record)
+}

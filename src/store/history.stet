@@ -1,0 +1,20 @@
+// The folder journal/history has a file for each past revision, with the undo record that leads
+// back to it from the next. Only a command that asks for a past revision reads them.
+//
+// A file here may be left from an amendment that failed, or from a revision that was abandoned
+// after damage. So it only counts if the next revision has its checksum (see records.History).
+
+import io
+
+// Only call this for the latest revision, whose file nothing depends on yet.
+pub fn save(log_folder: Path, revision: Int, record: [u8]) fails io.Error {
+  io.make_private_folders("{log_folder}/history")
+  io.save_private(path(log_folder, revision), record)
+}
+
+// Returns none if the file is missing.
+pub fn read(log_folder: Path, revision: Int) -> List<u8>? fails io.Error {
+  io.read(path(log_folder, revision)) catch io.Error { reason: :missing, .. } { return none }
+}
+
+fn path(log_folder: Path, revision: Int) -> Path { "{log_folder}/history/{revision}" }
