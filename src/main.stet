@@ -13,8 +13,8 @@ data Options { folder: cli.File, action: Action }
 type Action =
   | init                           // create an empty register
   | amend(file: cli.File?, Amend)  // propose the amendment in FILE, or on standard input
-  | show                           // print the register, as an amendment that would build it
-  | site(name: Text)               // print the settings of a site's radios, for a field crew
+  | show(At)                       // print the register, as an amendment that would build it
+  | site(name: Text, At)           // print the settings of a site's radios, for a field crew
 
 data Amend {
   dry_run: Bool,    // check it and list the sites that would flip, but don't save it
@@ -22,8 +22,13 @@ data Amend {
   after: Numeral?,  // reject it unless N is the latest revision
 }
 
+data At {
+  at: Numeral?,  // answer for revision N, and not the latest
+}
+
 Options is cli.Cli { folder as "FOLDER", action as "COMMAND" }
 Amend is cli.Cli { after as "--after N" }
+At is cli.Cli { at as "--at N" }
 
 fn main() -> u8 {
   options = cli.read<Options>("hopreg") catch e { return cli.report(e) }
@@ -32,7 +37,7 @@ fn main() -> u8 {
     :init => command.init(folder)
     :amend(file, amend) =>
       command.amend(folder, file?.path(), amend.dry_run, amend.work, amend.after)
-    :show => command.show(folder)
-    :site(name) => command.site(folder, name)
+    :show(past) => command.show(folder, past.at)
+    :site(name, past) => command.site(folder, name, past.at)
   })
 }

@@ -338,6 +338,74 @@ test "a survey is refused a clash, an undone flip and a cut, and then backed up"
   })
 }
 
+// Past revisions.
+
+fn shown_at(revision: Int) -> CommandResult { run_command("net show --at {revision}") }
+
+test "a past revision is shown just as it was" with scenarios {
+  with_chain(() => {
+    commands = ["net show", "net site Hill", "net site Farm"]
+    var answers: List<List<CommandResult>> = [commands.map(command => run_command(command))]
+    for text in [large_rework(), "remove-site Hill", "flip Mill low"] {
+      expect amend(text).exit_code == 0
+      answers.push(commands.map(command => run_command(command)))
+    }
+
+    for index, then in answers {
+      expect commands.map(command => run_command("{command} --at {index + 1}")) == then
+    }
+
+    expect shown_at(0) == CommandResult { stdout: listing(0, "") }
+    expect run_command("net site Hill --at 0") == failure(2, "there's no site Hill")
+  })
+}
+
+test "a revision has to be in digits, and not in the future" with scenarios {
+  with_chain(() => {
+    command = each("net show --at", "net site Hill --at")
+    expect run_command("{command} 01") == run_command("{command} 1")
+    for future in ["2", "9223372036854775807", "18446744073709551617"] {
+      expect run_command("{command} 0{future}")
+        == failure(2, "there's no revision {future}; the latest is 1")
+    }
+
+    for word in ["''", "+1", "-1", "1.0", "latest", "１"] {
+      result = run_command("{command} {word}")
+      expect result.exit_code == 2 and result.stderr.contains("in digits")
+    }
+  })
+}
+
+// The journal of a build that kept no history. Its three amendments add c1 and Hill, Mill, and h1.
+const journal_without_history =
+  "0a323138343231333439362031200a0a3131373635383430303120313520c19b52838eb9ddd48cd80083f415"
+    + "d642bdbd606060010a0a3139323832343330303120353320c10ed684f415d6428eb9bdbd822cc09cf0606242"
+    + "633182d02520841ce02ea420041c608fd75c04822cc09cf0606001822cc09cf060624448696c6cc020840a0a"
+    + "323335343335303638312031333120c10ed684f415d6428eb9bdbd822cc09cf06060822cc09cf0606002822c"
+    + "c09cf06062444d696c6cc0d0250a0a3135343830303938392031393020c10ed684f415d6428eb9bdbd822cc0"
+    + "9cf06060822cc09cf06062426831836673257fc090426331444d696c6c4448696c6c03822cc09cf060600a0a"
+    + "34303732353533343033203d3236330a"
+
+test "a register from an earlier build keeps its history from the revision that it has"
+    with scenarios {
+  log = codec.from_hex(journal_without_history) else panic("it's hex")
+  scenarios.run(main, autostart: false, files: [("net/journal/register.0", log)], () => {
+    write_file("net/journal/last-revision", "3\n")
+    third = run_command("net show")
+    expect third.stdout.ends_with("add-hop h1 Hill Mill c1\nend\n")
+
+    for text in ["flip Hill low", "add-site {"x".repeat(17_000)} low", "remove-hop h1", ""] {
+      expect shown_at(3) == third and shown_at(0).stdout == listing(0, "")
+      expect shown_at(2) == failure(2, "revision 2 wasn't kept; the earliest is 3")
+      expect amend(text).exit_code == 0
+    }
+
+    // Losing the history doesn't make it a register that never had any.
+    for revision in 3..6 { remove_file("net/journal/history/{revision}") }
+    expect shown_at(3).exit_code == 3 and shown_at(2).exit_code == 2
+  })
+}
+
 // Signing off.
 
 fn out_of_date(planned_after: Str, latest: Int) -> CommandResult {
@@ -714,6 +782,7 @@ fn is_rejected_for(result: CommandResult, reasons: [Text]) -> Bool {
 fn compare_with_model(history: [List<Step>]) {
   scenarios.run(main, autostart: false, () => {
     var accepted = first_model(), revision = 1
+    var revisions: List<Model> = [Model {}, accepted]
     expect run_command("net init").exit_code == 0 and amend(accepted.listing()).exit_code == 0
 
     for steps in history {
@@ -741,6 +810,7 @@ fn compare_with_model(history: [List<Step>]) {
           revision += 1
           expect result == CommandResult { stdout: "accepted as revision {revision}\n{flips}" }
           accepted = proposed
+          revisions.push(accepted)
         }
         :lacks_site_or_channel => expect is_rejected_for(result, proposed.gap_reasons())
         :rejected(reason) => expect is_rejected_for(result, [reason])
@@ -752,13 +822,28 @@ fn compare_with_model(history: [List<Step>]) {
       power_loss()
       expect shown() == listing(revision, accepted.listing())
       for site in 0..6 {
-        expect run_command("net site s{site}") == match accepted.sheet(site, revision) {
-          some(sheet) => CommandResult { stdout: sheet }
-          none => failure(2, "there's no site s{site}")
-        }
+        expect run_command("net site s{site}") == sheet_of(accepted, site, revision)
       }
     }
+
+    compare_past_with_model(revisions)
   })
+}
+
+fn sheet_of(model: Model, site: Site, revision: Int) -> CommandResult {
+  match model.sheet(site, revision) {
+    some(sheet) => CommandResult { stdout: sheet }
+    none => failure(2, "there's no site s{site}")
+  }
+}
+
+fn compare_past_with_model(revisions: [Model]) {
+  for revision, model in revisions {
+    expect shown_at(revision) == CommandResult { stdout: listing(revision, model.listing()) }
+    for site in 0..6 {
+      expect run_command("net site s{site} --at {revision}") == sheet_of(model, site, revision)
+    }
+  }
 }
 
 type History = List<List<Step>> where it.size <= 12

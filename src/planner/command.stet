@@ -9,7 +9,7 @@ import checker/network { Name }
 import checker/radios { radios_at }
 import checker/register { Register, check, is_sound }
 import checker/work { work_between }
-import store/journal { StoreError }
+import store/journal { Reading, StoreError }
 import ./amendment { Change, Outcome, find_undone_flip }
 import ./meaning { is_amended, keeps_flips }
 import ./numeral { Numeral }
@@ -105,16 +105,19 @@ pub fn amend(
   "accepted as revision {saved.revision}\n{flips}{work_list}"
 }
 
-pub fn show(folder: Path) -> Text {
-  saved = journal.read(folder)
+pub fn show(folder: Path, at: Numeral?) -> Text {
+  saved = read_at(folder, at)
   "{report.caution(saved)}# revision {saved.revision}\n{syntax.network_text(saved.register.network)}"
 }
 
-pub fn site(folder: Path, word: Str) -> Text {
+pub fn site(folder: Path, word: Str, at: Numeral?) -> Text {
   // The sheet ends with the table of that site's radios, in the register that was read.
   claim before report.radio_table(radios) {
-    any journal.read(from) returned saved {
-      from == folder and Name.of(word) is some(name) and radios == radios_at(saved.register, name)
+    any read_at(from, asked) returned saved {
+      from == folder
+        and asked == at
+        and Name.of(word) is some(name)
+        and radios == radios_at(saved.register, name)
     }
   }
 
@@ -123,11 +126,28 @@ pub fn site(folder: Path, word: Str) -> Text {
   }
 
   name = Name.of(word) else fail Failure { status: :bad_input, message: "that isn't a site's name" }
-  saved = journal.read(folder)
+  saved = read_at(folder, at)
   side = saved.register.network.sites.get(name)
     else fail Failure { status: :bad_input, message: report.mistake(:not_found(:site, name)) }
   "{report.caution(saved)}{name} transmits {side.name} in revision {saved.revision}\n"
     + report.radio_table(radios_at(saved.register, name))
+}
+
+// Reads the revision that was asked for, or else the latest.
+fn read_at(folder: Path, at: Numeral?) -> Reading fails Failure | StoreError {
+  latest = journal.read(folder)
+  revision = kept_revision(latest, at)
+  journal.rewind(folder, latest, revision)
+}
+
+fn kept_revision(latest: Reading, at: Numeral?) -> Int fails Failure {
+  asked = at else return latest.revision
+  if numeral.value(asked) is some(revision) and revision <= latest.revision {
+    if revision == 0 or revision >= latest.earliest() { return revision }
+    fail Failure { status: :bad_input, message: report.not_kept(revision, latest.earliest()) }
+  }
+
+  fail Failure { status: :bad_input, message: report.no_revision(asked, latest.revision) }
 }
 
 fn read_amendment(file: Path?) -> List<Line> fails Failure {

@@ -95,6 +95,14 @@ pub fn out_of_date(planned_after: Numeral, latest: Int) -> Text {
   "it was planned after revision {numeral.text(planned_after)}, but the register is at revision {latest}"
 }
 
+pub fn no_revision(asked: Numeral, latest: Int) -> Text {
+  "there's no revision {numeral.text(asked)}; the latest is {latest}"
+}
+
+pub fn not_kept(revision: Int, earliest: Int) -> Text {
+  "revision {revision} wasn't kept; the earliest is {earliest}"
+}
+
 pub fn mistake(reason: Mistake) -> Text {
   match reason {
     :already_exists(kind, name) => "there's already a {kind.name} {name}"
