@@ -15,6 +15,8 @@ type Action =
   | amend(file: cli.File?, Amend)  // propose the amendment in FILE, or on standard input
   | show(At)                       // print the register, as an amendment that would build it
   | site(name: Text, At)           // print the settings of a site's radios, for a field crew
+  // list the crews' work between two revisions. TO defaults to the latest
+  | work(from: Numeral, to: Numeral?, Work)
 
 data Amend {
   dry_run: Bool,    // check it and list the sites that would flip, but don't save it
@@ -26,9 +28,14 @@ data At {
   at: Numeral?,  // answer for revision N, and not the latest
 }
 
+data Work {
+  site: Text?,  // list only this site's work
+}
+
 Options is cli.Cli { folder as "FOLDER", action as "COMMAND" }
 Amend is cli.Cli { after as "--after N" }
 At is cli.Cli { at as "--at N" }
+Work is cli.Cli { site as "--site NAME" }
 
 fn main() -> u8 {
   options = cli.read<Options>("hopreg") catch e { return cli.report(e) }
@@ -39,5 +46,6 @@ fn main() -> u8 {
       command.amend(folder, file?.path(), amend.dry_run, amend.work, amend.after)
     :show(past) => command.show(folder, past.at)
     :site(name, past) => command.site(folder, name, past.at)
+    :work(from, to, work) => command.list_work(folder, from, to, work.site)
   })
 }

@@ -13,8 +13,8 @@ pub type Job = remove | retune | install
 // A removal has the radio's old settings, and the other jobs have its new ones.
 pub data Task { site: Name, job: Job, radio: Radio }
 
-// The tasks by site, then job, then hop.
-pub fn work_between(from: Register, to: Register) -> List<Task> {
+// The tasks by site, then job, then hop. If a site is given, it leaves out those of the others.
+pub fn work_between(from: Register, to: Register, only_site: Name? = none) -> List<Task> {
   var tasks = List<Task>()
   for name, hop in from.network.hops {
     if removal(from, to, hop.first, name) is some(task) { tasks.push(task) }
@@ -26,6 +26,7 @@ pub fn work_between(from: Register, to: Register) -> List<Task> {
     if tuning(from, to, hop.second, name) is some(task) { tasks.push(task) }
   }
 
+  if only_site is some(site) { tasks.retain(task => task.site == site) }
   tasks.sorted_by(task => (task.site[..], Int(task.job), task.radio.hop[..]))
 }
 

@@ -125,12 +125,32 @@ pub fn site(folder: Path, word: Str, at: Numeral?) -> Text {
     last report.radio_table returned table and result.ends_with(table)
   }
 
-  name = Name.of(word) else fail Failure { status: :bad_input, message: "that isn't a site's name" }
+  name = site_name(word)
   saved = read_at(folder, at)
-  side = saved.register.network.sites.get(name)
-    else fail Failure { status: :bad_input, message: report.mistake(:not_found(:site, name)) }
+  side = saved.register.network.sites.get(name) else fail no_site(name)
   "{report.caution(saved)}{name} transmits {side.name} in revision {saved.revision}\n"
     + report.radio_table(radios_at(saved.register, name))
+}
+
+pub fn list_work(folder: Path, from: Numeral, to: Numeral?, word: Text?) -> Text {
+  only_site: Name? = if word is some(given) { site_name(given) } else { none }
+  (start, end) = read_both(folder, from, to)
+  if only_site is some(name)
+      and not start.register.network.sites.has(name)
+      and not end.register.network.sites.has(name) {
+    fail no_site(name)
+  }
+
+  "{report.caution(start)}from revision {start.revision} to revision {end.revision}\n"
+    + report.work_list(work_between(start.register, end.register, only_site))
+}
+
+fn site_name(word: Str) -> Name fails Failure {
+  Name.of(word) else fail Failure { status: :bad_input, message: "that isn't a site's name" }
+}
+
+fn no_site(name: Name) -> Failure {
+  Failure { status: :bad_input, message: report.mistake(:not_found(:site, name)) }
 }
 
 // Reads the revision that was asked for, or else the latest.
@@ -138,6 +158,17 @@ fn read_at(folder: Path, at: Numeral?) -> Reading fails Failure | StoreError {
   latest = journal.read(folder)
   revision = kept_revision(latest, at)
   journal.rewind(folder, latest, revision)
+}
+
+// Reads two revisions in one pass back through the history.
+fn read_both(folder: Path, from: Numeral, to: Numeral?) -> (Reading, Reading)
+    fails Failure | StoreError {
+  latest = journal.read(folder)
+  start = kept_revision(latest, from)
+  end = kept_revision(latest, to)
+  later = journal.rewind(folder, latest, max(start, end))
+  earlier = journal.rewind(folder, later, min(start, end))
+  if start <= end { (earlier, later) } else { (later, earlier) }
 }
 
 fn kept_revision(latest: Reading, at: Numeral?) -> Int fails Failure {
