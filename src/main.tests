@@ -626,6 +626,8 @@ test "work refuses a bad revision, and a site that neither revision has" with sc
 
 const rework = "add-site Farm high\nadd-hop h3 Tower Farm c1\nflip Tower low\nremove-hop h1"
 
+const old_and_new: List<Text> = ["net show", "net show --at 1"]
+
 // This one is large enough to be followed by a checkpoint.
 fn large_rework() -> Text { "{rework}\nadd-site {"x".repeat(17_000)} low" }
 
@@ -638,11 +640,30 @@ test "whatever fails, init happens whole or not at all" with scenarios {
 }
 
 test "whatever fails, an amendment happens whole or not at all" with scenarios {
-  with_chain(() => check_all_or_nothing("net amend", input: rework, reads: ["net show"]))
+  with_chain(() => check_all_or_nothing("net amend", input: rework, reads: old_and_new))
 }
 
 test "whatever fails during a checkpoint, nothing is lost" with scenarios {
-  with_chain(() => check_all_or_nothing("net amend", input: large_rework(), reads: ["net show"]))
+  with_chain(() => check_all_or_nothing("net amend", input: large_rework(), reads: old_and_new))
+}
+
+test "whatever fails, a history that has begun is kept" with scenarios {
+  with_chain(() => {
+    expect amend("move-channel h2 c1").exit_code == 0
+    check_all_or_nothing("net amend", input: rework, reads: old_and_new)
+  })
+}
+
+test "what a failed amendment left never gets into the history" with scenarios {
+  with_chain(() => {
+    simulate(() => { _ = amend(rework) })
+    before = shown()
+    expect amend("add-site New low").exit_code == 0
+
+    power_loss()
+    expect shown_at(1).stdout == listing(1, chain)
+    expect shown_at(if before.starts_with("# revision 2\n") { 2 } else { 1 }).stdout == before
+  })
 }
 
 test "a checkpoint replaces the records before it" with scenarios {
@@ -668,17 +689,38 @@ test "whatever fails, the exit code is honest and what's been shown stays" with 
   })
 }
 
+const caution = "# The register can't be written, so its last amendment may be unconfirmed.\n"
+
 test "a full disk refuses amendments, and crews can still read" with scenarios {
   with_chain(() => {
     set_disk_fault(:full)
     expect amend(large_rework()).exit_code == 3
-    caution = "# The register can't be written, so its last amendment may be unconfirmed.\n"
     expect shown() == caution + listing(1, chain)
     expect run_command("net site Hill").stdout.starts_with("{caution}Hill transmits high")
 
     set_disk_fault(:ok)
     expect shown() == listing(1, chain)
     expect amend(rework).exit_code == 0
+  })
+}
+
+test "past revisions and work lists are read from a full disk too" with scenarios {
+  with_chain(() => {
+    expect amend(rework).exit_code == 0
+    commands = [
+      "net show --at 0",
+      "net show --at 1",
+      "net site Hill --at 1",
+      "net work 1",
+      "net work 2 1",
+    ]
+    answers = commands.map(command => run_command(command).stdout)
+
+    set_disk_fault(:full)
+    expect amend("add-site New low").exit_code == 3
+    stderr = run_command("net show").stderr  // The library reports the full disk there.
+    expect commands.map(command => run_command(command))
+      == answers.map(answer => CommandResult { stdout: caution + answer, stderr })
   })
 }
 
@@ -746,6 +788,43 @@ test "the owner is told what was lost, and can go on from what's left" with scen
     write_file("net/journal/last-revision", "1\n")
     expect shown() == listing(1, chain)
   })
+}
+
+test "revisions that the owner has abandoned never reappear" with scenarios {
+  with_chain(() => {
+    expect amend("move-channel h2 c1").exit_code == 0
+    kept = shown()
+    log = read_file_bytes("net/journal/register.0") else []
+    for text in ["flip Hill low", "remove-hop h1", "remove-hop h2"] {
+      expect amend(text).exit_code == 0
+    }
+
+    abandoned = files_in_net()
+
+    write_file("net/journal/register.0", log)
+    expect shown_at(1).exit_code == 3
+    write_file("net/journal/last-revision", "2\n")
+    expect shown_at(3) == failure(2, "there's no revision 3; the latest is 2")
+
+    expect amend("add-site Farm low").stdout == "accepted as revision 3\n"
+    third = shown()
+    expect amend("add-site Quay low").stdout == "accepted as revision 4\n"
+    expect [1, 2, 3].map(revision => shown_at(revision).stdout) == [listing(1, chain), kept, third]
+    expect run_command("net work 2").stdout == "from revision 2 to revision 4\n{no_work}"
+    expect shown_at(5) == failure(2, "there's no revision 5; the latest is 4")
+
+    // Nor do they if a copy of their history is put back.
+    stale = each(2, 3)
+    write_file("net/journal/history/{stale}", abandoned["net/journal/history/{stale}"])
+    expect shown_at(stale) == history_lost(stale)
+  })
+}
+
+fn history_lost(revision: Int) -> CommandResult {
+  failure(
+    3,
+    "the register's history is damaged: journal/history/{revision} is missing or isn't the file that was saved, so revision {revision} and earlier ones can't be read",
+  )
 }
 
 // The journal that a build with no receipts left, after `init` and `add-site Hill high`.
@@ -823,19 +902,29 @@ test "whatever happens to its files, a register is the last accepted one or is r
   })
 }
 
-test "whatever happens to its history, the latest revision is read and amended" with scenarios {
+test "whatever happens to its history, only the revisions that need it are refused" with scenarios {
   with_chain(() => {
+    var accepted: List<CommandResult> = [shown_at(0), run_command("net show")]
     for text in ["flip Hill low", large_rework(), "add-site New low"] {
       expect amend(text).exit_code == 0
+      accepted.push(run_command("net show"))
     }
 
-    accepted = shown()
+    var last_lost = 0
     for revision in 1..=3 {
-      damage_file("net/journal/history/{revision}", each(Damage.all))
+      path = "net/journal/history/{revision}"
+      saved = read_file_bytes(path)
+      damage_file(path, each(Damage.all))
+      if read_file_bytes(path) != saved { last_lost = revision }
     }
 
-    expect shown() == accepted
+    expect run_command("net show") == accepted[4]
     expect amend("remove-site New").stdout == "accepted as revision 5\n"
+    for revision, answer in accepted {
+      is_lost = 0 < revision <= last_lost
+      expect shown_at(revision) == if is_lost { history_lost(last_lost) } else { answer }
+      expect run_command("net work {revision}").exit_code == if is_lost { 3 } else { 0 }
+    }
   })
 }
 
@@ -845,17 +934,18 @@ table Concurrent | arguments: Str  | input: Str {
   second_hop     | "net amend"     | "flip West low\nadd-hop h4 Hill West c1"
   flip           | "net amend"     | "flip Hill low"
   sheet          | "net site Hill" | ""
+  work_list      | "net work 1"    | ""
 }
 
 test "two commands at once act as if one ran after the other" with scenarios {
-  first = each(Concurrent.first_hop, Concurrent.sheet)
+  first = each(Concurrent.first_hop, Concurrent.sheet, Concurrent.work_list)
   second = each(Concurrent.second_hop, Concurrent.flip, Concurrent.sheet)
   with_chain(() => {
     expect amend("add-site East low\nadd-site West high\nadd-hop h5 East West c1").exit_code == 0
     check_concurrent(
       first.arguments,
       second.arguments,
-      reads: ["net show"],
+      reads: old_and_new,
       first_input: first.input,
       second_input: second.input,
     )

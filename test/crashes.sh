@@ -1,6 +1,7 @@
 #!/bin/sh
 # Four planners amend one register at once, and some of their runs are killed. Every amendment that
-# was confirmed has to be there afterward, and none may be there in part.
+# was confirmed has to be there afterward, and none may be there in part. Each revision has
+# to be in the history, with one hop more than the last.
 set -eu
 
 "$PROGRAM" net init > out
@@ -40,3 +41,8 @@ awk '$1 == "add-hop" { print $2 }' shown | sort > hops
 cmp sites hops
 [ -z "$(sort confirmed? | comm -23 - hops)" ]
 grep -qx "# revision $(($(wc -l < hops) + 1))" shown
+
+for revision in $(seq 2 $(($(wc -l < hops) + 1))); do
+  "$PROGRAM" net work $((revision - 1)) "$revision" > work
+  grep -qx '0 to remove, 0 to retune, 2 to install' work
+done

@@ -45,3 +45,18 @@ grep -q 'line 1: .* cut short' err
 
 "$PROGRAM" net show | sed 1d | sort > shown
 sort plan | cmp - shown
+
+"$PROGRAM" net show --at 1 | sed 1d | sort | cmp - shown
+"$PROGRAM" net site s777 --at 2 | grep -qx 's777 transmits high in revision 2'
+"$PROGRAM" net work 1 | grep -qx '0 to remove, 0 to retune, 0 to install'
+
+"$PROGRAM" net work 3 2 > out
+grep -qx '0 to remove, 200000 to retune, 0 to install' out
+[ "$(wc -l < out)" -eq 200003 ]
+
+# Small amendments add little to the disk.
+before=$(du -sk net | cut -f 1)
+for revision in 3 4 5 6 7; do
+  echo "add-site new$revision low" | "$PROGRAM" net amend --after "$revision" --work > out
+done
+[ $(($(du -sk net | cut -f 1) - before)) -lt 200 ]
