@@ -207,11 +207,19 @@ pub fn Journal.accept(edit self, take next: Register) fails StoreError {
   }
 
   revision = @revision + 1
-  kept = @save_undo_record(next)
-  append(edit @log, records.amendment_record(revision, @register.network, next.network, kept))
+  amendment = records.amendment(revision, @register.network, next.network, @history)
+
+  // This has to be on disk before the log has a record that depends on it.
+  if amendment.undo_record is some(undo_record) {
+    history.save(log_folder(@folder), @revision, undo_record) catch e {
+      fail StoreError.not_saved(e.error())
+    }
+  }
+
+  append(edit @log, amendment.record)
   @revision = revision
   @register = next
-  @history = kept
+  @history = amendment.history
   receipt.save(log_folder(@folder), revision) catch e { fail StoreError.maybe_saved(e.error()) }
   @log.checkpoint_if_due(put => {
     claim put_in_checkpoint.calls.size == 1
@@ -220,22 +228,9 @@ pub fn Journal.accept(edit self, take next: Register) fails StoreError {
       revision,
       network: @register.network,
       has_receipt: true,
-      history: kept,
+      history: @history,
     }))
   })
-}
-
-// Saves the way back from `next` to the latest revision, and returns the history that `next` will
-// have. This has to be on disk before the log has a record that depends on it.
-fn Journal.save_undo_record(self, next: Register) -> History? fails StoreError {
-  if @revision == 0 { return none }  // That's always the empty register.
-
-  record = records.amendment_record(@revision, next.network, @register.network, @history)
-  history.save(log_folder(@folder), @revision, record) catch e {
-    fail StoreError.not_saved(e.error())
-  }
-
-  records.extended(@history, @revision, record)
 }
 
 // A claim can't name a callback's calls, so always call `put` through this.

@@ -73,7 +73,7 @@ test "a saved register that breaks the rules isn't opened" {
   create("net")
   {
     var journal = open("net")
-    journal.log.append(records.amendment_record(1, Network {}, sample("a b", "", "ab")))
+    journal.log.append(records.amendment(1, Network {}, sample("a b", "", "ab")).record)
   }
 
   expect open("net") fails :breaks_rules
@@ -87,7 +87,7 @@ test "a record that's out of place is never skipped, even on a read-only disk" {
   save(sample("a", "", ""))
   {
     var journal = open("net")
-    journal.log.append(records.amendment_record(3, Network {}, sample("b", "", "")))
+    journal.log.append(records.amendment(3, Network {}, sample("b", "", "")).record)
   }
 
   expect open("net") fails :damaged(_)

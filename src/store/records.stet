@@ -37,34 +37,57 @@ pub fn checkpoint_record(take snapshot: Snapshot) -> List<u8> {
   bytes.encode(Record.checkpoint(snapshot))
 }
 
-// The record that takes the register from `before` to `after`, which is then this revision and has
-// this history. It's an undo record if the revision is the one before.
-pub fn amendment_record(
+// What's saved of an amendment, and the history that it leaves. The first one has no undo record,
+// since revision 0 is always the empty register.
+pub data Amendment { record: List<u8>, undo_record: List<u8>?, history: History? }
+
+// The records that take the register from `before` to `after`, which is then this revision, and
+// back again. `history` is that of `before`.
+pub fn amendment(
   revision: Int,
   before: Network,
   after: Network,
   history: History? = none,
-) -> List<u8> {
+) -> Amendment {
   claim every state: Snapshot {
     if state.revision + 1 == revision and state.network == before {
-      replayed(state, result) == Snapshot { ..state, revision, network: after, history }
+      replayed(state, result.record)
+        == Snapshot { ..state, revision, network: after, history: result.history }
     }
   }
 
-  delta = Delta {
+  var delta = Delta {
     revision,
     band_plan: edits_between(before.band_plan, after.band_plan),
     sites: edits_between(before.sites, after.sites),
     hops: edits_between(before.hops, after.hops),
-    history,
   }
 
+  var undo_record: List<u8>? = none
+  if revision != 1 {
+    back = bytes.encode(Record.amendment(Delta {
+      revision: revision - 1,
+      band_plan: edits_back(before.band_plan, delta.band_plan),
+      sites: edits_back(before.sites, delta.sites),
+      hops: edits_back(before.hops, delta.hops),
+      history,
+    }))
+
+    delta.history = History {
+      earliest: history?.earliest else (revision - 1),
+      checksum: checksum(back),
+    }
+
+    undo_record = back
+  }
+
+  extended = delta.history
   prove is_edited(before, delta, after)
   spec written = delta
   record = bytes.encode(Record.amendment(delta))
   prove every state: Snapshot {
     if state.revision + 1 == revision and state.network == before {
-      replayed(state, record) == Snapshot { ..state, revision, network: after, history }
+      replayed(state, record) == Snapshot { ..state, revision, network: after, history: extended }
     }
   } by {
     if bytes.try_decode<Record>(record) is some(:amendment(read_back))
@@ -73,7 +96,7 @@ pub fn amendment_record(
     }
   }
 
-  record
+  Amendment { record, undo_record, history: extended }
 }
 
 // Applies the next record to the state, which is none before the first. Returns false if the record
@@ -104,11 +127,6 @@ pub fn replay(edit state: Snapshot?, saved: [u8]) -> Bool {
 // What `replay` leaves, or none if it refuses the record. A claim can't call `replay` itself.
 pub fn replayed(take state: Snapshot?, record: [u8]) -> Snapshot? {
   if replay(edit state, record) { state } else { none }
-}
-
-// The history of the next revision, given this one's and the undo record that leads back to it.
-pub fn extended(history: History?, revision: Int, undo_record: [u8]) -> History {
-  History { earliest: history?.earliest else revision, checksum: checksum(undo_record) }
 }
 
 // Takes the snapshot back one revision. Returns false if this isn't the record that was saved for
@@ -153,6 +171,16 @@ fn edits_between<V: Equal + Copy + Owned>(before: Map<Name, V>, after: Map<Name,
   }
 
   edits
+}
+
+// The edits that put back what these change. It takes no longer for a large map.
+fn edits_back<V: Equal + Copy + Owned>(before: Map<Name, V>, edits: Edits<V>) -> Edits<V> {
+  var back = Edits<V> { put: Map(), removed: Set() }
+  for name in edits.put.keys() + edits.removed.keys() {
+    if before.get(name) is some(value) { back.put[name] = value } else { back.removed.add(name) }
+  }
+
+  back
 }
 
 fn apply<V: Equal + Copy + Owned>(edit entries: Map<Name, V>, edits: Edits<V>) {
