@@ -59,6 +59,14 @@ pub fn amend(
   // With `--after N`, it's only saved on top of revision N, and so as revision N + 1.
   claim before journal.Journal.accept(into, _) { is_up_to_date(planned_after, into.revision) }
 
+  // The work that it lists leads from the register that was opened to the one that's proposed.
+  claim before report.work_list(tasks) {
+    any propose(current, _) returned next {
+      tasks == work_between(current, next)
+        and any journal.open(_) returned opened { identical(current, opened.register) }
+    }
+  }
+
   // It succeeds for every sound amendment that isn't out of date, unless the store fails. It has
   // then saved the amendment, unless that changes nothing or this is a dry run.
   claim succeeds
@@ -133,6 +141,24 @@ pub fn site(folder: Path, word: Str, at: Numeral?) -> Text {
 }
 
 pub fn list_work(folder: Path, from: Numeral, to: Numeral?, word: Text?) -> Text {
+  // The answer ends with the work from the first revision that was read to the second.
+  claim before report.work_list(tasks) {
+    any read_both(read_from, first, second) returned both {
+      read_from == folder
+        and first == from
+        and second == to
+        and tasks == work_between(
+          both.0.register,
+          both.1.register,
+          if word is some(given) { Name.of(given) } else { none },
+        )
+    }
+  }
+
+  claim if succeeds {
+    last report.work_list returned list and result.ends_with(list)
+  }
+
   only_site: Name? = if word is some(given) { site_name(given) } else { none }
   (start, end) = read_both(folder, from, to)
   if only_site is some(name)
@@ -155,6 +181,12 @@ fn no_site(name: Name) -> Failure {
 
 // Reads the revision that was asked for, or else the latest.
 fn read_at(folder: Path, at: Numeral?) -> Reading fails Failure | StoreError {
+  claim if succeeds {
+    any journal.read(from) returned latest {
+      from == folder and is_asked_for(result.revision, at, latest)
+    }
+  }
+
   latest = journal.read(folder)
   revision = kept_revision(latest, at)
   journal.rewind(folder, latest, revision)
@@ -163,6 +195,14 @@ fn read_at(folder: Path, at: Numeral?) -> Reading fails Failure | StoreError {
 // Reads two revisions in one pass back through the history.
 fn read_both(folder: Path, from: Numeral, to: Numeral?) -> (Reading, Reading)
     fails Failure | StoreError {
+  claim if succeeds {
+    any journal.read(read_from) returned latest {
+      read_from == folder
+        and is_asked_for(result.0.revision, from, latest)
+        and is_asked_for(result.1.revision, to, latest)
+    }
+  }
+
   latest = journal.read(folder)
   start = kept_revision(latest, from)
   end = kept_revision(latest, to)
@@ -172,6 +212,8 @@ fn read_both(folder: Path, from: Numeral, to: Numeral?) -> (Reading, Reading)
 }
 
 fn kept_revision(latest: Reading, at: Numeral?) -> Int fails Failure {
+  claim if succeeds { is_asked_for(result, at, latest) }
+
   asked = at else return latest.revision
   if numeral.value(asked) is some(revision) and revision <= latest.revision {
     if revision == 0 or revision >= latest.earliest() { return revision }
@@ -179,6 +221,10 @@ fn kept_revision(latest: Reading, at: Numeral?) -> Int fails Failure {
   }
 
   fail Failure { status: :bad_input, message: report.no_revision(asked, latest.revision) }
+}
+
+spec fn is_asked_for(revision: Int, at: Numeral?, latest: Reading) -> Bool {
+  revision == if at is some(asked) { value_of_digits(asked, 10) } else { latest.revision }
 }
 
 fn read_amendment(file: Path?) -> List<Line> fails Failure {

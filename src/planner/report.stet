@@ -66,11 +66,22 @@ spec fn is_row_for(row: [Text], radio: Radio) -> Bool {
 
 // The number of each job, and then a row for each task.
 pub fn work_list(tasks: [Task]) -> Text {
+  claim last work_table(listed) returned table and listed == tasks and result.ends_with(table)
+
   counts = Job.all.map(job => "{tasks.count(task => task.job == job)} to {job.name}").join(", ")
   "{counts}\n{work_table(tasks)}"
 }
 
 fn work_table(tasks: [Task]) -> Text {
+  // Each task has a row, with its frequencies under the right headings.
+  claim before unicode.format_table(rows, _) {
+    rows.size == tasks.size + 1
+      and rows[0] == ["site", "job", "hop", "far site", "channel", "transmit MHz", "receive MHz"]
+      and every i, task in tasks { is_task_row(rows[i + 1], task) }
+  }
+
+  claim if not tasks.is_empty() { last unicode.format_table returned table and result == table }
+
   if tasks.is_empty() { return "" }
 
   var rows: List<List<Text>> = [
@@ -89,6 +100,17 @@ fn work_table(tasks: [Task]) -> Text {
   }
 
   unicode.format_table(rows, [])
+}
+
+spec fn is_task_row(row: [Text], task: Task) -> Bool {
+  row is [site, job, hop, far_site, channel, transmits, receives]
+    and site == task.site
+    and job == task.job.name
+    and hop == task.radio.hop
+    and far_site == task.radio.far_site
+    and channel == task.radio.channel
+    and is_written_as(task.radio.transmits, transmits)
+    and is_written_as(task.radio.receives, receives)
 }
 
 pub fn out_of_date(planned_after: Numeral, latest: Int) -> Text {

@@ -16,7 +16,9 @@ import ./records { Snapshot }
 
 pub type History = records.History
 
-// These two are the only ways to write a record, so their claims cover the whole log.
+// These two are the only ways to write a record, so their claims cover the whole log and the
+// history.
+claim never uses history.save except [Journal.accept]
 claim never uses wal.BlockingLog.append except [start_log, Journal.accept]
 claim never uses wal.BlockingLog.checkpoint_if_due except [Journal.accept]
 
@@ -82,7 +84,7 @@ pub fn create(folder: Path) fails StoreError {
 pub fn open(folder: Path) -> Journal fails StoreError {
   claim before records.replay(state, _) { is_replayed_so_far(state) }
   claim if succeeds {
-    was_replayed(result.revision, result.register) and was_replayed_whole()
+    was_replayed(result.revision, result.register, result.history) and was_replayed_whole()
   }
 
   // What it returns may be shown to a crew, so the receipt has to cover that too.
@@ -112,7 +114,7 @@ pub fn open(folder: Path) -> Journal fails StoreError {
 // still need it then.
 pub fn read(folder: Path) -> Reading fails StoreError {
   claim if succeeds {
-    was_replayed(result.revision, result.register) and was_replayed_whole()
+    was_replayed(result.revision, result.register, result.history) and was_replayed_whole()
   }
 
   opened = open(folder) catch e {
@@ -132,6 +134,7 @@ pub fn read(folder: Path) -> Reading fails StoreError {
 // turn, since later amendments leave the undo records of earlier ones alone.
 pub fn rewind(folder: Path, take reading: Reading, revision: Int) -> Reading fails StoreError {
   require revision == 0 or reading.earliest() <= revision <= reading.revision
+  claim if succeeds { result.revision == revision }
 
   if revision == reading.revision { return reading }
 
@@ -142,13 +145,25 @@ pub fn rewind(folder: Path, take reading: Reading, revision: Int) -> Reading fai
     Snapshot { revision: latest, network: register.into_network(), history: kept }
   }
 
-  while snapshot.revision > revision { step_back(folder, edit snapshot) }
+  while snapshot.revision > revision {
+    invariant snapshot.revision >= revision
+
+    step_back(folder, edit snapshot)
+  }
 
   past = check(take snapshot.network) catch _ { fail StoreError.breaks_rules }
   Reading { revision, register: past, history: snapshot.history, is_settled }
 }
 
 fn step_back(folder: Path, edit snapshot: Snapshot) fails StoreError {
+  claim if succeeds {
+    any history.read(_, asked) returned found {
+      asked == (old snapshot).revision - 1
+        and found is some(record)
+        and records.undone(old snapshot, record) == snapshot
+    }
+  }
+
   previous = snapshot.revision - 1
   found = history.read(log_folder(folder), previous) catch e {
     fail StoreError.not_opened(e.error())
@@ -199,11 +214,30 @@ pub fn Journal.accept(edit self, take next: Register) fails StoreError {
     }
   }
 
+  // Before that, the old revision's file has been saved, with the record that leads back to it. No
+  // other revision's file is touched.
+  claim before history.save(_, revision, _) {
+    revision == old @revision and wal.BlockingLog.append never called
+  }
+
+  claim before wal.BlockingLog.append(_, record) {
+    last records.amendment(revision, before, after, kept) returned made
+      and revision == old @revision + 1
+      and identical(before, (old @register).network)
+      and identical(after, (old next).network)
+      and kept == old @history
+      and record == made.record
+      and (old @revision == 0
+        or any history.save(_, _, saved) returned _ { made.undo_record == saved })
+  }
+
   claim before put_in_checkpoint(_, record) {
     wal.BlockingLog.append returned _
       and records.replayed(none, record) is some(after)
       and after.revision == old @revision + 1
       and after.network == (old next).network
+      and last records.amendment returned made
+      and after.history == made.history
   }
 
   revision = @revision + 1
@@ -246,10 +280,11 @@ spec fn is_replayed_so_far(state: Snapshot?) -> Bool {
 }
 
 // This is the register that the last record to be replayed left.
-spec fn was_replayed(revision: Int, register: Register) -> Bool {
+spec fn was_replayed(revision: Int, register: Register, kept: History?) -> Bool {
   last records.replay(left, _) returned _
     and left is some(snapshot)
     and snapshot.revision == revision
+    and snapshot.history == kept
     and identical(snapshot.network, register.network)
 }
 
@@ -281,7 +316,7 @@ fn is_unwritable(reason: StoreError) -> Bool {
 fn read_unsettled(folder: Path) -> Reading fails StoreError {
   claim before records.replay(state, _) { is_replayed_so_far(state) }
   claim if succeeds {
-    was_replayed(result.revision, result.register) and was_replayed_whole()
+    was_replayed(result.revision, result.register, result.history) and was_replayed_whole()
   }
 
   // Another run may be saving, so the receipt has to be read first, or it could be ahead of the

@@ -56,6 +56,18 @@ pub fn amendment(
     }
   }
 
+  // Undoing the new revision gives the old one, with its own history.
+  claim (result.undo_record is none) == (revision == 1)
+  claim every state: Snapshot {
+    if result.undo_record is some(undo_record)
+        and state.revision == revision
+        and state.network == after
+        and state.history == result.history {
+      undone(state, undo_record)
+        == Snapshot { ..state, revision: revision - 1, network: before, history }
+    }
+  }
+
   var delta = Delta {
     revision,
     band_plan: edits_between(before.band_plan, after.band_plan),
@@ -65,14 +77,7 @@ pub fn amendment(
 
   var undo_record: List<u8>? = none
   if revision != 1 {
-    back = bytes.encode(Record.amendment(Delta {
-      revision: revision - 1,
-      band_plan: edits_back(before.band_plan, delta.band_plan),
-      sites: edits_back(before.sites, delta.sites),
-      hops: edits_back(before.hops, delta.hops),
-      history,
-    }))
-
+    back = undo_record_for(before, delta, history)
     delta.history = History {
       earliest: history?.earliest else (revision - 1),
       checksum: checksum(back),
@@ -97,6 +102,44 @@ pub fn amendment(
   }
 
   Amendment { record, undo_record, history: extended }
+}
+
+fn undo_record_for(before: Network, delta: Delta, history: History?) -> List<u8> {
+  claim every state: Snapshot {
+    if state.revision == delta.revision
+        and is_edited(before, delta, state.network)
+        and state.history?.checksum == checksum(result) {
+      undone(state, result)
+        == Snapshot { ..state, revision: delta.revision - 1, network: before, history }
+    }
+  }
+
+  back = Delta {
+    revision: delta.revision - 1,
+    band_plan: edits_back(before.band_plan, delta.band_plan),
+    sites: edits_back(before.sites, delta.sites),
+    hops: edits_back(before.hops, delta.hops),
+    history,
+  }
+
+  spec written = back
+  record = bytes.encode(Record.amendment(back))
+  prove every state: Snapshot {
+    if state.revision == delta.revision
+        and is_edited(before, delta, state.network)
+        and state.history?.checksum == checksum(record) {
+      undone(state, record)
+        == Snapshot { ..state, revision: delta.revision - 1, network: before, history }
+    }
+  } by {
+    prove is_edited(state.network, written, before)
+    if bytes.try_decode<Record>(record) is some(:amendment(read_back))
+        and undone(state, record) is some(earlier) {
+      same_edits(state.network, written, before, state.network, read_back, earlier.network)
+    }
+  }
+
+  record
 }
 
 // Applies the next record to the state, which is none before the first. Returns false if the record
@@ -132,11 +175,26 @@ pub fn replayed(take state: Snapshot?, record: [u8]) -> Snapshot? {
 // Takes the snapshot back one revision. Returns false if this isn't the record that was saved for
 // that.
 pub fn undo(edit snapshot: Snapshot, saved: [u8]) -> Bool {
+  claim if result {
+    (old snapshot).history is some(history)
+      and history.checksum == xxh.xxh64(saved)
+      and snapshot.revision == (old snapshot).revision - 1
+  }
+
+  claim if result and bytes.try_decode<Record>(saved) is some(:amendment(delta)) {
+    is_edited((old snapshot).network, delta, snapshot.network)
+  }
+
   if snapshot.history?.checksum != checksum(saved) { return false }
   some(:amendment(delta)) = bytes.try_decode<Record>(saved) else return false
   if snapshot.revision.checked_sub(1) != delta.revision { return false }
   apply_delta(edit snapshot, delta)
   true
+}
+
+// What `undo` leaves, or none if it refuses the record.
+pub fn undone(take snapshot: Snapshot, record: [u8]) -> Snapshot? {
+  if undo(edit snapshot, record) { snapshot } else { none }
 }
 
 fn checksum(record: [u8]) -> u64 { xxh.xxh64(record) }
@@ -175,8 +233,21 @@ fn edits_between<V: Equal + Copy + Owned>(before: Map<Name, V>, after: Map<Name,
 
 // The edits that put back what these change. It takes no longer for a large map.
 fn edits_back<V: Equal + Copy + Owned>(before: Map<Name, V>, edits: Edits<V>) -> Edits<V> {
+  claim every name: Name {
+    is_changed = edits.put.has(name) or edits.removed.has(name)
+    result.put.get(name) == (if is_changed { before.get(name) } else { none })
+      and result.removed.has(name) == (is_changed and not before.has(name))
+  }
+
   var back = Edits<V> { put: Map(), removed: Set() }
-  for name in edits.put.keys() + edits.removed.keys() {
+  names = edits.put.keys() + edits.removed.keys()
+  for at, name in names {
+    invariant every key: Name {
+      is_done = names[..at].has(key)
+      back.put.get(key) == (if is_done { before.get(key) } else { none })
+        and back.removed.has(key) == (is_done and not before.has(key))
+    }
+
     if before.get(name) is some(value) { back.put[name] = value } else { back.removed.add(name) }
   }
 
