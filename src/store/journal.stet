@@ -145,11 +145,7 @@ pub fn rewind(folder: Path, take reading: Reading, revision: Int) -> Reading fai
     Snapshot { revision: latest, network: register.into_network(), history: kept }
   }
 
-  while snapshot.revision > revision {
-    invariant snapshot.revision >= revision
-
-    step_back(folder, edit snapshot)
-  }
+  while snapshot.revision > revision { step_back(folder, edit snapshot) }
 
   past = check(take snapshot.network) catch _ { fail StoreError.breaks_rules }
   Reading { revision, register: past, history: snapshot.history, is_settled }
