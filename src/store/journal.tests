@@ -158,15 +158,20 @@ test "an amendment survives a power cut even if init was killed before its last 
 
 fn network_at(revision: Int) -> Network { rewind("net", read("net"), revision).register.network }
 
-test "every revision is kept, through checkpoints and a power cut" {
+test "every revision is kept, through checkpoints and a power cut, and on a read-only disk" {
   create("net")
   networks = [Network {}] + List.filled_by(20, round => sample("{round}".repeat(2_000), "b", ""))
   for network in networks[1..] { save(network) }
 
   Disk.restart(each(0..3))
-  if each(false, true) { deny_next_open() }
-  expect read("net").earliest() == 1
-  for revision, network in networks { expect network_at(revision) == network }
+  is_read_only = each(false, true)
+  if is_read_only { deny_next_open() }
+  latest = read("net")
+  expect latest.earliest() == 1
+  for revision, network in networks {
+    past = rewind("net", latest, revision)
+    expect past.register.network == network and past.is_settled != is_read_only
+  }
 }
 
 test "an amendment isn't saved without its undo record" {
