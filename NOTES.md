@@ -40,6 +40,4 @@
 - If FOLDER/journal has neither register.0 nor register.1, or they're empty, `show`, `site`, `work` and `amend` exit with 3 and create nothing. For a damaged record, they say to keep the files and restore a backup.
 - On a full or read-only disk, `show`, `site` and `work` still answer, for any revision. If they couldn't settle the journal, the answer begins with a warning that the last amendment may be unconfirmed.
 - A revision is written in the digits 0 to 9, with no sign. It may have leading zeros, and be of any length. `work` checks FROM, then TO, and only then reads any history.
-- A register from an earlier build keeps its history from the revision that it has when this build first amends it. Earlier builds may not open it after that.
 - Reading a past revision needs the history from that one to the latest. So damaged or missing history refuses the revisions up to the damage, with exit 3, and no others. It never stops an amendment, or a command on the latest revision or revision 0.
-- Plain `show` and `site` take no longer as the history grows, and an amendment adds to the history in proportion to what it changes.

@@ -1,6 +1,6 @@
 # Hop Register Log
 
-`hopreg` keeps a durable register of microwave hops and their duplex channel pairs. Planners propose amendments, and it rejects any that would have a site transmitting both high and low, or on a frequency that it receives.
+`hopreg` keeps a durable register of microwave hops and their duplex channel pairs. Planners propose amendments, and it rejects any that would have a site transmitting both high and low, or on a frequency that it receives. It keeps every revision, and lists the crews' work between any two.
 
 Build it with `stet release -o out/hopreg`, and put out/ on your PATH.
 
@@ -32,14 +32,20 @@ Mill transmits high in revision 2
 hop  far site  channel  transmit MHz  receive MHz
 h1   Hill      c1       18737.5       17727.5
 h2   Tower     c2       18765         17755
+$ hopreg net work 1 --site Hill
+from revision 1 to revision 2
+0 to remove, 1 to retune, 0 to install
+site  job     hop  far site  channel  transmit MHz  receive MHz
+Hill  retune  h1   Mill      c1       17727.5       18737.5
 ```
 
 | Command | What it does |
 |-|-|
 | `hopreg FOLDER init` | Creates an empty register, which only its owner can open |
-| `hopreg FOLDER amend [--dry-run] [FILE]` | Proposes the amendment in FILE, or on standard input. A dry run gives the verdict and saves nothing |
-| `hopreg FOLDER show` | Prints the register, as an amendment that would build it again, between the lines `begin` and `end`. Keep that as a backup |
-| `hopreg FOLDER site NAME` | Prints the settings of a site's radios, for a field crew |
+| `hopreg FOLDER amend [--dry-run] [--work] [--after N] [FILE]` | Proposes the amendment in FILE, or on standard input. A dry run gives the verdict and saves nothing |
+| `hopreg FOLDER show [--at N]` | Prints the register, as an amendment that would build it again, between the lines `begin` and `end`. Keep that as a backup |
+| `hopreg FOLDER site NAME [--at N]` | Prints the settings of a site's radios, for a field crew |
+| `hopreg FOLDER work FROM [TO] [--site NAME]` | Lists what crews must do between two revisions |
 
 It exits with 0 for success, 1 for a rejected amendment, 2 for bad input and 3 if the register can't be read or written. None of those failures changes the register. After 4, the command may have taken effect without confirming it, so look at `show`.
 
@@ -64,6 +70,18 @@ Pairs in the band plan may overlap, but an amendment is rejected if it would lea
 
 The lines `begin` and `end` change nothing, and may be anywhere. But a `begin` needs an `end` before the next `begin` or the end of the text, and an `end` needs an open `begin`, or else it's bad input. So a backup that's cut short can't change a register. Text with neither line, such as an older backup, has no such protection. To restore a backup, `init` a new folder and give the backup to `amend`.
 
+## Past revisions and the crews' work
+With `--at N`, `show` and `site` answer as they would have when N was the latest revision. Revision 0 is the empty register.
+
+`work` compares the radios of FROM with those of TO, which defaults to the latest, and may be before FROM, for backing out. A radio is known by its site, hop and far site. One that's only in FROM is a `remove`, with FROM's settings. One that's only in TO is an `install`, and one whose frequencies differ is a `retune`, both with TO's settings. So a flip that was flipped back is no work, and nor is a move to another name for the same frequencies. Rows go by site, then job (remove, retune, install), then hop. `--site` keeps and counts only that site's rows, and is bad input if neither revision has the site.
+
+To sign work off beforehand, run `amend --dry-run --work`, which follows its answer with the amendment's counts and table. Then run `amend --after N` with the revision that the dry run named. That's rejected unless N is still the latest, so the work is exactly what was signed off.
+
+A revision that isn't in digits is bad input. For `--at` and `work`, so is one that's in the future or wasn't kept. If history that's needed is damaged or missing, they exit with 3.
+
+- **A backup holds one revision.** A restored register's numbers start again, so older sheets can't be compared with it. To keep the history too, copy the whole FOLDER while no command is running.
+- **A register from an earlier build** keeps its history from the revision that it has now. Once this build has amended it, earlier builds can't open it, and report it as damaged.
+
 ## What's proved, and what isn't
 **Proved,** of any run that doesn't panic or hang:
 - *The rules.* The check passes a network exactly when every hop uses a pair from the band plan and joins a high site to a low one. No other network can be saved or opened. In one that has passed, a site's radios all transmit on one side, each end of a hop receives what the other transmits, and both use the halves of that hop's pair.
@@ -71,14 +89,17 @@ The lines `begin` and `end` change nothing, and may be anywhere. But a `begin` n
 - *Flips.* A flip turns over exactly the sites that are tied to the one named, by hops whose ends are on opposite sides. It never breaks a network that keeps the rules. A site keeps its side unless the amendment removes it, or old or new hops lead to it from a site that a flip names. In a saved amendment, each site that was flipped by name and not then removed is on the side last asked for. The first flip that breaks that rule is the one that's found.
 - *Loops.* A loop that the check reports is a closed one, made of an odd number of the proposed hops, and no choice of sides can mend it. The check only reports a conflict without a loop if the network has no such loop, and only reports a missing site or channel if a hop lacks it.
 - *Clashes.* No amendment is saved that leaves a site transmitting on a frequency that it receives. A clash is found exactly when there is one, and it's the first by site, then frequency, then hops.
-- *Saving.* Once `amend` has read the changes and opened the register, it succeeds exactly when they can all be made and leave a network that passes, with no undone flip and no clash, unless the store fails. It has then saved that network, unless it's the same as before or this is a dry run. It saves nothing else, and nothing at all for a rejection, bad input or a dry run. No other command can save an amendment.
+- *Saving.* Once `amend` has read the changes and opened the register, it succeeds exactly when they can all be made and leave a network that passes, with no undone flip and no clash, and any `--after` names the latest revision, unless the store fails. It has then saved that network, unless it's the same as before or this is a dry run. It saves nothing else, and nothing at all for a rejection, bad input or a dry run. No other command can save an amendment. With `--after N`, it can only save revision N + 1.
 - *The journal.* An amendment is one record, and is only reported saved once the log has confirmed that and last-revision has been saved. Replaying the record after the old register gives the new one, and so does the record that's built for a checkpoint, alone. Opening a register starts from nothing, replays records one after another, and returns what the last one left. It fails if that's an earlier revision than the one read from last-revision.
+- *History.* Before an amendment goes into the log, a record is saved that leads from the new register back to the old one, unless that's revision 0. No other revision's record is written. Each step back needs a record with the checksum that the later revision has for it. `--at` and `work` go back to the revision numbers that were asked for.
+- *Work.* Doing exactly the listed work on one register's radios gives the other's. Each row changes its radio, and no radio has two. The rows have the jobs, settings and order given above, with no digit rounded or lost, and `--site` keeps just that site's. `work` lists them from the first revision that it read to the second, and `amend --work` from the register that it opened to the proposed one.
 - *Sheets.* The rows of a site's sheet are its radios in the register that was read, each once, in order of hop. Each has its hop's far site and channel, and its frequencies under the right headings, with no digit rounded or lost.
 
 **Only tested.** The proofs stop at the text that goes in and out, and at the log's files:
-- Reading the command line and an amendment's text, the exit codes, and the words that are printed. That includes `show`, the list of flips, a rejection's text, and a sheet's first line and layout. The whole program is compared with a slow model, over histories with every kind of change.
+- Reading the command line and an amendment's text, the exit codes, and the words that are printed. That includes `show`, the list of flips, a rejection's text, a work list's counts, and the first line and layout of a sheet or a work list. The whole program is compared with a slow model, over histories with every kind of change.
 - That a backup which is cut short changes nothing. That's tried at every byte.
 - That the files give back the last checkpoint and each confirmed record since, after a kill, a power cut or a failing disk, even during a checkpoint. That includes handing a checkpoint's record to the log, replaying all that the log holds, and refusing to open one that has a record out of place.
+- That a past revision always reads the same, which takes a whole chain of steps back through the history's files, after crashes too. That abandoned revisions never reappear, and which revisions count as kept. A 64-bit checksum tells a damaged or stale file from the right one, which guards against accidents and not forgery.
 - That last-revision is written and read correctly, and that damage to the files is noticed.
 - That `init` happens whole or not at all and never replaces a register, and that planners who work at once take turns.
 - That a loop passes each site once, that the flips which a rejection suggests mend its hop, and which line is blamed for undoing a flip.
@@ -86,9 +107,11 @@ The lines `begin` and `end` change nothing, and may be anywhere. But a `begin` n
 
 A register won't open if its journal's files are missing, if a record is damaged, or if its journal has lost its end, as in an unfinished copy. It tells that from FOLDER/journal/last-revision, which has the last revision that anyone was told of. So if that file is put back to an older copy along with the journal, it looks like the earlier revision.
 
-Each command loads the whole register. With 100,000 hops that takes up to about 0.3 s and 150 MB, and with a million about 3 to 4 s and 1.3 GB.
+Each command loads the whole register. With 100,000 hops that takes up to about 0.3 s and 150 MB, and with a million about 3 to 4 s and 1.3 GB. Listing the work for a million hops takes up to about 7 s.
+
+An amendment adds one file to the history, whose size goes by what it changed, so a small one takes one disk block. Only `--at` and `work` read those files, from the latest back to the revision that's asked for. Going back 10,000 small amendments takes about 0.1 s.
 
 ## The code
-- src/checker has the network's types, the high/low rule and the searches for loops and clashes. It can't reach any file.
-- src/store has the journal, its checkpoints and the receipt for its last revision, which are kept in FOLDER/journal.
+- src/checker has the network's types, the high/low rule, the searches for loops and clashes, and the work between two registers. It can't reach any file.
+- src/store has the journal, its checkpoints, the history and the receipt for its last revision, which are kept in FOLDER/journal.
 - src/planner has amendments, their text and the commands. Its meaning.stet and ties.stet only say what an amendment means, for the claims.
