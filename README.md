@@ -91,7 +91,7 @@ A revision that isn't in digits is bad input. For `--at` and `work`, so is one t
 - *Clashes.* No amendment is saved that leaves a site transmitting on a frequency that it receives. A clash is found exactly when there is one, and it's the first by site, then frequency, then hops.
 - *Saving.* Once `amend` has read the changes and opened the register, it succeeds exactly when they can all be made and leave a network that passes, with no undone flip and no clash, and any `--after` names the latest revision, unless the store fails. It has then saved that network, unless it's the same as before or this is a dry run. It saves nothing else, and nothing at all for a rejection, bad input or a dry run. No other command can save an amendment. With `--after N`, it can only save revision N + 1.
 - *The journal.* An amendment is one record, and is only reported saved once the log has confirmed that and last-revision has been saved. Replaying the record after the old register gives the new one, and so does the record that's built for a checkpoint, alone. Opening a register starts from nothing, replays records one after another, and returns what the last one left. It fails if that's an earlier revision than the one read from last-revision.
-- *History.* Before an amendment goes into the log, a record is saved that leads from the new register back to the old one, unless that's revision 0. No other revision's record is written. Each step back needs a record with the checksum that the later revision has for it. `--at` and `work` go back to the revision numbers that were asked for.
+- *History.* Before an amendment goes into the log, a record is saved that leads from the new register back to the old one, unless that's revision 0. No other revision's record is written. Going back starts from the register that was read, and each step needs a record with the checksum that the later revision has for it. `site --at` and `work` stop at the revision numbers that were asked for.
 - *Work.* Doing exactly the listed work on one register's radios gives the other's. Each row changes its radio, and no radio has two. The rows have the jobs, settings and order given above, with no digit rounded or lost, and `--site` keeps just that site's. `work` lists them from the first revision that it read to the second, and `amend --work` from the register that it opened to the proposed one.
 - *Sheets.* The rows of a site's sheet are its radios in the register that was read, each once, in order of hop. Each has its hop's far site and channel, and its frequencies under the right headings, with no digit rounded or lost.
 

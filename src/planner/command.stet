@@ -183,7 +183,9 @@ fn no_site(name: Name) -> Failure {
 fn read_at(folder: Path, at: Numeral?) -> Reading fails Failure | StoreError {
   claim if succeeds {
     any journal.read(from) returned latest {
-      from == folder and is_asked_for(result.revision, at, latest)
+      from == folder
+        and is_asked_for(result.revision, at, latest)
+        and (result.revision != latest.revision or identical(result, latest))
     }
   }
 

@@ -135,6 +135,15 @@ pub fn read(folder: Path) -> Reading fails StoreError {
 pub fn rewind(folder: Path, take reading: Reading, revision: Int) -> Reading fails StoreError {
   require revision == 0 or reading.earliest() <= revision <= reading.revision
   claim if succeeds { result.revision == revision }
+  claim if revision == (old reading).revision { succeeds and identical(result, old reading) }
+
+  // The first step starts from the reading, each other one from where the last ended, and the
+  // result is where they all end.
+  claim before step_back(from, snapshot) {
+    from == folder and is_rewound_so_far(old reading, snapshot.network)
+  }
+
+  claim if succeeds and revision > 0 { is_rewound_so_far(old reading, result.register.network) }
 
   if revision == reading.revision { return reading }
 
@@ -145,10 +154,26 @@ pub fn rewind(folder: Path, take reading: Reading, revision: Int) -> Reading fai
     Snapshot { revision: latest, network: register.into_network(), history: kept }
   }
 
-  while snapshot.revision > revision { step_back(folder, edit snapshot) }
+  while snapshot.revision > revision {
+    invariant if revision == 0 {
+      snapshot.revision == 0
+    } else {
+      is_rewound_so_far(old reading, snapshot.network)
+    }
+
+    step_back(folder, edit snapshot)
+  }
 
   past = check(take snapshot.network) catch _ { fail StoreError.breaks_rules }
   Reading { revision, register: past, history: snapshot.history, is_settled }
+}
+
+spec fn is_rewound_so_far(start: Reading, network: Network) -> Bool {
+  if step_back called {
+    last step_back(_, left) returned _ and identical(left.network, network)
+  } else {
+    identical(start.register.network, network)
+  }
 }
 
 fn step_back(folder: Path, edit snapshot: Snapshot) fails StoreError {
