@@ -19,6 +19,8 @@ pub type Change =
   | move_channel(hop: Name, channel: Name)
   // It names the side so that a flip that's run again after a crash doesn't undo itself.
   | flip(site: Name, side: Side)
+  // Adds a hop, after turning over the smaller of its sites' groups if they're on the same side.
+  | join_hop(name: Name, hop: Hop)
 
 pub type Kind = channel | site | hop
 
@@ -29,7 +31,7 @@ pub data BadChange { index: Int, mistake: Mistake }
 
 pub data Outcome {
   network: Network,
-  // For each site that a flip names, the index of the last flip to name it or turn it over.
+  // For each site that a flip names, the index of the last change to name it or turn it over.
   last_flips: Map<Name, Int>,
 }
 
@@ -38,7 +40,8 @@ pub fn draft(network: Network, changes: [Change]) -> Outcome fails BadChange {
   claim if succeeds { is_amended(network, changes, result.network) }
   claim if fails BadChange { index, .. } { is_stuck_at(network, changes, index) }
 
-  // A site keeps its side unless it's removed, or hops lead to it from a site that's flipped.
+  // A site keeps its side unless it's removed, or hops lead to it from a site that a flip or a join
+  // names.
   claim if succeeds {
     every region: Set<Name> {
       if contains_flips(region, network, changes) {
@@ -97,7 +100,8 @@ pub fn find_undone_flip(changes: [Change], after: Network) -> Int? {
   first
 }
 
-// Every flip names a site in the region, and no hop leaves it, whether old or new.
+// Every flip and every join names only sites in the region, and no hop leaves it, whether old or
+// new.
 spec fn contains_flips(region: Set<Name>, network: Network, changes: [Change]) -> Bool {
   is_cut_off(region, network) and every change in changes { stays_inside(region, change) }
 }
@@ -110,6 +114,7 @@ spec fn stays_inside(region: Set<Name>, change: Change) -> Bool {
   match change {
     :flip(site, _) => region.has(site)
     :add_hop(_, hop) => region.has(hop.first) == region.has(hop.second)
+    :join_hop(_, hop) => region.has(hop.first) and region.has(hop.second)
     else => true
   }
 }
@@ -164,6 +169,11 @@ fn Draft.apply(edit self, index: Int, change: Change) fails Mistake {
 
       @flip(index, site, side)
     }
+    :join_hop(name, hop) => {
+      if @site_to_turn(hop) is some(site) { @turn_over(index, site) }
+      add(edit @network.hops, :hop, name, hop)
+      @links.add(name, hop)
+    }
   }
 }
 
@@ -187,7 +197,21 @@ fn Draft.flip(edit self, index: Int, site: Name, side: Side) fails Mistake {
 
   current = @network.sites.get(site) else fail Mistake.not_found(:site, site)
   @last_flips[site] = index
-  if current == side { return }
+  if current != side { @turn_over(index, site) }
+}
+
+// Returns the end of a new hop whose group has to give way, if either does.
+fn Draft.site_to_turn(self, hop: Hop) -> Name? {
+  if not @network.sites.has(hop.first) or not @network.has_conflict(hop) { return none }
+
+  first_group = @tied_sites(hop.first)
+  if first_group.has(hop.second) { return none }
+  if first_group.size < @tied_sites(hop.second).size { hop.first } else { hop.second }
+}
+
+fn Draft.turn_over(edit self, index: Int, site: Name) {
+  proved require @network.sites.has(site)
+  claim is_turned_over(old @network, site, @network)
 
   group = @tied_sites(site)
   for tied in group {

@@ -1,5 +1,5 @@
 import checker/register { check }
-import checker/samples { sample }
+import checker/samples { name, sample }
 
 fn hop(first: Name, second: Name) -> Hop { Hop { first, second, channel: "c1" } }
 
@@ -32,6 +32,7 @@ test "a name can't be added twice, or changed if it's missing" {
     (:add_channel("c1", pair), :already_exists(:channel, "c1")),
     (:add_site("a", :low), :already_exists(:site, "a")),
     (:add_hop("ab", hop("b", "a")), :already_exists(:hop, "ab")),
+    (:join_hop("ab", hop("b", "z")), :already_exists(:hop, "ab")),
     (:remove_channel("x"), :not_found(:channel, "x")),
     (:remove_site("x"), :not_found(:site, "x")),
     (:remove_hop("x"), :not_found(:hop, "x")),
@@ -67,4 +68,45 @@ test "a flip doesn't cross a hop that was removed, or reach a site that's missin
   network = sample("a c", "b", "ab bc")
   expect draft(network, [:remove_hop("bc"), :flip("a", :low)]).network == sample("b c", "a", "ab")
   expect draft(network, [:remove_site("b"), :flip("a", :low)]).network == sample("c", "a", "ab bc")
+}
+
+// As in a sample, the hop is named after its two ends.
+fn join_hop(ends: Str) -> Change {
+  :join_hop(name(ends), hop(name(ends[..1]), name(ends[1..2])))
+}
+
+test "a join turns over the group with fewer sites, however many hops it has" {
+  ends = each("ax", "xa")
+  hops = "ab bc xy xy2 xy3"
+  expect draft(sample("a c x z", "b y", hops), [join_hop(ends)]).network
+    == sample("a c y z", "b x", "{hops} {ends}")
+}
+
+test "of two equal groups, a join turns over the second site's" {
+  network = sample("a x", "b y", "ab xy")
+  expect draft(network, [join_hop("ax")]).network == sample("a y", "b x", "ab xy ax")
+  expect draft(network, [join_hop("xa")]).network == sample("b x", "a y", "ab xy xa")
+}
+
+test "a join turns nothing for opposite sides, one group or a missing site" {
+  ends = each("ay", "ab2", "ac", "aa", "aq", "qa", "qr")
+  expect draft(sample("a c x", "b y", "ab bc xy"), [join_hop(ends)]).network
+    == sample("a c x", "b y", "ab bc xy {ends}")
+}
+
+test "a join counts the groups as earlier lines have left them" {
+  network = sample("a c x z", "b y", "ab bc xy")
+  expect draft(network, [:remove_hop("bc"), join_hop("xa")]).network
+    == sample("b c x z", "a y", "ab xy xa")
+  expect draft(network, [:remove_site("b"), join_hop("ax")]).network
+    == sample("c x z", "a y", "ab bc xy ax")
+  expect draft(network, [:add_hop("yz", hop("y", "z")), join_hop("xa")]).network
+    == sample("b x z", "a c y", "ab bc xy yz xa")
+}
+
+test "a hop that's in conflict adds nothing to a join's groups" {
+  expect draft(sample("a c x", "b y", "ab bc xy ax"), [join_hop("xa")]).network
+    == sample("a c y", "b x", "ab bc xy ax xa")
+  expect draft(sample("a c x", "b", "ab bc xc"), [join_hop("ax")]).network
+    == sample("a c", "b x", "ab bc xc ax")
 }

@@ -3,7 +3,7 @@
 
 import checker/network { ChannelPair, Hop, Name, Network, Side }
 import ./amendment { Change }
-import ./ties { is_turned_over }
+import ./ties { group_size, is_tied, is_turned_over }
 
 // Making all of the changes, in order, takes the network from `before` to `after`.
 pub spec fn is_amended(before: Network, changes: [Change], after: Network) -> Bool {
@@ -48,7 +48,7 @@ pub spec fn can_make(network: Network, change: Change) -> Bool {
     :remove_channel(name) => network.band_plan.has(name)
     :add_site(name, _) => not network.sites.has(name)
     :remove_site(name) | :flip(name, _) => network.sites.has(name)
-    :add_hop(name, _) => not network.hops.has(name)
+    :add_hop(name, _) | :join_hop(name, _) => not network.hops.has(name)
     :remove_hop(name) | :move_channel(name, _) => network.hops.has(name)
   }
 }
@@ -68,6 +68,34 @@ pub spec fn is_made(before: Network, change: Change, after: Network) -> Bool {
     } else {
       is_turned_over(before, name, after)
     }
+    :join_hop(name, hop) => {
+      turned = Network { ..before, sites: after.sites }
+      gives_way(before, hop, turned) and sets_hop(turned, name, hop, after)
+    }
+  }
+}
+
+// The smaller of a new hop's groups is turned over, or the second if they're equal. Nothing is,
+// unless its sites both exist, on the same side and in different groups.
+pub spec fn gives_way(before: Network, hop: Hop, after: Network) -> Bool {
+  if needs_turn(before, hop) {
+    is_turned_over(before, smaller_end(before, hop), after)
+  } else {
+    identical(after, before)
+  }
+}
+
+pub spec fn needs_turn(network: Network, hop: Hop) -> Bool {
+  network.sites.get(hop.first) is some(side)
+    and network.sites.get(hop.second) == side
+    and not is_tied(network, hop.first, hop.second)
+}
+
+pub spec fn smaller_end(network: Network, hop: Hop) -> Name {
+  if group_size(network, hop.first) < group_size(network, hop.second) {
+    hop.first
+  } else {
+    hop.second
   }
 }
 

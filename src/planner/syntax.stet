@@ -30,6 +30,7 @@ pub table Verb   | word: Str        | operands: Str {
   remove_hop     | "remove-hop"     | "HOP"
   move_channel   | "move-channel"   | "HOP CHANNEL"
   flip           | "flip"           | "SITE high|low"
+  join_hop       | "join-hop"       | "HOP SITE SITE CHANNEL"
 }
 
 pub fn parse(text: Str) -> List<Line> fails BadLine {
@@ -92,6 +93,8 @@ fn parse_change(word: Str, operands: [Str]) -> Change fails Problem {
     (:remove_hop, [hop]) => :remove_hop(name(hop))
     (:move_channel, [hop, channel]) => :move_channel(name(hop), name(channel))
     (:flip, [site, half]) => :flip(name(site), side(half))
+    (:join_hop, [hop, first, second, channel]) =>
+      :join_hop(name(hop), Hop { first: name(first), second: name(second), channel: name(channel) })
     else => fail Problem.wrong_operands(verb)
   }
 }

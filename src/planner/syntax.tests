@@ -7,6 +7,8 @@ test "each kind of change is read" {
     == [:add_channel("c", ChannelPair { low: 17_727.5, high: 18_737.000001 })]
   expect changes_in("add-hop h a b c")
     == [:add_hop("h", Hop { first: "a", second: "b", channel: "c" })]
+  expect changes_in("join-hop h b a c")
+    == [:join_hop("h", Hop { first: "b", second: "a", channel: "c" })]
   expect changes_in("add-site a high\nflip a low\nmove-channel h c")
     == [:add_site("a", :high), :flip("a", :low), :move_channel("h", "c")]
   expect changes_in("remove-channel c\nremove-site a\nremove-hop h")

@@ -1,4 +1,5 @@
-// Which sites a flip turns over. This module is only for claims, and shares no code with the flip.
+// Which sites a flip or a join turns over. This module is only for claims, and shares no code with
+// the draft.
 
 import checker/network { Name, Network }
 import checker/register { is_sound }
@@ -27,6 +28,11 @@ spec fn is_tied_within(network: Network, from: Name, to: Name, hops: Int) -> Boo
   any near: Name {
     is_tied_within(network, from, near, hops - 1) and are_neighbors(network, near, to)
   }
+}
+
+// The number of sites that are tied to this one, counting itself.
+pub spec fn group_size(network: Network, site: Name) -> Int {
+  network.sites.keys().count(other => is_tied(network, site, other))
 }
 
 // Every site that's tied to `site` has changed side, and nothing else has changed.
