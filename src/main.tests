@@ -1133,9 +1133,14 @@ fn compare_with_model(history: [List<Step>]) {
     for steps in history {
       var proposed = copy accepted, text = "", written = List<Written>()
       for step in steps {
+        sides_before = proposed.is_high
         lines = proposed.make(step)
         text += lines
-        for line in lines.lines() { written.push(Written { line, is_high: proposed.is_high }) }
+        for line in lines.lines() {
+          // A join may begin with a line that removes the hop, which turns nothing over.
+          is_high = if line.starts_with("remove-hop") { sides_before } else { proposed.is_high }
+          written.push(Written { line, is_high })
+        }
       }
 
       tried = run_command("net amend --dry-run", input: text)
@@ -1217,6 +1222,7 @@ test "any history of hops and flips matches the model" (history: History) with s
     history.map(
       steps => steps.filter(
         step => step is :add_hop(_, _, _)
+          | :join_hop(_, _, _)
           | :remove_hop(_)
           | :move(_, _)
           | :flip(_)
@@ -1239,6 +1245,29 @@ test "any amendment that's mostly flips matches the model" (seed: Int) with scen
         2 => :add_hop(rng.below(4), site, (site + 1) % 6)
         3 => :flip_to_same_side(site)
         else => :flip(site)
+      })
+    }
+
+    history.push(steps)
+  }
+
+  compare_with_model(history)
+}
+
+// Here joins meet flips and each other, while groups are split and conflicts wait to be mended.
+test "any amendment that's mostly joins matches the model" (seed: Int) with scenarios {
+  var rng = random.new(seed), history = List<List<Step>>()
+  for _ in 0..4 {
+    var steps = List<Step>()
+    for _ in 0..rng.below(8) {
+      site = rng.below(6)
+      other = (site + 1 + rng.below(5)) % 6
+      steps.push(match rng.below(9) {
+        0 => :add_site(site, rng.below(2) == 0)
+        1 | 2 => :remove_hop(rng.below(5))
+        3 => :add_hop(rng.below(5), site, other)
+        4 => :flip(site)
+        else => :join_hop(rng.below(5), site, other)
       })
     }
 
@@ -1298,5 +1327,17 @@ test "every new hop matches the model, before and after the networks are joined"
     [hop],
     [hop, :flip(second)],
     [:move(0, 1), :flip(first)],
+  ])
+}
+
+test "every join matches the model, alone, after a flip and after a removal" with scenarios {
+  first = Site.of(each(0..6)) else panic("it's in range")
+  second = Site.of(each(0..6)) else panic("it's in range")
+  join = Step.join_hop(3, first, second)
+  compare_with_model([
+    [join],
+    [:remove_hop(3), :flip(first), join],
+    [:remove_hop(3), :flip(second)],
+    [:remove_hop(0), join],
   ])
 }

@@ -6,10 +6,11 @@ pub type Channel = Int where 0 <= it < 3
 pub type HopId = Int where 0 <= it < 8
 pub type Hertz = Int where 0 < it < 1_000_000_000_000
 
-// An `add` step replaces anything of that name, and a step on something that's missing is skipped,
-// so that most steps reach the rules.
+// An `add` or `join` step replaces anything of that name, and a step on something that's missing is
+// skipped, so that most steps reach the rules.
 pub type Step =
   | add_hop(HopId, Site, Site)
+  | join_hop(HopId, Site, Site)
   | remove_hop(HopId)
   | move(HopId, Channel)
   | flip(Site)
@@ -37,6 +38,12 @@ pub fn Model.make(edit self, step: Step) -> Text {
       removal = @make(:remove_hop(id))
       @hops[id] = ModelHop { ends: (first, second), channel: 0 }
       removal + @hop_line(id)
+    }
+    :join_hop(id, first, second) => {
+      removal = @make(:remove_hop(id))
+      @give_way(first, second)
+      @hops[id] = ModelHop { ends: (first, second), channel: 0 }
+      removal + "join-hop h{id} s{first} s{second} c0\n"
     }
     :remove_hop(id) => if @hops.swap_remove(id) is none { "" } else { "remove-hop h{id}\n" }
     :move(id, channel) => {
@@ -71,21 +78,34 @@ pub fn Model.make(edit self, step: Step) -> Text {
 
 fn Model.flip(edit self, site: Site) -> Text {
   if not @is_high.has(site) { return "" }
+  @turn_over(@group(site))
+  "flip s{site} {@side(site)}\n"
+}
 
-  var turned = Set.of([site])
+fn Model.give_way(edit self, first: Site, second: Site) {
+  if not @is_high.has(first) or not @is_high.has(second) { return }
+  if @is_high[first] != @is_high[second] or @group(first) == @group(second) { return }
+  @turn_over(@group(if @group(second).size <= @group(first).size { second } else { first }))
+}
+
+fn Model.group(self, site: Site) -> Set<Site> {
+  var tied = Set.of([site])
   for _ in 0..6 {
     for _, hop in @hops {
       (a, b) = hop.ends
       if not @is_high.has(a) or not @is_high.has(b) { continue }
-      if @is_high[a] != @is_high[b] and (turned.has(a) or turned.has(b)) { turned.extend([a, b]) }
+      if @is_high[a] != @is_high[b] and (tied.has(a) or tied.has(b)) { tied.extend([a, b]) }
     }
   }
 
-  for each_site in turned { @is_high[each_site] = not @is_high[each_site] }
-  "flip s{site} {@side(site)}\n"
+  tied
 }
 
-// A line of an amendment, and the sides as its step left them.
+fn Model.turn_over(edit self, sites: Set<Site>) {
+  for site in sites { @is_high[site] = not @is_high[site] }
+}
+
+// A line of an amendment, and the sides as it left them.
 pub data Written { line: Text, is_high: Map<Site, Bool> }
 
 // The verdict on the amendment that left this model.
