@@ -67,3 +67,12 @@ pub fn Links.hops_at(self, site: Name) -> List<Name> {
 
   if @hops_by_site.get(site) is some(hops) { hops.keys() } else { [] }
 }
+
+// The same names without copying them, for a search that may stop early.
+pub fn Links.hop_set_at(self, site: Name) -> read Set<Name>? {
+  claim every name: Name {
+    (result is some(hops) and hops.has(name)) == @lists(site, name)
+  }
+
+  @hops_by_site.get(site)
+}

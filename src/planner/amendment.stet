@@ -1,7 +1,6 @@
 // An amendment is a list of changes. They're made in order on a draft, and the rules are only
 // checked at the end, so a change may break a rule that a later one mends.
 
-import graph
 import checker/links { Links }
 import checker/network { ChannelPair, Hop, Name, Network, Side }
 import ./meaning {
@@ -204,9 +203,17 @@ fn Draft.flip(edit self, index: Int, site: Name, side: Side) fails Mistake {
 fn Draft.site_to_turn(self, hop: Hop) -> Name? {
   if not @network.sites.has(hop.first) or not @network.has_conflict(hop) { return none }
 
-  first_group = @tied_sites(hop.first)
-  if first_group.has(hop.second) { return none }
-  if first_group.size < @tied_sites(hop.second).size { hop.first } else { hop.second }
+  // The searches go further each time, until they meet or one has a whole group. So the cost goes
+  // by the smaller group, and an import doesn't walk its whole network at each line.
+  var limit = 2
+  loop {
+    firsts = @tied_sites(hop.first, limit)
+    seconds = @tied_sites(hop.second, limit)
+    if firsts.has_any(seconds) { return none }
+    if firsts.size < seconds.size { return hop.first }
+    if seconds.size < limit { return hop.second }
+    limit *= 2
+  }
 }
 
 fn Draft.turn_over(edit self, index: Int, site: Name) {
@@ -226,48 +233,34 @@ fn Draft.turn_over(edit self, index: Int, site: Name) {
   }
 }
 
-fn Draft.tied_sites(self, site: Name) -> Set<Name> {
-  proved require @network.sites.has(site)
-  claim every other: Name { result.has(other) == is_tied(@network, site, other) }
-
-  group = graph.reachable<Name>([site], near => @tied_neighbors(near))
-  spec found = group.keys()
-  prove every near in found {
-    every far in @tied_neighbors(near) { group.has(far) }
+// Returns the site and those that are tied to it, but stops once it has `limit` of them.
+fn Draft.tied_sites(self, site: Name, limit: Int = Int.max_value()) -> Set<Name> {
+  proved require @network.sites.has(site), limit >= 2
+  claim result.has(site) and result.size <= limit
+  claim every other: Name {
+    if result.has(other) { is_tied(@network, site, other) }
   }
 
-  prove every at, far in found {
-    far == site or any earlier in 0..at { @tied_neighbors(found[earlier]).has(far) }
+  claim if result.size < limit {
+    every other: Name { result.has(other) == is_tied(@network, site, other) }
   }
 
-  prove every near in found { @network.sites.has(near) }
-  prove every near in found {
-    every far: Name {
-      if are_neighbors(@network, near, far) { @tied_neighbors(near).has(far) }
+  var found = Set.of([site]), explored = 0
+  while explored < found.size {
+    near = copy found.key_at(explored)
+    other_side = @network.sites[near].opposite()
+    if @links.hop_set_at(near) is some(names) {
+      for name in names {
+        far = @network.hops[name].far_end(near)
+
+        // A hop that's in conflict ties nothing, so that flipping one of its ends mends it.
+        if @network.sites.get(far) == other_side { found.add(far) }
+        if found.size == limit { return found }
+      }
     }
+
+    explored += 1
   }
 
-  prove every near in found {
-    every far: Name {
-      if are_neighbors(@network, near, far) { group.has(far) }
-    }
-  }
-
-  proof ties.ties_stay_inside(@network, group, site)
-  proof ties.search_finds_ties(@network, site, group.keys(), group.size)
-  group
-}
-
-// A hop that's in conflict ties nothing, so that flipping one of its ends mends it.
-fn Draft.tied_neighbors(self, site: Name) -> List<Name> {
-  claim every far in result { @network.sites.has(far) }
-  claim if @network.sites.has(site) {
-    every far: Name { result.has(far) == are_neighbors(@network, site, far) }
-  }
-
-  @links.hops_at(site).filter_map(name => {
-    hop = @network.hops[name]
-    far = hop.far_end(site)
-    if @network.sites.has(far) and not @network.has_conflict(hop) { far } else { none }
-  })
+  found
 }

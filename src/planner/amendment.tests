@@ -110,3 +110,39 @@ test "a hop that's in conflict adds nothing to a join's groups" {
   expect draft(sample("a c x", "b", "ab bc xc"), [join_hop("ax")]).network
     == sample("a c", "b x", "ab bc xc ax")
 }
+
+// Adds a chain of sites. For the prefix "a" they're a0, a1 and so on, and a0 is high.
+fn add_chain(edit network: Network, prefix: Str, size: Int) {
+  for i in 0..size {
+    site = name("{prefix}{i}")
+    network.sites[site] = if i % 2 == 0 { :high } else { :low }
+    if i > 0 { network.hops[site] = hop(name("{prefix}{i - 1}"), site) }
+  }
+}
+
+test "a join tells which group is smaller at any size, even by one site" {
+  for first_size in 1..=18 {
+    for second_size in 1..=18 {
+      var network = Network {}
+      add_chain(edit network, "a", first_size)
+      add_chain(edit network, "b", second_size)
+      after = draft(network, [:join_hop("ab", hop("a0", "b0"))]).network
+
+      smaller = if first_size < second_size { "a" } else { "b" }
+      for site, side in network.sites {
+        expect (after.sites[site] != side) == site.starts_with(smaller)
+      }
+    }
+  }
+}
+
+test "a join within one group turns nothing, however far apart its sites are" {
+  for size in 1..=35 {
+    var network = Network {}
+    add_chain(edit network, "a", size)
+    for far in 0..size {
+      expect draft(network, [:join_hop("x", hop("a0", name("a{far}")))]).network.sites
+        == network.sites
+    }
+  }
+}
