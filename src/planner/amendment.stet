@@ -4,9 +4,10 @@
 import checker/links { Links }
 import checker/network { ChannelPair, Hop, Name, Network, Side }
 import ./meaning {
-  can_make, flips_or_removes, is_amended, is_made, is_stuck_at, is_undone, keeps_flips,
+  can_make, flips_or_removes, is_amended, is_made, is_stuck_at, is_undone, keeps_flips, needs_turn,
+  smaller_end,
 }
-import ./ties { are_neighbors, has_all_neighbors, is_tied, is_turned_over }
+import ./ties { are_neighbors, has_whole_group, is_part_of_group, is_tied, is_turned_over }
 
 pub type Change =
   | add_channel(channel: Name, pair: ChannelPair)
@@ -129,6 +130,14 @@ spec fn keeps_sides_outside(
   }
 }
 
+proof fn ties_stay_in_regions(network: Network, site: Name) {
+  claim every region: Set<Name> {
+    if is_cut_off(region, network) and region.has(site) { has_whole_group(network, site, region) }
+  } by {
+    ties.ties_stay_inside(network, region, site)
+  }
+}
+
 type Draft { network: Network, links: Links, last_flips: Map<Name, Int> = Map() }
   claim @links.is_index_of(@network.hops)
 
@@ -156,20 +165,15 @@ fn Draft.apply(edit self, index: Int, change: Change) fails Mistake {
       hop.channel = channel
     }
     :flip(site, side) => {
-      prove every region: Set<Name> {
-        if is_cut_off(region, @network) and region.has(site) {
-          every other: Name {
-            if is_tied(@network, site, other) { region.has(other) }
-          }
-        }
-      } by {
-        ties.ties_stay_inside(@network, region, site)
-      }
-
+      proof ties_stay_in_regions(@network, site)
       @flip(index, site, side)
     }
     :join_hop(name, hop) => {
-      if @site_to_turn(hop) is some(site) { @turn_over(index, site) }
+      if @site_to_turn(hop) is some(site) {
+        proof ties_stay_in_regions(@network, site)
+        @turn_over(index, site)
+      }
+
       add(edit @network.hops, :hop, name, hop)
       @links.add(name, hop)
     }
@@ -201,15 +205,35 @@ fn Draft.flip(edit self, index: Int, site: Name, side: Side) fails Mistake {
 
 // Returns the end of a new hop whose group has to give way, if either does.
 fn Draft.site_to_turn(self, hop: Hop) -> Name? {
+  claim (result is not none) == needs_turn(@network, hop)
+  claim if result is some(site) { site == smaller_end(@network, hop) }
+
   if not @network.sites.has(hop.first) or not @network.has_conflict(hop) { return none }
 
   // The searches go further each time, until they meet or one has a whole group. So the cost goes
   // by the smaller group, and an import doesn't walk its whole network at each line.
   var limit = 2
   loop {
+    invariant limit >= 2
+
     firsts = @tied_sites(hop.first, limit)
     seconds = @tied_sites(hop.second, limit)
+    prove every site in seconds {
+      if firsts.has(site) { is_tied(@network, hop.first, hop.second) }
+    } by {
+      ties.ties_meet(@network, hop.first, hop.second, site)
+    }
+
     if firsts.has_any(seconds) { return none }
+
+    prove if is_tied(@network, hop.first, hop.second) {
+      is_tied(@network, hop.second, hop.first)
+    } by {
+      ties.ties_meet(@network, hop.second, hop.first, hop.second)
+    }
+
+    proof ties.count_group(@network, hop.first, firsts)
+    proof ties.count_group(@network, hop.second, seconds)
     if firsts.size < seconds.size { return hop.first }
     if seconds.size < limit { return hop.second }
     limit *= 2
@@ -237,30 +261,58 @@ fn Draft.turn_over(edit self, index: Int, site: Name) {
 fn Draft.tied_sites(self, site: Name, limit: Int = Int.max_value()) -> Set<Name> {
   proved require @network.sites.has(site), limit >= 2
   claim result.has(site) and result.size <= limit
-  claim every other: Name {
-    if result.has(other) { is_tied(@network, site, other) }
-  }
-
-  claim if result.size < limit {
-    every other: Name { result.has(other) == is_tied(@network, site, other) }
-  }
+  claim is_part_of_group(@network, site, result)
+  claim if result.size < limit { has_whole_group(@network, site, result) }
 
   var found = Set.of([site]), explored = 0
+  proof ties.tied_to_itself(@network, site)
   while explored < found.size {
+    invariant found.has(site) and found.size < limit and is_part_of_group(@network, site, found)
+    invariant is_explored(@network, found, explored)
+
     near = copy found.key_at(explored)
     other_side = @network.sites[near].opposite()
     if @links.hop_set_at(near) is some(names) {
       for name in names {
+        invariant found.has(site) and found.size < limit and is_part_of_group(@network, site, found)
+        invariant is_explored(@network, found, explored)
+        invariant explored < found.size and found.keys()[explored] == near
+        invariant every done, hop in @network.hops {
+          if hop.ends_at(near)
+              and not _rest.has(done)
+              and @network.sites.get(hop.far_end(near)) == other_side {
+            found.has(hop.far_end(near))
+          }
+        }
+
         far = @network.hops[name].far_end(near)
 
         // A hop that's in conflict ties nothing, so that flipping one of its ends mends it.
-        if @network.sites.get(far) == other_side { found.add(far) }
+        if @network.sites.get(far) == other_side {
+          proof ties.tie_extends(@network, site, near, far)
+          found.add(far)
+        }
+
         if found.size == limit { return found }
       }
+    }
+
+    prove every far: Name {
+      if are_neighbors(@network, near, far) { found.has(far) }
     }
 
     explored += 1
   }
 
+  proof ties.ties_stay_inside(@network, found, site)
   found
+}
+
+// The neighbors of the first `count` sites that were found have been found too.
+spec fn is_explored(network: Network, found: Set<Name>, count: Int) -> Bool {
+  0 <= count <= found.size and every at in 0..count {
+    every far: Name {
+      if are_neighbors(network, found.keys()[at], far) { found.has(far) }
+    }
+  }
 }

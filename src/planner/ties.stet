@@ -56,9 +56,9 @@ pub proof fn flip_breaks_nothing(before: Network, site: Name, after: Network) {
   }
 }
 
-proof fn tied_to_itself(network: Network, site: Name) { claim is_tied(network, site, site) }
+pub proof fn tied_to_itself(network: Network, site: Name) { claim is_tied(network, site, site) }
 
-proof fn tie_extends(network: Network, from: Name, near: Name, to: Name) {
+pub proof fn tie_extends(network: Network, from: Name, near: Name, to: Name) {
   require is_tied(network, from, near), are_neighbors(network, near, to)
   claim is_tied(network, from, to)
 
@@ -105,24 +105,55 @@ proof fn chain_stays_inside(network: Network, group: Set<Name>, from: Name, hops
   if hops > 0 { chain_stays_inside(network, group, from, hops - 1) }
 }
 
-// A search that only goes from a site to its neighbors finds only sites that are tied to its start.
-pub proof fn search_finds_ties(network: Network, from: Name, found: [Name], count: Int) {
-  require 0 <= count <= found.size
-  require every at, site in found {
-    site == from or any earlier in 0..at { are_neighbors(network, found[earlier], site) }
+// Two sites that are both tied to a third are tied to each other.
+pub proof fn ties_meet(network: Network, one: Name, other: Name, third: Name) {
+  require is_tied(network, one, third), is_tied(network, other, third)
+  claim is_tied(network, one, other)
+
+  prove every length: Length {
+    if is_tied_within(network, other, third, length.hops) { is_tied(network, one, other) }
+  } by {
+    chain_leads_back(network, one, other, third, length.hops)
   }
+}
 
-  claim every at in 0..count { is_tied(network, from, found[at]) }
+proof fn chain_leads_back(network: Network, one: Name, other: Name, third: Name, hops: Int) {
+  require is_tied(network, one, third), is_tied_within(network, other, third, hops)
+  decreases hops
+  claim is_tied(network, one, other)
 
-  if count > 0 {
-    search_finds_ties(network, from, found, count - 1)
-    tied_to_itself(network, from)
-    prove every earlier in 0..count - 1 {
-      if are_neighbors(network, found[earlier], found[count - 1]) {
-        is_tied(network, from, found[count - 1])
+  if hops > 0 {
+    prove every near: Name {
+      if is_tied_within(network, other, near, hops - 1) and are_neighbors(network, near, third) {
+        is_tied(network, one, other)
       }
     } by {
-      tie_extends(network, from, found[earlier], found[count - 1])
+      tie_extends(network, one, third, near)
+      chain_leads_back(network, one, other, near, hops - 1)
     }
   }
+}
+
+// All that a search has found is in the site's group.
+pub spec fn is_part_of_group(network: Network, site: Name, found: Set<Name>) -> Bool {
+  every other: Name {
+    if found.has(other) { network.sites.has(other) and is_tied(network, site, other) }
+  }
+}
+
+pub spec fn has_whole_group(network: Network, site: Name, found: Set<Name>) -> Bool {
+  every other: Name {
+    if is_tied(network, site, other) { found.has(other) }
+  }
+}
+
+pub proof fn count_group(network: Network, site: Name, found: Set<Name>) {
+  require is_part_of_group(network, site, found)
+  claim found.size <= group_size(network, site)
+  claim if has_whole_group(network, site, found) { found.size == group_size(network, site) }
+
+  spec group = network.sites.keys().filter(other => is_tied(network, site, other))
+  filter_is(network.sites.keys(), other => is_tied(network, site, other))
+  pigeonhole(found.keys(), other => other, group)
+  if has_whole_group(network, site, found) { pigeonhole(group, other => other, found.keys()) }
 }
