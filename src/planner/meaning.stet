@@ -2,6 +2,7 @@
 // code with the draft.
 
 import checker/network { ChannelPair, Hop, Name, Network, Side }
+import checker/register { is_sound }
 import ./amendment { Change }
 import ./ties { group_size, is_tied, is_turned_over }
 
@@ -77,7 +78,7 @@ pub spec fn is_made(before: Network, change: Change, after: Network) -> Bool {
 
 // The smaller of a new hop's groups is turned over, or the second if they're equal. Nothing is,
 // unless its sites both exist, on the same side and in different groups.
-pub spec fn gives_way(before: Network, hop: Hop, after: Network) -> Bool {
+spec fn gives_way(before: Network, hop: Hop, after: Network) -> Bool {
   if needs_turn(before, hop) {
     is_turned_over(before, smaller_end(before, hop), after)
   } else {
@@ -116,5 +117,49 @@ spec fn sets_site(before: Network, name: Name, side: Side?, after: Network) -> B
 spec fn sets_hop(before: Network, name: Name, hop: Hop?, after: Network) -> Bool {
   identical(after, Network { ..before, hops: after.hops }) and every key: Name {
     after.hops.get(key) == if key == name { hop } else { before.hops.get(key) }
+  }
+}
+
+// What a planner relies on when adding a hop, whichever group gives way.
+
+pub proof fn add_hop_turns_nothing(before: Network, name: Name, hop: Hop, after: Network) {
+  require is_made(before, :add_hop(name, hop), after)
+  claim after.sites == before.sites
+}
+
+// If any site changes, just one end of the hop does, along with its whole group and nothing else.
+pub proof fn join_turns_one_group_at_most(before: Network, name: Name, hop: Hop, after: Network) {
+  require is_made(before, :join_hop(name, hop), after)
+  claim after.sites == before.sites
+    or turns_just(before, hop.first, hop.second, after)
+    or turns_just(before, hop.second, hop.first, after)
+
+  if is_tied(before, hop.second, hop.first) {
+    ties.ties_meet(before, hop.first, hop.second, hop.first)
+  }
+}
+
+spec fn turns_just(before: Network, turned: Name, kept: Name, after: Network) -> Bool {
+  after.sites.get(kept) == before.sites.get(kept) and every site: Name {
+    (after.sites.get(site) != before.sites.get(site)) == is_tied(before, turned, site)
+  }
+}
+
+// A join between two groups keeps the rules at the first try, whichever sides its sites were on.
+pub proof fn join_needs_no_flip(before: Network, name: Name, hop: Hop, after: Network) {
+  require is_sound(before), is_made(before, :join_hop(name, hop), after)
+  require before.sites.has(hop.first),
+    before.sites.has(hop.second),
+    before.band_plan.has(hop.channel)
+  require not is_tied(before, hop.first, hop.second)
+  claim is_sound(after)
+
+  join_turns_one_group_at_most(before, name, hop, after)
+  if needs_turn(before, hop) {
+    ties.tied_to_itself(before, smaller_end(before, hop))
+    ties.flip_breaks_nothing(before, smaller_end(before, hop), Network {
+      ..before,
+      sites: after.sites,
+    })
   }
 }
