@@ -33,8 +33,7 @@
 - A hop that would join two sites on the same side, with no loop to force that, is rejected with the flips that would mend it. The register only makes one itself for a `join-hop`, since crews may have installed those radios.
 - A flip turns over every site that hops tie to the one named, and the answer lists them all.
 - A flip doesn't cross a hop whose ends are on the same side at that point in the amendment, so it mends such a hop whether it comes before or after it.
-- A site's group is what a flip of it would turn over at that line. So a hop whose ends are on the same side, or that lacks a site, adds nothing to a group.
-- `join-hop` adds a hop as `add-hop` does. If its sites both exist at that line, on the same side and in different groups, it first turns over the group with fewer sites, or the second site's if they're equal.
+- A hop whose ends are on the same side at that line, or that lacks a site, adds nothing to a `join-hop`'s groups.
 - An amendment that leaves the register as it was succeeds, and gets no revision. So a flip that's run again after a crash doesn't undo itself. It's still rejected for the wrong `--after`, for an undone flip, or for a clash that was already there.
 - A backup that has a clash is rejected, like any other amendment, until lines that mend the clash are added to it.
 - A rejection gives one reason. The wrong `--after` comes first, then a change that can't be made, then a missing site or channel, then a loop, then a conflict that a flip would mend, then an undone flip, and then a frequency clash. Of several undone flips, it gives the first line, and the last flip or `join-hop` that turned that site over. Of several clashes, it gives the first site by name, its lowest such frequency, and the first hops by name.

@@ -57,14 +57,17 @@ An amendment has one change on each line, and `#` begins a comment. The changes 
 | `add-channel CHANNEL LOW_MHZ HIGH_MHZ`, `remove-channel CHANNEL` | Edits the band plan |
 | `add-site SITE high`, `add-site SITE low`, `remove-site SITE` | Adds a site that transmits on that side, or removes one |
 | `add-hop HOP SITE SITE CHANNEL`, `remove-hop HOP` | Adds or removes a hop |
+| `join-hop HOP SITE SITE CHANNEL` | Adds a hop, first turning over the smaller of its sites' groups if they're on the same side |
 | `move-channel HOP CHANNEL` | Moves a hop to another channel pair |
 | `flip SITE high`, `flip SITE low` | Puts a site on that side, and turns over every site that hops tie to it |
 
 Names are compared exactly, even if they look alike. Hill with a pasted zero-width space, or a name whose accent is encoded another way, is a different site, so take care not to list one mast twice.
 
-If a hop would join two sites on the same side and no loop forces that, the rejection names the flips that would mend it.
+If a hop would join two sites on the same side and no loop forces that, the rejection names the flips that would mend it. `add-hop` never makes one itself.
 
-Each site has to end on the side given by the last flip that names it, even if it had that side already, unless a later line removes the site. An amendment in which another flip undoes that is rejected, with both lines.
+`join-hop` does, so you needn't look up the sides. A site's *group* is all that a flip of it would turn over at that line, after whatever earlier lines have done. The group with fewer sites is turned over, or the second site's if they're equal, and the answer lists the sites that flip. Nothing is turned if the two sites are on opposite sides or in one group, or if either doesn't exist at that line. It's then a plain `add-hop`, so put an import's sites before its hops. `show` writes the hop as an `add-hop`.
+
+Each site has to end on the side given by the last flip that names it, even if it had that side already, unless a later line removes the site. An amendment in which another flip or a `join-hop` undoes that is rejected, with both lines.
 
 Pairs in the band plan may overlap, but an amendment is rejected if it would leave a *clash*: a site that transmits a frequency on one hop and receives it on another. **Only equal frequencies clash.** The register has no channel widths, so it accepts two that are a hertz apart. A register that an earlier build saved with a clash can still be read, but `amend` only succeeds there if it leaves none. To restore such a register's backup, add the changes that mend it.
 
@@ -86,7 +89,8 @@ A revision that isn't in digits is bad input. For `--at` and `work`, so is one t
 **Proved,** of any run that doesn't panic or hang:
 - *The rules.* The check passes a network exactly when every hop uses a pair from the band plan and joins a high site to a low one. No other network can be saved or opened. In one that has passed, a site's radios all transmit on one side, each end of a hop receives what the other transmits, and both use the halves of that hop's pair.
 - *Changes.* Each change does what the table above says and nothing else, in order. It's only refused if it adds a name that exists, or changes one that doesn't.
-- *Flips.* A flip turns over exactly the sites that are tied to the one named, by hops whose ends are on opposite sides. It never breaks a network that keeps the rules. A site keeps its side unless the amendment removes it, or old or new hops lead to it from a site that a flip names. In a saved amendment, each site that was flipped by name and not then removed is on the side last asked for. The first flip that breaks that rule is the one that's found.
+- *Flips.* A flip turns over exactly the sites that are tied to the one named, by hops whose ends are on opposite sides. It never breaks a network that keeps the rules. A site keeps its side unless the amendment removes it, or old or new hops lead to it from a site that a flip or a `join-hop` names. In a saved amendment, each site that was flipped by name and not then removed is on the side last asked for. The first flip that breaks that rule is the one that's found.
+- *Joins.* A `join-hop` turns over the group given above, exactly when it says. That's at most one of its two groups, whole, and no other site. Between two groups of a network that keeps the rules, and on a pair from the band plan, it leaves one that keeps them too, though it may have a clash. `add-hop` never turns a site over.
 - *Loops.* A loop that the check reports is a closed one, made of an odd number of the proposed hops, and no choice of sides can mend it. The check only reports a conflict without a loop if the network has no such loop, and only reports a missing site or channel if a hop lacks it.
 - *Clashes.* No amendment is saved that leaves a site transmitting on a frequency that it receives. A clash is found exactly when there is one, and it's the first by site, then frequency, then hops.
 - *Saving.* Once `amend` has read the changes and opened the register, it succeeds exactly when they can all be made and leave a network that passes, with no undone flip and no clash, and any `--after` names the latest revision, unless the store fails. It has then saved that network, unless it's the same as before or this is a dry run. It saves nothing else, and nothing at all for a rejection, bad input or a dry run. No other command can save an amendment. With `--after N`, it can only save revision N + 1.
@@ -108,6 +112,8 @@ A revision that isn't in digits is bad input. For `--at` and `work`, so is one t
 A register won't open if its journal's files are missing, if a record is damaged, or if its journal has lost its end, as in an unfinished copy. It tells that from FOLDER/journal/last-revision, which has the last revision that anyone was told of. So if that file is put back to an older copy along with the journal, it looks like the earlier revision.
 
 Each command loads the whole register. With 100,000 hops that takes up to about 0.3 s and 150 MB, and with a million about 3 to 4 s and 1.3 GB. Listing the work for a million hops takes up to about 7 s.
+
+A `join-hop` takes time by its smaller group. An import of 100,000 takes 0.3 s if each adds a site, and up to about 3 s if they merge equal groups. For a million, that's 3 s and 50 s. One that closes an odd loop searches until its ends meet, which takes up to 0.1 s in a group of 100,000 sites, so an import with many long odd loops is slow to be rejected.
 
 An amendment adds one file to the history, whose size goes by what it changed, so a small one takes one disk block. Only `--at` and `work` read those files, from the latest back to the revision that's asked for. Going back 10,000 small amendments takes about 0.1 s.
 
