@@ -89,21 +89,22 @@ A revision that isn't in digits is bad input. For `--at` and `work`, so is one t
 **Proved,** of any run that doesn't panic or hang:
 - *The rules.* The check passes a network exactly when every hop uses a pair from the band plan and joins a high site to a low one. No other network can be saved or opened. In one that has passed, a site's radios all transmit on one side, each end of a hop receives what the other transmits, and both use the halves of that hop's pair.
 - *Changes.* Each change does what the table above says and nothing else, in order. It's only refused if it adds a name that exists, or changes one that doesn't.
-- *Flips.* A flip turns over exactly the sites that are tied to the one named, by hops whose ends are on opposite sides. It never breaks a network that keeps the rules. A site keeps its side unless the amendment removes it, or old or new hops lead to it from a site that a flip or a `join-hop` names. In a saved amendment, each site that was flipped by name and not then removed is on the side last asked for. The first flip that breaks that rule is the one that's found.
-- *Joins.* A `join-hop` turns over the group given above, exactly when it says. That's at most one of its two groups, whole, and no other site. Between two groups of a network that keeps the rules, and on a pair from the band plan, it leaves one that keeps them too, though it may have a clash. `add-hop` never turns a site over.
+- *Flips.* A flip of a site that's on the other side turns over exactly that site's group: those tied to it by hops whose ends are on opposite sides. It never breaks a network that keeps the rules. A site keeps its side unless the amendment removes it, or old or new hops lead to it from a site that a flip or a `join-hop` names. In a saved amendment, each site that was flipped by name and not then removed is on the side last asked for. If several flips are undone, the check finds the first.
+- *Joins.* If a `join-hop`'s sites both exist, on the same side and in different groups, it turns over the smaller group, or the second if they're equal. It turns that group whole, and no other site. Otherwise it turns nothing. Joining two groups on a pair from the band plan never breaks a network that keeps the rules, though it may make a clash. `add-hop` never turns a site over.
 - *Loops.* A loop that the check reports is a closed one, made of an odd number of the proposed hops, and no choice of sides can mend it. The check only reports a conflict without a loop if the network has no such loop, and only reports a missing site or channel if a hop lacks it.
 - *Clashes.* No amendment is saved that leaves a site transmitting on a frequency that it receives. A clash is found exactly when there is one, and it's the first by site, then frequency, then hops.
-- *Saving.* Once `amend` has read the changes and opened the register, it succeeds exactly when they can all be made and leave a network that passes, with no undone flip and no clash, and any `--after` names the latest revision, unless the store fails. It has then saved that network, unless it's the same as before or this is a dry run. It saves nothing else, and nothing at all for a rejection, bad input or a dry run. No other command can save an amendment. With `--after N`, it can only save revision N + 1.
+- *Saving.* Unless the input is bad or the store fails, `amend` succeeds exactly when three things hold: any `--after` names the latest revision, every change can be made, and the network that they leave passes the check, with no undone flip or clash. It has then saved that network, unless it's the same as before or this is a dry run. It saves no other revision, and none for a rejection, bad input or a dry run. No other command can save an amendment. With `--after N`, it can only save revision N + 1.
 - *The journal.* An amendment is one record, and is only reported saved once the log has confirmed that and last-revision has been saved. Replaying the record after the old register gives the new one, and so does the record that's built for a checkpoint, alone. Opening a register starts from nothing, replays records one after another, and returns what the last one left. It fails if that's an earlier revision than the one read from last-revision.
-- *History.* Before an amendment goes into the log, a record is saved that leads from the new register back to the old one, unless that's revision 0. No other revision's record is written. Going back starts from the register that was read, and each step needs a record with the checksum that the later revision has for it. `site --at` and `work` stop at the revision numbers that were asked for.
-- *Work.* Doing exactly the listed work on one register's radios gives the other's. Each row changes its radio, and no radio has two. The rows have the jobs, settings and order given above, with no digit rounded or lost, and `--site` keeps just that site's. `work` lists them from the first revision that it read to the second, and `amend --work` from the register that it opened to the proposed one.
+- *History.* Before an amendment goes into the log, a record is saved that leads from the new register back to the old one, unless that's revision 0. No other revision's record is written. Each step back through the history starts where the last one ended, and only takes a record whose checksum matches. `site --at` and `work` go by the revision numbers that were asked for.
+- *Work.* Doing exactly the listed work on one register's radios gives the other's. Each row changes its radio, and no radio has two. The rows have the jobs, settings and order given above, with no digit rounded or lost, and `--site` keeps just that site's. `work` compares what it read for FROM with what it read for TO, and `amend --work` the latest register with the proposed one.
 - *Sheets.* The rows of a site's sheet are its radios in the register that was read, each once, in order of hop. Each has its hop's far site and channel, and its frequencies under the right headings, with no digit rounded or lost.
 
 **Only tested.** The proofs stop at the text that goes in and out, and at the log's files:
-- Reading the command line and an amendment's text, the exit codes, and the words that are printed. That includes `show`, the list of flips, a rejection's text, a work list's counts, and the first line and layout of a sheet or a work list. The whole program is compared with a slow model, over histories with every kind of change.
+- Reading the command line and an amendment's text, the exit codes, and the words that are printed. That includes `show`, the list of flips, a rejection's text and its choice among several reasons, a work list's counts, and the first line and layout of a sheet or a work list. The whole program is compared with a slow model, over histories with every kind of change.
 - That a backup which is cut short changes nothing. That's tried at every byte.
 - That the files give back the last checkpoint and each confirmed record since, after a kill, a power cut or a failing disk, even during a checkpoint. That includes handing a checkpoint's record to the log, replaying all that the log holds, and refusing to open one that has a record out of place.
-- That a past revision always reads the same, which takes a whole chain of steps back through the history's files, after crashes too. That abandoned revisions never reappear, and which revisions count as kept. A 64-bit checksum tells a damaged or stale file from the right one, which guards against accidents and not forgery.
+- Repairing the journal's files. Any command that opens the register may rewrite them, even `show`, a dry run or one that then fails. So copy a damaged FOLDER before you run anything on it (see REVIEWS.md).
+- That what `--at` and `work` read for a past revision is the register as it was then, after crashes too, and that revision 0 reads as empty. Each step back is proved, but not the whole way from the history's files to the answer. That abandoned revisions never reappear, and which revisions count as kept. A 64-bit checksum tells a damaged or stale file from the right one, which guards against accidents and not forgery.
 - That last-revision is written and read correctly, and that damage to the files is noticed.
 - That `init` happens whole or not at all and never replaces a register, and that planners who work at once take turns.
 - That a loop passes each site once, that the flips which a rejection suggests mend its hop, and which line is blamed for undoing a flip.
