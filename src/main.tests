@@ -926,6 +926,36 @@ test "the owner is told what was lost, and can go on from what's left" with scen
   })
 }
 
+// Runs the scene with a register in net/ that added the sites A, B and C in three amendments.
+fn with_three_sites(scene: fn()) {
+  scenarios.run(main, autostart: false, () => {
+    expect run_command("net init").exit_code == 0
+    for site in ["A", "B", "C"] { expect amend("add-site {site} high").exit_code == 0 }
+    scene()
+  })
+}
+
+const three_sites = "add-site A high\nadd-site B high\nadd-site C high\n"
+
+test "a journal that was cut short can be restored after it has been refused" with scenarios {
+  with_three_sites(() => {
+    whole = read_file_bytes("net/journal/register.0") else []
+    write_file("net/journal/register.0", whole[..200])
+    expect run_command("net show").exit_code == 3
+
+    write_file("net/journal/register.0", whole)
+    expect shown() == listing(3, three_sites)
+  })
+}
+
+test "a journal's missing file isn't replaced with an empty one" with scenarios {
+  with_three_sites(() => {
+    remove_file("net/journal/register.0")
+    expect run_command("net show").exit_code == 3
+    expect read_file_bytes("net/journal/register.0") is none
+  })
+}
+
 test "revisions that the owner has abandoned never reappear" with scenarios {
   with_chain(() => {
     expect amend("move-channel h2 c1").exit_code == 0
