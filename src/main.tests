@@ -1032,6 +1032,18 @@ fn damage_file(path: Str, damage: Damage) {
   write_file(path, bytes)
 }
 
+// Runs the command, which mustn't so much as try to change the disk if it reports damage.
+fn run_on_damage(command: Str) -> CommandResult {
+  before = main_host().edit_disk(disk => (disk.files, disk.changes_tried))
+  result = run_command(command, input: "add-site Quay low")
+  if result.stderr.contains("damaged") {
+    expect main_host().edit_disk(disk => (disk.files, disk.changes_tried)) == before
+    expect result.stderr.starts_with("hopreg: ")  // The library reports its repairs before that.
+  }
+
+  result
+}
+
 test "whatever happens to its files, a register is the last accepted one or is refused"
     with scenarios {
   set_time_limit(120s)
@@ -1048,23 +1060,48 @@ test "whatever happens to its files, a register is the last accepted one or is r
       if damage != :intact { is_damaged = true }
     }
 
-    damaged_files = files_in_net()
     has_lost_log = log_files().all(file => file.is_empty())
 
     // The first run may repair the files, and that mustn't hide the loss from the second.
     for _ in 0..2 {
-      result = run_command("net show")
+      result = run_on_damage("net show")
       if result.exit_code == 0 {
         expect result.stdout == accepted
       } else {
         expect is_damaged and result.exit_code == 3
         expect result.stdout == "" and result.stderr.contains("hopreg: the register is damaged: ")
+        for command in ["net site Hill", "net work 0", "net amend", "net amend --dry-run"] {
+          expect run_on_damage(command) == result
+        }
       }
 
       // A planner doesn't have the toolchain, and only init may begin a log.
       expect not result.stderr.contains("stet") and not result.stderr.contains("created")
-      if has_lost_log { expect files_in_net() == damaged_files }
+      if has_lost_log { expect result.exit_code == 3 }
     }
+  })
+}
+
+test "wherever a journal is cut, it's left as it is until the file is put back" with scenarios {
+  set_time_limit(120s)
+  with_three_sites(() => {
+    path = "net/journal/register.0"
+    whole = read_file_bytes(path) else []
+    last_name = whole.find_last('C') else panic("the log has that name")
+    write_file(path, whole[..each(0..=last_name)])
+    expect run_on_damage("net show").stderr.contains("damaged")
+
+    write_file(path, whole)
+    expect shown() == listing(3, three_sites)
+  })
+}
+
+test "a register whose history is refused isn't recovered from a crash either" with scenarios {
+  with_three_sites(() => {
+    write_file("net/journal/last-revision", "2\n")
+    remove_file("net/journal/history/1")
+    expect run_on_damage("net {each("show --at 1", "site A --at 1", "work 1", "work 3 1")}")
+      == history_lost(1)
   })
 }
 
@@ -1088,8 +1125,9 @@ test "whatever happens to its history, only the revisions that need it are refus
     expect amend("remove-site New").stdout == "accepted as revision 5\n"
     for revision, answer in accepted {
       is_lost = 0 < revision <= last_lost
-      expect shown_at(revision) == if is_lost { history_lost(last_lost) } else { answer }
-      expect run_command("net work {revision}").exit_code == if is_lost { 3 } else { 0 }
+      expect run_on_damage("net show --at {revision}")
+        == if is_lost { history_lost(last_lost) } else { answer }
+      expect run_on_damage("net work {revision}").exit_code == if is_lost { 3 } else { 0 }
     }
   })
 }

@@ -93,6 +93,16 @@ pub fn open(folder: Path) -> Journal fails StoreError {
       or receipt.save(revision: result.revision) returned _
   }
 
+  // Opening the log repairs its files, so a damaged register has to be refused before that.
+  claim if fails StoreError.files_missing
+      | StoreError.damaged(_)
+      | StoreError.emptied
+      | StoreError.lost_end(_, _)
+      | StoreError.no_receipt(_)
+      | StoreError.breaks_rules {
+    wal.open_blocking never called and receipt.save never called
+  }
+
   if not has_register(folder) { fail StoreError.no_register }
   check_log_exists(folder)
 
