@@ -1032,12 +1032,14 @@ fn damage_file(path: Str, damage: Damage) {
   write_file(path, bytes)
 }
 
+fn changes_tried() -> Int { main_host().edit_disk(disk => disk.changes_tried) }
+
 // Runs the command, which mustn't so much as try to change the disk if it reports damage.
 fn run_on_damage(command: Str) -> CommandResult {
-  before = main_host().edit_disk(disk => (disk.files, disk.changes_tried))
+  before = (files_in_net(), changes_tried())
   result = run_command(command, input: "add-site Quay low")
   if result.stderr.contains("damaged") {
-    expect main_host().edit_disk(disk => (disk.files, disk.changes_tried)) == before
+    expect (files_in_net(), changes_tried()) == before
     expect result.stderr.starts_with("hopreg: ")  // The library reports its repairs before that.
   }
 

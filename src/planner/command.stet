@@ -182,34 +182,54 @@ fn no_site(name: Name) -> Failure {
 // Reads the revision that was asked for, or else the latest.
 fn read_at(folder: Path, at: Numeral?) -> Reading fails Failure | StoreError {
   claim if succeeds {
-    any journal.read(from) returned latest {
+    any journal.read(from) returned found {
       from == folder
-        and is_asked_for(result.revision, at, latest)
-        and (result.revision != latest.revision or identical(result, latest))
+        and is_asked_for(result.revision, at, found.0)
+        and (result.revision != found.0.revision or identical(result.register, found.0.register))
     }
   }
 
-  latest = journal.read(folder)
+  // Settling may write, so it comes after all that could find damage.
+  claim if succeeds { journal.settle returned _ }
+  claim if fails and journal.settle called {
+    fails StoreError.changed or fails StoreError.not_opened(_)
+  }
+
+  claim never uses files except [files.read, journal.read, journal.settle]
+
+  (latest, turn) = journal.read(folder)
   revision = kept_revision(latest, at)
-  journal.rewind(folder, latest, revision)
+  var reading = journal.rewind(folder, latest, revision)
+  reading.is_settled = journal.settle(turn)
+  reading
 }
 
 // Reads two revisions in one pass back through the history.
 fn read_both(folder: Path, from: Numeral, to: Numeral?) -> (Reading, Reading)
     fails Failure | StoreError {
   claim if succeeds {
-    any journal.read(read_from) returned latest {
+    any journal.read(read_from) returned found {
       read_from == folder
-        and is_asked_for(result.0.revision, from, latest)
-        and is_asked_for(result.1.revision, to, latest)
+        and is_asked_for(result.0.revision, from, found.0)
+        and is_asked_for(result.1.revision, to, found.0)
     }
   }
 
-  latest = journal.read(folder)
+  // Settling may write, so it comes after all that could find damage.
+  claim if succeeds { journal.settle returned _ }
+  claim if fails and journal.settle called {
+    fails StoreError.changed or fails StoreError.not_opened(_)
+  }
+
+  claim never uses files except [files.read, journal.read, journal.settle]
+
+  (latest, turn) = journal.read(folder)
   start = kept_revision(latest, from)
   end = kept_revision(latest, to)
-  later = journal.rewind(folder, latest, max(start, end))
-  earlier = journal.rewind(folder, later, min(start, end))
+  var later = journal.rewind(folder, latest, max(start, end))
+  var earlier = journal.rewind(folder, later, min(start, end))
+  later.is_settled = journal.settle(turn)
+  earlier.is_settled = later.is_settled
   if start <= end { (earlier, later) } else { (later, earlier) }
 }
 

@@ -9,5 +9,6 @@ test "only a save that may have happened is reported as unconfirmed" {
   expect finish(() => fail each(StoreError.emptied, StoreError.breaks_rules, StoreError.unsettled))
     == 3
   expect finish(() => fail each(StoreError.lost_end(1, 2), StoreError.no_receipt(1))) == 3
+  expect finish(() => fail StoreError.changed) == 3
   expect finish(() => fail StoreError.history_lost(1)) == 3
 }

@@ -179,6 +179,7 @@ pub fn store_error(reason: StoreError) -> Text {
     :history_lost(revision) => "the register's history is damaged: journal/history/{revision} is missing or isn't the file that was saved, so revision {revision} and earlier ones can't be read"
     :breaks_rules => "the saved register breaks the rules, so it can't be used"
     :unsettled => "the register can't recover from a crash until its disk can be written"
+    :changed => "the register's files changed while it was being opened, so try again"
     :not_opened(e) => "the register can't be opened: {e.operator_message()}"
     :not_saved(e) => "nothing was saved: {e.operator_message()}"
     :maybe_saved(e) =>

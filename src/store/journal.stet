@@ -6,11 +6,13 @@ pub module
 import error
 import io
 import system
+import xxh
 import checker/clashes { has_no_clash }
 import checker/network { Network }
 import checker/register { Register, check, is_sound }
 import server/wal
 import ./history
+import ./log_files
 import ./receipt { Receipt }
 import ./records { Snapshot }
 
@@ -40,6 +42,7 @@ pub type StoreError =
   | history_lost(revision: Int)  // The undo record that leads to it is missing or damaged.
   | breaks_rules                 // The files were read, but what they hold fails the check.
   | unsettled                    // A crash has to be recovered from, and the disk won't allow it.
+  | changed                      // Another program wrote to the files while they were being read.
   | not_opened(error.Error)
   | not_saved(error.Error)
   | maybe_saved(error.Error)
@@ -56,8 +59,15 @@ pub unique type Journal {
   history: History?,
 }
 
-// `is_settled` is false if the disk couldn't be written. The last amendment may then be one whose
-// run crashed, which a power cut could still take back.
+// A reader's turn at a register, which it hasn't written to. Other runs wait until it's dropped,
+// unless the disk wouldn't allow a lock.
+pub unique type Turn { folder: Path, lock: io.Lock?, findings: Findings }
+
+// What a register's files held when they passed inspection. The digest is of the log's records.
+data Findings { revision: Int, last_told: Receipt, digest: u64 }
+
+// Until a reading is settled, its last amendment may be one whose run crashed, which a power cut
+// could still take back.
 pub data Reading { revision: Int, register: Register, history: History?, is_settled: Bool }
 
 // The first of the revisions that have been kept without a gap. Revision 0 needs no keeping.
@@ -88,10 +98,7 @@ pub fn open(folder: Path) -> Journal fails StoreError {
   }
 
   // What it returns may be shown to a crew, so the receipt has to cover that too.
-  claim if succeeds {
-    (any receipt.read(_) returned found { found == :revision(result.revision) })
-      or receipt.save(revision: result.revision) returned _
-  }
+  claim if succeeds { has_receipt_for(result.revision) }
 
   // Opening the log repairs its files, so a damaged register has to be refused before that.
   claim if fails StoreError.files_missing
@@ -103,45 +110,60 @@ pub fn open(folder: Path) -> Journal fails StoreError {
     wal.open_blocking never called and receipt.save never called
   }
 
+  claim never uses files except [files.read, wait_for_turn, recover]
+  claim before recover(_, findings) { last inspect returned found and found.1 == findings }
+
   if not has_register(folder) { fail StoreError.no_register }
-  check_log_exists(folder)
 
   turn = wait_for_turn(folder)
-  io.sync(folder) catch e { fail StoreError.not_opened(e.error()) }
-  last_told = read_receipt(folder)
-  var state: Snapshot? = none
-  log = open_log(log_folder(folder), edit state)
-  prove is_replayed_so_far(state)
-  (revision, register, kept) = checked(state, last_told)
-  if last_told != :revision(revision) {
-    receipt.save(log_folder(folder), revision) catch e { fail StoreError.not_opened(e.error()) }
-  }
-
+  (reading, findings) = inspect(folder)
+  log = recover(folder, findings)
+  Reading { revision, register, history: kept, .. } = take reading
   Journal { folder, log, turn, revision, register, history: kept }
 }
 
-// Reads the register as `open` does, but also from a disk that's full or read-only, since crews
-// still need it then.
-pub fn read(folder: Path) -> Reading fails StoreError {
+// Reads the last accepted register, and writes nothing. Before any of it is shown, and once all of
+// the history that's needed has been read too, pass the turn to `settle`.
+pub fn read(folder: Path) -> (Reading, Turn) fails StoreError {
+  claim before records.replay(state, _) { is_replayed_so_far(state) }
   claim if succeeds {
-    was_replayed(result.revision, result.register, result.history) and was_replayed_whole()
+    was_replayed(result.0.revision, result.0.register, result.0.history) and was_replayed_whole()
   }
 
-  opened = open(folder) catch e {
+  claim if succeeds { result.1.findings.revision == result.0.revision }
+  claim never uses files except [files.read, wait_for_turn]
+
+  if not has_register(folder) { fail StoreError.no_register }
+
+  lock = some(wait_for_turn(folder)) catch e {
     if not is_unwritable(e) { fail e }
-    return read_unsettled(folder)
+    none
   }
 
-  Reading {
-    revision: opened.revision,
-    register: opened.register,
-    history: opened.history,
-    is_settled: true,
-  }
+  (reading, findings) = inspect(folder)
+  (reading, Turn { folder, lock, findings })
 }
 
-// Returns the reading as it was at a revision that's been kept. It writes nothing, and needs no
-// turn, since later amendments leave the undo records of earlier ones alone.
+// Settles what a crash left, as `open` does. Returns false if the disk is full or read-only, since
+// crews still need the register then.
+pub fn settle(take turn: Turn) -> Bool fails StoreError {
+  claim if fails { fails StoreError.changed or fails StoreError.not_opened(_) }
+
+  claim if succeeds and result {
+    (old turn).findings.last_told == :revision((old turn).findings.revision)
+      or receipt.save(revision: (old turn).findings.revision) returned _
+  }
+
+  if turn.lock is none { return false }
+  _ = recover(turn.folder, turn.findings) catch e {
+    if not is_unwritable(e) { fail e }
+    return false
+  }
+
+  true
+}
+
+// Returns the reading as it was at a revision that's been kept. It writes nothing.
 pub fn rewind(folder: Path, take reading: Reading, revision: Int) -> Reading fails StoreError {
   require revision == 0 or reading.earliest() <= revision <= reading.revision
   claim if succeeds { result.revision == revision }
@@ -339,28 +361,63 @@ spec fn is_whole(snapshot: Snapshot, last_told: Receipt) -> Bool {
     or (last_told is :missing and not snapshot.has_receipt)
 }
 
+spec fn has_receipt_for(revision: Int) -> Bool {
+  (any receipt.read(_) returned found { found == :revision(revision) })
+    or any receipt.save(_, saved) returned _ { saved == revision }
+}
+
 fn is_unwritable(reason: StoreError) -> Bool {
   reason is :unsettled
     or (reason is :not_opened(e) and system.fs_error_of(e) is some(:full | :read_only | :denied))
 }
 
-fn read_unsettled(folder: Path) -> Reading fails StoreError {
+// Reads the register and looks for damage, without changing anything.
+fn inspect(folder: Path) -> (Reading, Findings) fails StoreError {
+  claim never uses files except [files.read]
   claim before records.replay(state, _) { is_replayed_so_far(state) }
   claim if succeeds {
-    was_replayed(result.revision, result.register, result.history) and was_replayed_whole()
+    was_replayed(result.0.revision, result.0.register, result.0.history) and was_replayed_whole()
   }
 
-  // Another run may be saving, so the receipt has to be read first, or it could be ahead of the
-  // log.
+  claim if succeeds {
+    result.1.revision == result.0.revision
+      and last receipt.read(_) returned last_told
+      and result.1.last_told == last_told
+  }
+
+  check_log_exists(folder)
+
+  // Without a lock, another run may be saving. So the receipt has to be read first, or it could be
+  // ahead of the log.
   last_told = read_receipt(folder)
-  var state: Snapshot? = none
-  wal.read(log_folder(folder), log_name, record => records.replay(edit state, record)) catch e {
-    fail replay_failure(log_folder(folder), e)
+  (state, digest) = read_log(log_folder(folder))
+  (revision, register, kept) = checked(state, last_told)
+  (
+    Reading { revision, register, history: kept, is_settled: false },
+    Findings { revision, last_told, digest },
+  )
+}
+
+// Opens the log of a register that has passed inspection, and repairs what a crash left.
+fn recover(folder: Path, findings: Findings) -> wal.BlockingLog fails StoreError {
+  claim if fails {
+    fails StoreError.changed or fails StoreError.unsettled or fails StoreError.not_opened(_)
   }
 
-  prove is_replayed_so_far(state)
-  (revision, register, kept) = checked(state, last_told)
-  Reading { revision, register, history: kept, is_settled: false }
+  claim if succeeds {
+    findings.last_told == :revision(findings.revision)
+      or any receipt.save(_, saved) returned _ { saved == findings.revision }
+  }
+
+  io.sync(folder) catch e { fail StoreError.not_opened(e.error()) }
+  log = open_log(log_folder(folder), findings.digest)
+  if findings.last_told != :revision(findings.revision) {
+    receipt.save(log_folder(folder), findings.revision) catch e {
+      fail StoreError.not_opened(e.error())
+    }
+  }
+
+  log
 }
 
 fn log_folder(folder: Path) -> Path { "{folder}/journal" }
@@ -369,7 +426,6 @@ fn has_register(folder: Path) -> Bool fails StoreError {
   io.exists(log_folder(folder)) catch e { fail StoreError.not_opened(e.error()) }
 }
 
-// The library would begin a new log in place of files that are missing or empty.
 fn check_log_exists(folder: Path) fails StoreError {
   files = [0, 1].filter_map(number => io.stat("{log_folder(folder)}/{log_name}.{number}")) catch e {
     fail StoreError.not_opened(e.error())
@@ -377,11 +433,6 @@ fn check_log_exists(folder: Path) fails StoreError {
 
   if files.is_empty() { fail StoreError.files_missing }
   if files.all(file => file.size == 0) { fail StoreError.emptied }
-}
-
-// The library's own words for damage point to its documentation, which planners don't have.
-fn replay_failure(path: Path, take reason: error.Error) -> StoreError {
-  if reason.cause is :damaged { :damaged(path) } else { :not_opened(reason) }
 }
 
 fn read_receipt(folder: Path) -> Receipt fails StoreError {
@@ -400,14 +451,15 @@ fn start_log(path: Path) fails StoreError {
       == Snapshot { revision: 0, network: Network {}, has_receipt: true }
   }
 
-  var state: Snapshot? = none
-  var log = open_log(path, edit state)
-  prove is_replayed_so_far(state)
+  (state, digest) = read_log(path)
 
   // A run that crashed may have got this far already. One that got further wasn't an init.
-  if state is some(found) {
-    if found.revision != 0 or found.network != Network {} { fail StoreError.in_the_way }
-  } else {
+  if state is some(found) and (found.revision != 0 or found.network != Network {}) {
+    fail StoreError.in_the_way
+  }
+
+  var log = open_log(path, digest)
+  if state is none {
     empty = Snapshot { revision: 0, network: Network {}, has_receipt: true }
     append(edit log, records.checkpoint_record(empty))
   }
@@ -415,15 +467,40 @@ fn start_log(path: Path) fails StoreError {
   receipt.save(path, 0) catch e { fail StoreError.not_saved(e.error()) }
 }
 
-fn open_log(path: Path, edit state: Snapshot?) -> wal.BlockingLog fails StoreError {
-  var log = wal.open_blocking(
-    path,
-    log_name,
-    record => records.replay(edit state, record),
-  ) catch e {
-    fail replay_failure(path, e)
+// Replays the log, if there is one, without changing it. Also returns a digest of its records.
+fn read_log(path: Path) -> (Snapshot?, u64) fails StoreError {
+  claim before records.replay(state, _) { is_replayed_so_far(state) }
+  claim if succeeds { is_replayed_so_far(result.0) }
+
+  var state: Snapshot? = none, digest: u64 = 0
+  with Disk = log_files.MissingAsEmpty { log_name } {
+    wal.read(path, log_name, record => {
+      digest = xxh.xxh64(record, seed: digest)
+      records.replay(edit state, record)
+    })
+  } catch e {
+    // The library's own words for damage point to its documentation, which planners don't have.
+    fail if e.cause is :damaged { StoreError.damaged(path) } else { StoreError.not_opened(e) }
   }
 
+  (state, digest)
+}
+
+// Opens the log that `read_log` gave this digest for. That creates or repairs its files.
+fn open_log(path: Path, digest: u64) -> wal.BlockingLog fails StoreError {
+  claim if fails {
+    fails StoreError.changed or fails StoreError.unsettled or fails StoreError.not_opened(_)
+  }
+
+  var reread: u64 = 0
+  var log = wal.open_blocking(path, log_name, record => {
+    reread = xxh.xxh64(record, seed: reread)
+    true
+  }) catch e {
+    fail if e.cause is :damaged { StoreError.changed } else { StoreError.not_opened(e) }
+  }
+
+  if reread != digest { fail StoreError.changed }
   if not log.repair() { fail StoreError.unsettled }
 
   log.set_checkpoint_size(min_bytes_between_checkpoints)

@@ -13,6 +13,11 @@ fn saved() -> Snapshot {
   Snapshot { revision: journal.revision, network: journal.register.network }
 }
 
+fn read_settled() -> Reading {
+  (reading, turn) = read("net")
+  Reading { ..reading, is_settled: settle(turn) }
+}
+
 test "a register has to be created, and only once" {
   expect open("net") fails :no_register
   expect not io.exists("net")
@@ -38,6 +43,7 @@ test "creating a register reports a damaged one that's in journal.new" {
   io.make_folders("net/journal.new")
   io.save("net/journal.new/register.0", "nonsense\n")
   expect create("net") fails :damaged(_)
+  expect io.list_names("net/journal.new") == ["register.0"]
 }
 
 test "what was accepted survives a power cut" {
@@ -51,10 +57,10 @@ test "what was accepted survives a power cut" {
 test "a register that can't be opened for writing can still be read" {
   create("net")
   save(sample("a", "b", "ab"))
-  expect read("net").is_settled
+  expect read_settled().is_settled
 
   Disk.lock.answer_next(:failed(each(system.FsError.read_only, system.FsError.denied)))
-  reading = read("net")
+  reading = read_settled()
   expect not reading.is_settled and reading.register.network == sample("a", "b", "ab")
 }
 
@@ -79,8 +85,8 @@ test "a saved register that breaks the rules isn't opened" {
   expect open("net") fails :breaks_rules
 }
 
-// The log's files can't be opened for writing, so the next `read` has to do without `open`.
-fn deny_next_open() { Disk.lock.answer_next(:failed(:read_only)) }
+// The folder can't be locked, so the next `read` has to do without a turn.
+fn deny_next_open() { FileControl.flock.answer_next(:failed(:read_only)) }
 
 test "a record that's out of place is never skipped, even on a read-only disk" {
   create("net")
@@ -91,19 +97,18 @@ test "a record that's out of place is never skipped, even on a read-only disk" {
   }
 
   expect open("net") fails :damaged(_)
-  expect read("net") fails :damaged(_)
+  expect read_settled() fails :damaged(_)
   deny_next_open()
-  expect read("net") fails :damaged(_)
+  expect read_settled() fails :damaged(_)
 }
 
 test "a log that has no records isn't an empty register" {
   io.make_folders("net")
-  var state: Snapshot? = none
-  with Log = Silence {} { _ = open_log("net/journal", edit state) }
+  with Log = Silence {} { _ = open_log("net/journal", digest: 0) }
 
   expect open("net") fails :emptied
   deny_next_open()
-  expect read("net") fails :emptied
+  expect read_settled() fails :emptied
 }
 
 test "a log that doesn't reach its receipt isn't read, even on a read-only disk" {
@@ -113,19 +118,28 @@ test "a log that doesn't reach its receipt isn't read, even on a read-only disk"
 
   receipt.save("net/journal", 2)
   if is_read_only { deny_next_open() }
-  expect read("net") fails :lost_end(1, 2)
+  expect read_settled() fails :lost_end(1, 2)
 
   io.save("net/journal/last-revision", each("", "1", "\n", "-1\n", "1 2\n"))
   if is_read_only { deny_next_open() }
-  expect read("net") fails :no_receipt(1)
+  expect read_settled() fails :no_receipt(1)
 }
 
 test "opening a register brings a receipt that a crash left behind up to date" {
   create("net")
   save(sample("a", "", ""))
   receipt.save("net/journal", 0)
-  expect read("net").revision == 1
+  expect read_settled().revision == 1
   expect receipt.read("net/journal") == :revision(1)
+}
+
+test "a log that's replaced after it has been inspected isn't settled as if it were the same" {
+  create("net")
+  earlier = io.read("net/journal/register.0")
+  save(sample("a", "", ""))
+  (_, turn) = read("net")
+  io.save("net/journal/register.0", earlier)
+  expect settle(turn) fails :changed
 }
 
 test "an amendment isn't confirmed without its receipt" {
@@ -143,7 +157,7 @@ test "an amendment isn't confirmed without its receipt" {
 test "a disk that fails in another way isn't taken for a read-only one" {
   create("net")
   Disk.lock.answer_next(:failed(:other))
-  expect read("net") fails :not_opened(_)
+  expect read_settled() fails :not_opened(_)
 }
 
 test "an amendment survives a power cut even if init was killed before its last sync" {
@@ -156,7 +170,7 @@ test "an amendment survives a power cut even if init was killed before its last 
   expect saved() == Snapshot { revision: 1, network: sample("a", "b", "ab") }
 }
 
-fn network_at(revision: Int) -> Network { rewind("net", read("net"), revision).register.network }
+fn network_at(revision: Int) -> Network { rewind("net", read_settled(), revision).register.network }
 
 test "every revision is kept, through checkpoints and a power cut, and on a read-only disk" {
   create("net")
@@ -166,7 +180,7 @@ test "every revision is kept, through checkpoints and a power cut, and on a read
   Disk.restart(each(0..3))
   is_read_only = each(false, true)
   if is_read_only { deny_next_open() }
-  latest = read("net")
+  latest = read_settled()
   expect latest.earliest() == 1
   for revision, network in networks {
     past = rewind("net", latest, revision)
