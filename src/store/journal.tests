@@ -212,3 +212,33 @@ test "lost history only takes the revisions that need it" {
   expect network_at(3) == sample("c", "", "") and network_at(4) == sample("d", "", "")
   expect network_at(0) == Network {}
 }
+
+// Makes a register with a revision for each of the sites, and moves it to that folder.
+fn create_with(sites: [Text], folder: Path) {
+  create("net")
+  for site in sites { save(sample(site, "", "")) }
+  io.rename("net", folder)
+}
+
+test "an amendment leaves the history of a register that has taken its own one's place" {
+  create_with(["a", "b", "c", "d"], "copy")
+  create_with(["x", "y", "z"], "first")
+  io.rename("first", "net")
+  {
+    var journal = open("net")
+    io.rename("net", "old")
+    io.rename("copy", "net")
+    expect journal.accept(check(sample("import", "", ""))) fails :not_saved(_)
+  }
+
+  expect network_at(3) == sample("c", "", "")
+}
+
+test "an amendment creates nothing where its register was" {
+  create("net")
+  save(sample("a", "", ""))
+  var journal = open("net")
+  io.rename("net", "old")
+  expect journal.accept(check(sample("import", "", ""))) fails :not_saved(_)
+  expect not io.exists("net")
+}
