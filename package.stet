@@ -11,6 +11,6 @@ folder src/planner trusted
 
 // All that this program may access. If its code needs more, stet check says what to add.
 limits src/main.stet
-  may read args
+  may read args, /dev/null  // That stands in for a missing file of the log.
   may edit $1
   only src/store/ may use files except files.read

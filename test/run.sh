@@ -43,5 +43,19 @@ expect_exit 0 "$PROGRAM" copy init
 expect_exit 2 "$PROGRAM" copy amend cut
 expect_text err 'cut short'
 
+# However FOLDER is spelled, the log's paths have to lead to the folder that's held open.
+ln -s net link
+for folder in net/ ./net net/. net//./ copy/../net link link/ "$PWD/net"; do
+  expect_exit 3 "$PROGRAM" "$folder" init
+  expect_text err 'already a register'
+  echo 'add-site Farm low' | expect_exit 0 "$PROGRAM" "$folder" amend
+  echo 'remove-site Farm' | expect_exit 0 "$PROGRAM" "$folder" amend
+  expect_exit 0 "$PROGRAM" "$folder" show --at 1
+done
+
+mkdir -m 755 shared
+expect_exit 0 "$PROGRAM" shared init
+expect_text err '"shared" should be private'
+
 expect_exit 0 "$PROGRAM" --help
 expect_text out usage

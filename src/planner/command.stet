@@ -39,12 +39,18 @@ pub fn amend(
 ) -> Text {
   // The amendment is read from the file, and the register from the folder, once each.
   claim before read_amendment(from) { from == file and not read_amendment called }
-  claim before journal.open(from) { from == folder and not journal.open called }
+  claim before journal.open(from, _) { from == folder and not journal.open called }
+
+  // Reading may take any time, so the folder is the one that had the name before that.
+  claim before read_amendment(_) { journal.hold called }
+  claim before journal.open(_, held) {
+    any journal.hold(from) returned early { from == folder and identical(held, early) }
+  }
 
   // What's saved is the register that was opened, with all of the changes that were read.
   claim before journal.Journal.accept(into, next) {
     any read_amendment(_) returned lines {
-      any journal.open(_) returned opened {
+      any journal.open(_, _) returned opened {
         identical(into, opened)
           and is_amended(opened.register.network, changes_of(lines), next.network)
       }
@@ -63,7 +69,7 @@ pub fn amend(
   claim before report.work_list(tasks) {
     any propose(current, _) returned next {
       tasks == work_between(current, next)
-        and any journal.open(_) returned opened { identical(current, opened.register) }
+        and any journal.open(_, _) returned opened { identical(current, opened.register) }
     }
   }
 
@@ -71,7 +77,7 @@ pub fn amend(
   // then saved the amendment, unless that changes nothing or this is a dry run.
   claim succeeds
     == (any read_amendment(_) returned lines {
-      any journal.open(_) returned opened {
+      any journal.open(_, _) returned opened {
         is_up_to_date(planned_after, opened.revision) and is_acceptable(opened.register, lines)
       }
     } and journal.Journal.accept never failed)
@@ -79,7 +85,7 @@ pub fn amend(
   claim if fails { read_amendment failed _ or journal.open called }
   claim if succeeds and not is_dry_run {
     any read_amendment(_) returned lines {
-      any journal.open(_) returned opened {
+      any journal.open(_, _) returned opened {
         amendment.draft(opened.register.network, changes_of(lines)) returns whole
           and (whole.network == opened.register.network) == (journal.Journal.accept never called)
       }
@@ -90,10 +96,11 @@ pub fn amend(
   claim if fails Failure { .. } { journal.Journal.accept never called }
   claim journal.Journal.accept.calls.size <= 1
   claim if is_dry_run { journal.Journal.accept never called }
-  claim never uses files except [files.read, journal.open, journal.Journal.accept]
+  claim never uses files except [files.read, journal.hold, journal.open, journal.Journal.accept]
 
+  early = journal.hold(folder)
   lines = read_amendment(file)
-  var saved = journal.open(folder)
+  var saved = journal.open(folder, early)
   if planned_after is some(planned) and numeral.value(planned) != saved.revision {
     fail rejection(report.out_of_date(planned, saved.revision))
   }
@@ -195,11 +202,11 @@ fn read_at(folder: Path, at: Numeral?) -> Reading fails Failure | StoreError {
     fails StoreError.changed or fails StoreError.not_opened(_)
   }
 
-  claim never uses files except [files.read, journal.read, journal.settle]
+  claim never uses files except [files.read, journal.read, journal.rewind, journal.settle]
 
   (latest, turn) = journal.read(folder)
   revision = kept_revision(latest, at)
-  var reading = journal.rewind(folder, latest, revision)
+  var reading = journal.rewind(turn, latest, revision)
   reading.is_settled = journal.settle(turn)
   reading
 }
@@ -221,13 +228,13 @@ fn read_both(folder: Path, from: Numeral, to: Numeral?) -> (Reading, Reading)
     fails StoreError.changed or fails StoreError.not_opened(_)
   }
 
-  claim never uses files except [files.read, journal.read, journal.settle]
+  claim never uses files except [files.read, journal.read, journal.rewind, journal.settle]
 
   (latest, turn) = journal.read(folder)
   start = kept_revision(latest, from)
   end = kept_revision(latest, to)
-  var later = journal.rewind(folder, latest, max(start, end))
-  var earlier = journal.rewind(folder, later, min(start, end))
+  var later = journal.rewind(turn, latest, max(start, end))
+  var earlier = journal.rewind(turn, later, min(start, end))
   later.is_settled = journal.settle(turn)
   earlier.is_settled = later.is_settled
   if start <= end { (earlier, later) } else { (later, earlier) }

@@ -5,16 +5,20 @@
 // after damage. So it only counts if the next revision has its checksum (see records.History).
 
 import io
+import ./held { Held }
 
 // Only call this for the latest revision, whose file nothing depends on yet.
-pub fn save(log_folder: Path, revision: Int, record: [u8]) fails io.Error {
-  io.make_private_folders("{log_folder}/history")
-  io.save_private(path(log_folder, revision), record)
+pub fn save(log_folder: Held, revision: Int, record: [u8]) fails io.Error {
+  log_folder.make_subfolder(path(log_folder)).folder.save("{revision}", record, mode: 0o600)
 }
 
 // Returns none if the file is missing.
-pub fn read(log_folder: Path, revision: Int) -> List<u8>? fails io.Error {
-  io.read(path(log_folder, revision)) catch io.Error { reason: :missing, .. } { return none }
+pub fn read(log_folder: Held, revision: Int) -> List<u8>? fails io.Error {
+  {
+    log_folder.subfolder(path(log_folder)).folder.read("{revision}")
+  } catch io.Error { reason: :missing, .. } {
+    return none
+  }
 }
 
-fn path(log_folder: Path, revision: Int) -> Path { "{log_folder}/history/{revision}" }
+fn path(log_folder: Held) -> Path { "{log_folder.path}/history" }

@@ -5,14 +5,14 @@ pub module
 
 import error
 import io
-import system
+import system { Disk, Fs }
 import xxh
 import checker/clashes { has_no_clash }
 import checker/network { Network }
 import checker/register { Register, check, is_sound }
 import server/wal
+import ./held { Held, LogReader }
 import ./history
-import ./log_files
 import ./receipt { Receipt }
 import ./records { Snapshot }
 
@@ -49,7 +49,7 @@ pub type StoreError =
 
 // An open register. Other runs wait until it's dropped.
 pub unique type Journal {
-  folder: Path,
+  log_folder: Held,
   log: wal.BlockingLog,
   // The log has a lock too, but that one turns other runs away instead of making them wait. Fields
   // are dropped in order, so the log is closed before the next run gets its turn.
@@ -61,7 +61,7 @@ pub unique type Journal {
 
 // A reader's turn at a register, which it hasn't written to. Other runs wait until it's dropped,
 // unless the disk wouldn't allow a lock.
-pub unique type Turn { folder: Path, lock: io.Lock?, findings: Findings }
+pub unique type Turn { home: Held, log_folder: Held, lock: io.Lock?, findings: Findings }
 
 // What a register's files held when they passed inspection. The digest is of the log's records.
 data Findings { revision: Int, last_told: Receipt, digest: u64 }
@@ -76,22 +76,33 @@ pub fn Reading.earliest(self) -> Int { @history?.earliest else @revision }
 // Makes an empty register, and its folder if that's missing.
 pub fn create(folder: Path) fails StoreError {
   // The log that's put into service is empty, whether this run began it or an earlier one did.
-  claim before io.rename_new(_, _) { start_log returned _ and found_nothing_amended() }
+  claim before io.Folder.rename_new(_, _, _) { start_log returned _ and found_nothing_amended() }
 
-  io.make_private_folders(folder) catch e { fail StoreError.not_opened(e.error()) }
-  _turn = wait_for_turn(folder)
-  if has_register(folder) { fail StoreError.already_created }
+  home = hold_or_make(folder) catch e { fail StoreError.not_opened(e.error()) }
+  _turn = wait_for_turn(home)
+  if has_register(home) { fail StoreError.already_created }
 
   // The log only gets its real name once it has a checkpoint. So one that has no records has lost
   // them, and is never taken for an empty register.
-  unfinished: Path = "{folder}/journal.new"
+  unfinished = home.make_subfolder("{folder}/journal.new") catch e {
+    fail StoreError.not_opened(e.error())
+  }
+
   with Log = Silence {} { start_log(unfinished) }
-  io.rename_new(unfinished, log_folder(folder)) catch e { fail StoreError.maybe_saved(e.error()) }
+  home.folder.rename_new("journal.new", "journal") catch e {
+    fail StoreError.maybe_saved(e.error())
+  }
+}
+
+// A command that has to wait before it calls `open` holds the folder first, so that it isn't given
+// one that has been put there meanwhile. If this can't, `open` tries again, and says what's wrong.
+pub fn hold(folder: Path) -> Held? {
+  Held.new(folder) catch _ { return none }
 }
 
 // Opens the last accepted register. It also settles what a crash left, so that a power cut can't
 // take back what this returns.
-pub fn open(folder: Path) -> Journal fails StoreError {
+pub fn open(folder: Path, take early: Held? = none) -> Journal fails StoreError {
   claim before records.replay(state, _) { is_replayed_so_far(state) }
   claim if succeeds {
     was_replayed(result.revision, result.register, result.history) and was_replayed_whole()
@@ -110,16 +121,18 @@ pub fn open(folder: Path) -> Journal fails StoreError {
     wal.open_blocking never called and receipt.save never called
   }
 
-  claim never uses files except [files.read, wait_for_turn, recover]
-  claim before recover(_, findings) { last inspect returned found and found.1 == findings }
+  claim never uses files except [files.read, Held.new, Held.subfolder, wait_for_turn, recover]
+  claim before recover(_, _, findings) { last inspect returned found and found.1 == findings }
 
-  if not has_register(folder) { fail StoreError.no_register }
+  home = take early else hold_home(folder)
+  if not has_register(home) { fail StoreError.no_register }
 
-  turn = wait_for_turn(folder)
-  (reading, findings) = inspect(folder)
-  log = recover(folder, findings)
+  turn = wait_for_turn(home)
+  log_folder = hold_log_folder(home)
+  (reading, findings) = inspect(log_folder)
+  log = recover(home, log_folder, findings)
   Reading { revision, register, history: kept, .. } = take reading
-  Journal { folder, log, turn, revision, register, history: kept }
+  Journal { log_folder, log, turn, revision, register, history: kept }
 }
 
 // Reads the last accepted register, and writes nothing. Before any of it is shown, and once all of
@@ -131,17 +144,19 @@ pub fn read(folder: Path) -> (Reading, Turn) fails StoreError {
   }
 
   claim if succeeds { result.1.findings.revision == result.0.revision }
-  claim never uses files except [files.read, wait_for_turn]
+  claim never uses files except [files.read, Held.new, Held.subfolder, wait_for_turn]
 
-  if not has_register(folder) { fail StoreError.no_register }
+  home = hold_home(folder)
+  if not has_register(home) { fail StoreError.no_register }
 
-  lock = some(wait_for_turn(folder)) catch e {
+  lock = some(wait_for_turn(home)) catch e {
     if not is_unwritable(e) { fail e }
     none
   }
 
-  (reading, findings) = inspect(folder)
-  (reading, Turn { folder, lock, findings })
+  log_folder = hold_log_folder(home)
+  (reading, findings) = inspect(log_folder)
+  (reading, Turn { home, log_folder, lock, findings })
 }
 
 // Settles what a crash left, as `open` does. Returns false if the disk is full or read-only, since
@@ -155,7 +170,7 @@ pub fn settle(take turn: Turn) -> Bool fails StoreError {
   }
 
   if turn.lock is none { return false }
-  _ = recover(turn.folder, turn.findings) catch e {
+  _ = recover(turn.home, turn.log_folder, turn.findings) catch e {
     if not is_unwritable(e) { fail e }
     return false
   }
@@ -164,7 +179,7 @@ pub fn settle(take turn: Turn) -> Bool fails StoreError {
 }
 
 // Returns the reading as it was at a revision that's been kept. It writes nothing.
-pub fn rewind(folder: Path, take reading: Reading, revision: Int) -> Reading fails StoreError {
+pub fn rewind(turn: Turn, take reading: Reading, revision: Int) -> Reading fails StoreError {
   require revision == 0 or reading.earliest() <= revision <= reading.revision
   claim if succeeds { result.revision == revision }
   claim if revision == (old reading).revision { succeeds and identical(result, old reading) }
@@ -172,7 +187,7 @@ pub fn rewind(folder: Path, take reading: Reading, revision: Int) -> Reading fai
   // The first step starts from the reading, each other one from where the last ended, and the
   // result is where they all end.
   claim before step_back(from, snapshot) {
-    from == folder and is_rewound_so_far(old reading, snapshot.network)
+    identical(from, turn.log_folder) and is_rewound_so_far(old reading, snapshot.network)
   }
 
   claim if succeeds and revision > 0 { is_rewound_so_far(old reading, result.register.network) }
@@ -193,7 +208,7 @@ pub fn rewind(folder: Path, take reading: Reading, revision: Int) -> Reading fai
       is_rewound_so_far(old reading, snapshot.network)
     }
 
-    step_back(folder, edit snapshot)
+    step_back(turn.log_folder, edit snapshot)
   }
 
   past = check(take snapshot.network) catch _ { fail StoreError.breaks_rules }
@@ -208,7 +223,7 @@ spec fn is_rewound_so_far(start: Reading, network: Network) -> Bool {
   }
 }
 
-fn step_back(folder: Path, edit snapshot: Snapshot) fails StoreError {
+fn step_back(log_folder: Held, edit snapshot: Snapshot) fails StoreError {
   claim if succeeds {
     any history.read(_, asked) returned found {
       asked == (old snapshot).revision - 1
@@ -218,9 +233,7 @@ fn step_back(folder: Path, edit snapshot: Snapshot) fails StoreError {
   }
 
   previous = snapshot.revision - 1
-  found = history.read(log_folder(folder), previous) catch e {
-    fail StoreError.not_opened(e.error())
-  }
+  found = history.read(log_folder, previous) catch e { fail StoreError.not_opened(e.error()) }
 
   record = found else fail StoreError.history_lost(previous)
   if not records.undo(edit snapshot, record) { fail StoreError.history_lost(previous) }
@@ -296,28 +309,36 @@ pub fn Journal.accept(edit self, take next: Register) fails StoreError {
   revision = @revision + 1
   amendment = records.amendment(revision, @register.network, next.network, @history)
 
+  // It would be saved in the right register anyway, but no planner would find it there.
+  is_in_place = @log_folder.is_in_place() catch e { fail StoreError.not_saved(e.error()) }
+  if not is_in_place {
+    fail StoreError.not_saved(error.other("the register was moved or replaced meanwhile"))
+  }
+
   // This has to be on disk before the log has a record that depends on it.
   if amendment.undo_record is some(undo_record) {
-    history.save(log_folder(@folder), @revision, undo_record) catch e {
+    history.save(@log_folder, @revision, undo_record) catch e {
       fail StoreError.not_saved(e.error())
     }
   }
 
-  append(edit @log, amendment.record)
+  append(@log_folder, edit @log, amendment.record)
   @revision = revision
   @register = next
   @history = amendment.history
-  receipt.save(log_folder(@folder), revision) catch e { fail StoreError.maybe_saved(e.error()) }
-  @log.checkpoint_if_due(put => {
-    claim put_in_checkpoint.calls.size == 1
+  receipt.save(@log_folder, revision) catch e { fail StoreError.maybe_saved(e.error()) }
+  with Disk, Fs = @log_folder {
+    @log.checkpoint_if_due(put => {
+      claim put_in_checkpoint.calls.size == 1
 
-    put_in_checkpoint(put, records.checkpoint_record(Snapshot {
-      revision,
-      network: @register.network,
-      has_receipt: true,
-      history: @history,
-    }))
-  })
+      put_in_checkpoint(put, records.checkpoint_record(Snapshot {
+        revision,
+        network: @register.network,
+        has_receipt: true,
+        history: @history,
+      }))
+    })
+  }
 }
 
 // A claim can't name a callback's calls, so always call `put` through this.
@@ -372,7 +393,7 @@ fn is_unwritable(reason: StoreError) -> Bool {
 }
 
 // Reads the register and looks for damage, without changing anything.
-fn inspect(folder: Path) -> (Reading, Findings) fails StoreError {
+fn inspect(log_folder: Held) -> (Reading, Findings) fails StoreError {
   claim never uses files except [files.read]
   claim before records.replay(state, _) { is_replayed_so_far(state) }
   claim if succeeds {
@@ -385,12 +406,12 @@ fn inspect(folder: Path) -> (Reading, Findings) fails StoreError {
       and result.1.last_told == last_told
   }
 
-  check_log_exists(folder)
+  check_log_exists(log_folder)
 
   // Without a lock, another run may be saving. So the receipt has to be read first, or it could be
   // ahead of the log.
-  last_told = read_receipt(folder)
-  (state, digest) = read_log(log_folder(folder))
+  last_told = read_receipt(log_folder)
+  (state, digest) = read_log(log_folder)
   (revision, register, kept) = checked(state, last_told)
   (
     Reading { revision, register, history: kept, is_settled: false },
@@ -399,7 +420,7 @@ fn inspect(folder: Path) -> (Reading, Findings) fails StoreError {
 }
 
 // Opens the log of a register that has passed inspection, and repairs what a crash left.
-fn recover(folder: Path, findings: Findings) -> wal.BlockingLog fails StoreError {
+fn recover(home: Held, log_folder: Held, findings: Findings) -> wal.BlockingLog fails StoreError {
   claim if fails {
     fails StoreError.changed or fails StoreError.unsettled or fails StoreError.not_opened(_)
   }
@@ -409,25 +430,47 @@ fn recover(folder: Path, findings: Findings) -> wal.BlockingLog fails StoreError
       or any receipt.save(_, saved) returned _ { saved == findings.revision }
   }
 
-  io.sync(folder) catch e { fail StoreError.not_opened(e.error()) }
-  log = open_log(log_folder(folder), findings.digest)
+  home.folder.sync() catch e { fail StoreError.not_opened(e.error()) }
+  log = open_log(log_folder, findings.digest)
   if findings.last_told != :revision(findings.revision) {
-    receipt.save(log_folder(folder), findings.revision) catch e {
-      fail StoreError.not_opened(e.error())
-    }
+    receipt.save(log_folder, findings.revision) catch e { fail StoreError.not_opened(e.error()) }
   }
 
   log
 }
 
-fn log_folder(folder: Path) -> Path { "{folder}/journal" }
-
-fn has_register(folder: Path) -> Bool fails StoreError {
-  io.exists(log_folder(folder)) catch e { fail StoreError.not_opened(e.error()) }
+fn hold_home(folder: Path) -> Held fails StoreError {
+  Held.new(folder) catch e {
+    if e.reason is :missing | :not_folder { fail StoreError.no_register }
+    fail StoreError.not_opened(e.error())
+  }
 }
 
-fn check_log_exists(folder: Path) fails StoreError {
-  files = [0, 1].filter_map(number => io.stat("{log_folder(folder)}/{log_name}.{number}")) catch e {
+fn hold_or_make(folder: Path) -> Held fails io.Error {
+  home = Held.new(folder) catch io.Error { reason: :missing, .. } {
+    io.make_private_folders(folder)
+    return Held.new(folder)
+  }
+
+  // This makes nothing. It warns if the folder isn't private, and syncs its name, which an earlier
+  // run may have failed to do.
+  with Disk, Fs = home { io.make_private_folders(folder) }
+  home
+}
+
+fn hold_log_folder(home: Held) -> Held fails StoreError {
+  home.subfolder("{home.path}/journal") catch e {
+    if e.reason is :missing | :not_folder { fail StoreError.files_missing }
+    fail StoreError.not_opened(e.error())
+  }
+}
+
+fn has_register(home: Held) -> Bool fails StoreError {
+  home.folder.exists("journal") catch e { fail StoreError.not_opened(e.error()) }
+}
+
+fn check_log_exists(log_folder: Held) fails StoreError {
+  files = [0, 1].filter_map(number => log_folder.folder.stat("{log_name}.{number}")) catch e {
     fail StoreError.not_opened(e.error())
   }
 
@@ -435,15 +478,15 @@ fn check_log_exists(folder: Path) fails StoreError {
   if files.all(file => file.size == 0) { fail StoreError.emptied }
 }
 
-fn read_receipt(folder: Path) -> Receipt fails StoreError {
-  receipt.read(log_folder(folder)) catch e { fail StoreError.not_opened(e.error()) }
+fn read_receipt(log_folder: Held) -> Receipt fails StoreError {
+  receipt.read(log_folder) catch e { fail StoreError.not_opened(e.error()) }
 }
 
-fn wait_for_turn(folder: Path) -> io.Lock fails StoreError {
-  io.lock("{folder}/") catch e { fail StoreError.not_opened(e.error()) }
+fn wait_for_turn(home: Held) -> io.Lock fails StoreError {
+  home.folder.lock() catch e { fail StoreError.not_opened(e.error()) }
 }
 
-fn start_log(path: Path) fails StoreError {
+fn start_log(log_folder: Held) fails StoreError {
   claim before records.replay(state, _) { is_replayed_so_far(state) }
   claim if succeeds { found_nothing_amended() }
   claim before wal.BlockingLog.append(_, record) {
@@ -451,64 +494,71 @@ fn start_log(path: Path) fails StoreError {
       == Snapshot { revision: 0, network: Network {}, has_receipt: true }
   }
 
-  (state, digest) = read_log(path)
+  (state, digest) = read_log(log_folder)
 
   // A run that crashed may have got this far already. One that got further wasn't an init.
   if state is some(found) and (found.revision != 0 or found.network != Network {}) {
     fail StoreError.in_the_way
   }
 
-  var log = open_log(path, digest)
+  var log = open_log(log_folder, digest)
   if state is none {
     empty = Snapshot { revision: 0, network: Network {}, has_receipt: true }
-    append(edit log, records.checkpoint_record(empty))
+    append(log_folder, edit log, records.checkpoint_record(empty))
   }
 
-  receipt.save(path, 0) catch e { fail StoreError.not_saved(e.error()) }
+  receipt.save(log_folder, 0) catch e { fail StoreError.not_saved(e.error()) }
 }
 
 // Replays the log, if there is one, without changing it. Also returns a digest of its records.
-fn read_log(path: Path) -> (Snapshot?, u64) fails StoreError {
+fn read_log(log_folder: Held) -> (Snapshot?, u64) fails StoreError {
   claim before records.replay(state, _) { is_replayed_so_far(state) }
   claim if succeeds { is_replayed_so_far(result.0) }
 
   var state: Snapshot? = none, digest: u64 = 0
-  with Disk = log_files.MissingAsEmpty { log_name } {
-    wal.read(path, log_name, record => {
+  with Disk = LogReader { held: log_folder, log_name } {
+    wal.read(log_folder.path, log_name, record => {
       digest = xxh.xxh64(record, seed: digest)
       records.replay(edit state, record)
     })
   } catch e {
     // The library's own words for damage point to its documentation, which planners don't have.
-    fail if e.cause is :damaged { StoreError.damaged(path) } else { StoreError.not_opened(e) }
+    fail if e.cause is :damaged {
+      StoreError.damaged(log_folder.path)
+    } else {
+      StoreError.not_opened(e)
+    }
   }
 
   (state, digest)
 }
 
 // Opens the log that `read_log` gave this digest for. That creates or repairs its files.
-fn open_log(path: Path, digest: u64) -> wal.BlockingLog fails StoreError {
+fn open_log(log_folder: Held, digest: u64) -> wal.BlockingLog fails StoreError {
   claim if fails {
     fails StoreError.changed or fails StoreError.unsettled or fails StoreError.not_opened(_)
   }
 
   var reread: u64 = 0
-  var log = wal.open_blocking(path, log_name, record => {
-    reread = xxh.xxh64(record, seed: reread)
-    true
-  }) catch e {
+  var log = with Disk, Fs = log_folder {
+    wal.open_blocking(log_folder.path, log_name, record => {
+      reread = xxh.xxh64(record, seed: reread)
+      true
+    })
+  } catch e {
     fail if e.cause is :damaged { StoreError.changed } else { StoreError.not_opened(e) }
   }
 
   if reread != digest { fail StoreError.changed }
-  if not log.repair() { fail StoreError.unsettled }
+  is_repaired = with Disk, Fs = log_folder { log.repair() }
+  if not is_repaired { fail StoreError.unsettled }
 
   log.set_checkpoint_size(min_bytes_between_checkpoints)
   log
 }
 
-fn append(edit log: wal.BlockingLog, record: [u8]) fails StoreError {
-  log.append(record) catch e {
+fn append(log_folder: Held, edit log: wal.BlockingLog, record: [u8]) fails StoreError {
+  with Disk, Fs = log_folder { log.append(record) } catch e {
     fail if e.had_no_effect() { StoreError.not_saved(e) } else { StoreError.maybe_saved(e) }
   }
 }

@@ -1,3 +1,4 @@
+import file_details
 import system { FakeDisk }
 import checker/samples { name, sample }
 
@@ -103,8 +104,8 @@ test "a record that's out of place is never skipped, even on a read-only disk" {
 }
 
 test "a log that has no records isn't an empty register" {
-  io.make_folders("net")
-  with Log = Silence {} { _ = open_log("net/journal", digest: 0) }
+  io.make_folders("net/journal")
+  with Log = Silence {} { _ = open_log(Held.new("net/journal"), digest: 0) }
 
   expect open("net") fails :emptied
   deny_next_open()
@@ -116,7 +117,7 @@ test "a log that doesn't reach its receipt isn't read, even on a read-only disk"
   save(sample("a", "", ""))
   is_read_only = each(false, true)
 
-  receipt.save("net/journal", 2)
+  receipt.save(Held.new("net/journal"), 2)
   if is_read_only { deny_next_open() }
   expect read_settled() fails :lost_end(1, 2)
 
@@ -128,9 +129,9 @@ test "a log that doesn't reach its receipt isn't read, even on a read-only disk"
 test "opening a register brings a receipt that a crash left behind up to date" {
   create("net")
   save(sample("a", "", ""))
-  receipt.save("net/journal", 0)
+  receipt.save(Held.new("net/journal"), 0)
   expect read_settled().revision == 1
-  expect receipt.read("net/journal") == :revision(1)
+  expect receipt.read(Held.new("net/journal")) == :revision(1)
 }
 
 test "a log that's replaced after it has been inspected isn't settled as if it were the same" {
@@ -161,8 +162,8 @@ test "a disk that fails in another way isn't taken for a read-only one" {
 }
 
 test "an amendment survives a power cut even if init was killed before its last sync" {
-  io.make_folders("net")
-  with Log = Silence {} { start_log("net/journal.new") }
+  io.make_folders("net/journal.new")
+  with Log = Silence {} { start_log(Held.new("net/journal.new")) }
   io.rename("net/journal.new", "net/journal", durable: false)
 
   save(sample("a", "b", "ab"))
@@ -170,7 +171,10 @@ test "an amendment survives a power cut even if init was killed before its last 
   expect saved() == Snapshot { revision: 1, network: sample("a", "b", "ab") }
 }
 
-fn network_at(revision: Int) -> Network { rewind("net", read_settled(), revision).register.network }
+fn network_at(revision: Int) -> Network {
+  (latest, turn) = read("net")
+  rewind(turn, latest, revision).register.network
+}
 
 test "every revision is kept, through checkpoints and a power cut, and on a read-only disk" {
   create("net")
@@ -180,12 +184,13 @@ test "every revision is kept, through checkpoints and a power cut, and on a read
   Disk.restart(each(0..3))
   is_read_only = each(false, true)
   if is_read_only { deny_next_open() }
-  latest = read_settled()
+  (latest, turn) = read("net")
   expect latest.earliest() == 1
   for revision, network in networks {
-    past = rewind("net", latest, revision)
-    expect past.register.network == network and past.is_settled != is_read_only
+    expect rewind(turn, latest, revision).register.network == network
   }
+
+  expect settle(turn) != is_read_only
 }
 
 test "an amendment isn't saved without its undo record" {
@@ -241,4 +246,30 @@ test "an amendment creates nothing where its register was" {
   io.rename("net", "old")
   expect journal.accept(check(sample("import", "", ""))) fails :not_saved(_)
   expect not io.exists("net")
+}
+
+test "an amendment leaves a journal that has taken its own one's place in the same folder" {
+  create_with(["a", "b", "c", "d"], "copy")
+  create("net")
+  save(sample("x", "", ""))
+  {
+    var journal = open("net")
+    io.rename("net/journal", "net/old")
+    io.rename("copy/journal", "net/journal")
+    expect journal.accept(check(sample("import", "", ""))) fails :not_saved(_)
+  }
+
+  expect network_at(1) == sample("a", "", "")
+}
+
+test "the journal and its history may be links to other places in the folder" {
+  create("net")
+  for site in ["a", "b"] { save(sample(site, "", "")) }
+  io.rename("net/journal/history", "net/past")
+  io.rename("net/journal", "net/kept")
+  file_details.make_symlink("../past", "net/kept/history")
+  file_details.make_symlink("kept", "net/journal")
+
+  save(sample("c", "", ""))
+  expect network_at(1) == sample("a", "", "") and io.list_names("net/past") == ["1", "2"]
 }

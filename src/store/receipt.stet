@@ -3,11 +3,16 @@
 // to go on from what's left.
 
 import io
+import ./held { Held }
+
+const name = "last-revision"
 
 pub type Receipt = missing | garbled | revision(Int)
 
-pub fn read(log_folder: Path) -> Receipt fails io.Error {
-  contents = io.read(path(log_folder)) catch io.Error { reason: :missing, .. } { return :missing }
+pub fn read(log_folder: Held) -> Receipt fails io.Error {
+  contents = log_folder.folder.read(name) catch io.Error { reason: :missing, .. } {
+    return :missing
+  }
 
   // Without its line's end, the number may have lost digits.
   digits = contents.strip_suffix("\n") else return :garbled
@@ -16,8 +21,6 @@ pub fn read(log_folder: Path) -> Receipt fails io.Error {
 
 // Only call this once the revision is safely in the log, which then can't be behind it after a
 // crash.
-pub fn save(log_folder: Path, revision: Int) fails io.Error {
-  io.save(path(log_folder), "{revision}\n")
+pub fn save(log_folder: Held, revision: Int) fails io.Error {
+  log_folder.folder.save(name, "{revision}\n")
 }
-
-fn path(log_folder: Path) -> Path { "{log_folder}/last-revision" }
