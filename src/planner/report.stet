@@ -31,13 +31,13 @@ pub fn caution(reading: Reading) -> Text {
 
 pub fn radio_table(radios: [Radio]) -> Text {
   // Each radio has a row, with its frequencies under the right headings.
-  claim before unicode.format_table(rows, _) {
+  claim before lined_up(rows) {
     rows.size == radios.size + 1
       and rows[0] == ["hop", "far site", "channel", "transmit MHz", "receive MHz"]
       and every i, radio in radios { is_row_for(rows[i + 1], radio) }
   }
 
-  claim if not radios.is_empty() { last unicode.format_table returned table and result == table }
+  claim if not radios.is_empty() { last lined_up returned table and result == table }
 
   if radios.is_empty() { return "It has no radios.\n" }
 
@@ -52,7 +52,7 @@ pub fn radio_table(radios: [Radio]) -> Text {
     ])
   }
 
-  unicode.format_table(rows, [])
+  lined_up(rows)
 }
 
 spec fn is_row_for(row: [Text], radio: Radio) -> Bool {
@@ -74,13 +74,13 @@ pub fn work_list(tasks: [Task]) -> Text {
 
 fn work_table(tasks: [Task]) -> Text {
   // Each task has a row, with its frequencies under the right headings.
-  claim before unicode.format_table(rows, _) {
+  claim before lined_up(rows) {
     rows.size == tasks.size + 1
       and rows[0] == ["site", "job", "hop", "far site", "channel", "transmit MHz", "receive MHz"]
       and every i, task in tasks { is_task_row(rows[i + 1], task) }
   }
 
-  claim if not tasks.is_empty() { last unicode.format_table returned table and result == table }
+  claim if not tasks.is_empty() { last lined_up returned table and result == table }
 
   if tasks.is_empty() { return "" }
 
@@ -99,7 +99,7 @@ fn work_table(tasks: [Task]) -> Text {
     ])
   }
 
-  unicode.format_table(rows, [])
+  lined_up(rows)
 }
 
 spec fn is_task_row(row: [Text], task: Task) -> Bool {
@@ -111,6 +111,43 @@ spec fn is_task_row(row: [Text], task: Task) -> Bool {
     and channel == task.radio.channel
     and is_written_as(task.radio.transmits, transmits)
     and is_written_as(task.radio.receives, receives)
+}
+
+// Lays the rows out with two spaces between columns. unicode.format_table won't do, since it
+// replaces the marks that set a name apart.
+fn lined_up(rows: [List<Text>]) -> Text {
+  var widths = List.filled(rows[0].size, 0)
+  for row in rows {
+    for column, cell in row {
+      widths[column] = max(widths[column], unicode.display_width(cell))
+    }
+  }
+
+  var text = ""
+  for row in rows {
+    for column, cell in row {
+      // Without these marks, a display would turn the numbers after the name round with it.
+      if cell.chars.any(char => is_right_to_left(char)) {
+        text.add("\u{2068}{cell}\u{2069}")
+      } else {
+        text.add(cell)
+      }
+
+      if column < row.size - 1 {
+        for _ in unicode.display_width(cell)..widths[column] + 2 { text.push(' ') }
+      }
+    }
+
+    text.push('\n')
+  }
+
+  text
+}
+
+// These are Unicode's blocks for right-to-left scripts. A Name can't have its marks for direction.
+fn is_right_to_left(char: Char) -> Bool {
+  char is '\u{590}'..='\u{8ff}' | '\u{fb1d}'..='\u{fdff}' | '\u{fe70}'..='\u{fefc}'
+    | '\u{10800}'..='\u{10fff}' | '\u{1e800}'..='\u{1efff}'
 }
 
 pub fn out_of_date(planned_after: Numeral, latest: Int) -> Text {
