@@ -144,6 +144,16 @@ test "other bad amendments say why, and change nothing" with scenarios {
   })
 }
 
+test "a # in a word is refused, and one after a space begins a comment" with scenarios {
+  with_chain(() => {
+    expect amend("move-channel h2 c1\nremove-hop h1#2\n")
+      == failure(2, "line 2: a # can't be part of a word; put a space before a comment")
+    expect shown() == listing(1, chain)
+    expect amend("# survey\nadd-channel 12 1 2 # pair#12\nadd-site Farm low\t#north\n").stdout
+      == "accepted as revision 2\n"
+  })
+}
+
 // The high half of c1 is the low half of c2.
 const overlapping = """
   add-channel c1 17727.5 18737.5
