@@ -20,6 +20,38 @@ test "comments, blank lines, CR LF and a byte-order mark are skipped" {
     == [Line { number: 3, change: :flip("a", :low) }]
 }
 
+const every_kind_of_line: List<Text> = [
+  "add-channel c1 17.5 18.25",
+  "remove-channel c12",
+  "add-site Åre\u{a0}high",
+  "remove-site s12",
+  "add-hop h12 a b c12",
+  "remove-hop\th12",
+  "move-channel h1 c12 ",
+  " flip a low",
+  "join-hop h12 a b c12",
+  "begin",
+  "end",
+]
+
+test "wherever a # is put, it never cuts a word short" {
+  line = each(every_kind_of_line)
+  (above, below) = (if line == "end" { "begin" } else { "" }, each("", "\nend", "\nflip b low"))
+  for size in 0..=line.size {
+    start = line.first_bytes(size)
+    text = "{above}\n{start}#{line[start.size..]}{below}"
+    if start.char_list().last()?.is_space() == false {
+      expect parse(text) fails BadLine { .. }
+    } else {
+      expect outcome(text) == outcome("{above}\n{start} {below}")
+    }
+  }
+}
+
+fn outcome(text: Str) -> (List<Line>, BadLine?) {
+  (parse(text) catch bad { return ([], bad) }, none)
+}
+
 test "a comment can't hide the changes after a bare CR" {
   expect parse(each("# plan\rflip a low\r", "flip a low # why\rflip b low")) fails BadLine {
     number: 1,
