@@ -1,6 +1,6 @@
-// The text of an amendment, which has one change on each line. A # begins a comment. The lines
-// `begin` and `end` change nothing, but have to be paired, so text that's cut between them is
-// refused.
+// The text of an amendment, which has one change on each line. A # begins a comment, at the start
+// of a line or after white space. The lines `begin` and `end` change nothing, but have to be
+// paired, so text that's cut between them is refused.
 
 import unicode
 import checker/network { ChannelPair, Hop, Megahertz, Name, Network, Side }
@@ -16,6 +16,7 @@ pub type Problem =
   | bad_side
   | bad_frequency
   | halves_out_of_order
+  | hash_in_word
   | line_end_in_comment
   | missing_end
   | missing_begin
@@ -39,6 +40,12 @@ pub fn parse(text: Str) -> List<Line> fails BadLine {
   for index, line in all_lines {
     number = index + 1
     (code, comment) = line.cut('#')
+    if comment is not none and ends_in_word(code) {
+      // As for any bad line, a missing end comes first, unless this line was meant to be that.
+      if number == all_lines.size and unicode.trim(code) != "end" { check_ended(open_begin) }
+      fail BadLine { number, problem: :hash_in_word }
+    }
+
     if has_second_line(comment else "") { fail BadLine { number, problem: :line_end_in_comment } }
 
     words = unicode.words(code).list()
@@ -68,6 +75,10 @@ pub fn parse(text: Str) -> List<Line> fails BadLine {
 
 fn check_ended(open_begin: Int?) fails BadLine {
   if open_begin is some(number) { fail BadLine { number, problem: :missing_end } }
+}
+
+fn ends_in_word(code: Str) -> Bool {
+  code.char_list().last() is some(char) and not char.is_space()
 }
 
 // An editor may show any of these as a line's end, and the changes after it mustn't be skipped.
@@ -121,6 +132,7 @@ fn Problem.message(self) -> Text {
     :bad_side => "a side is high or low"
     :bad_frequency => "a frequency is a positive number of MHz, with up to six decimal places"
     :halves_out_of_order => "the low half has to be below the high half"
+    :hash_in_word => "a # can't be part of a word; put a space before a comment"
     :line_end_in_comment =>
       "a line has to end with LF or CR LF, and not with CR alone or another separator"
     :missing_end => "this begin has no end, so the text may be cut short"

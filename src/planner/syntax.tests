@@ -16,7 +16,7 @@ test "each kind of change is read" {
 }
 
 test "comments, blank lines, CR LF and a byte-order mark are skipped" {
-  expect parse("\u{feff}# plan\r\n\r\n\tflip  a low# why\r\n")
+  expect parse("\u{feff}# plan\r\n\r\n\tflip  a low # why\r\n")
     == [Line { number: 3, change: :flip("a", :low) }]
 }
 
@@ -40,8 +40,10 @@ test "wherever a # is put, it never cuts a word short" {
   for size in 0..=line.size {
     start = line.first_bytes(size)
     text = "{above}\n{start}#{line[start.size..]}{below}"
-    if start.char_list().last()?.is_space() == false {
-      expect parse(text) fails BadLine { .. }
+    if line == "end" and below == "" and start is "e" | "en" {
+      expect parse(text) fails BadLine { number: 1, problem: :missing_end }
+    } else if start.char_list().last()?.is_space() == false {
+      expect parse(text) fails BadLine { number: 2, problem: :hash_in_word }
     } else {
       expect outcome(text) == outcome("{above}\n{start} {below}")
     }
@@ -80,7 +82,7 @@ const line_ends: List<Text> = [
 test "however its lines end, an amendment is read whole or refused" {
   ends = [each(line_ends), each(line_ends), each(line_ends)]
   text = "{each("", "# plan", "remove-hop a", "remove-hop a # why")}{ends[0]}"
-    + "{each("", "# why", "remove-hop b", "remove-hop b#")}{ends[1]}remove-hop c # why{ends[2]}"
+    + "{each("", "# why", "remove-hop b", "remove-hop b #")}{ends[1]}remove-hop c # why{ends[2]}"
   changes = changes_in(text) catch _ {
     expect ends[..2].any(end => not end.ends_with("\n"))
     return
@@ -101,14 +103,14 @@ test "a bad line is reported with its number" {
 }
 
 test "begin and end may be anywhere, and change nothing" {
-  expect parse("flip a low\n begin # one\r\nflip begin low\nend# one\nbegin\nend\nflip end low")
+  expect parse("flip a low\n begin # one\r\nflip begin low\nend\t#one\nbegin\nend\nflip end low")
       .map(line => line.number)
     == [1, 3, 7]
 }
 
 test "each begin needs an end, and each end a begin" {
   expect parse(
-    "#\nbegin\n{each("", "flip a low\n", "flip a", "en", "# end", "begin\nend\nend")}"
+    "#\nbegin\n{each("", "flip a low\n", "flip a", "en", "flip a#", "# end", "begin\nend\nend")}"
   ) fails BadLine { number: 2, problem: :missing_end }
   expect parse("begin\nend\nbegin") fails BadLine { number: 3, problem: :missing_end }
   expect parse(each("\n\nend\nbegin", "begin\nend\nend")) fails BadLine {
