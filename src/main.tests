@@ -5,8 +5,8 @@ import io
 import random
 import sim
 import server/scenarios {
-  CommandResult, check_all_or_nothing, check_concurrent, main_host, power_loss, read_file_bytes,
-  remove_file, run_command, set_disk_fault, start_command, write_file,
+  CommandResult, check_all_or_nothing, check_concurrent, main_host, power_loss, read_file,
+  read_file_bytes, remove_file, run_command, set_disk_fault, start_command, write_file,
 }
 
 import ./model { Model, Site, Step, Written }
@@ -1009,6 +1009,24 @@ test "a journal that was cut short can be restored after it has been refused" wi
 
     write_file("net/journal/register.0", whole)
     expect shown() == listing(3, three_sites)
+  })
+}
+
+const in_the_way =
+  "there's already a register in that folder's journal.new. Rename it to journal, or move it away"
+
+test "init doesn't empty a register in journal.new whose journal was cut short" with scenarios {
+  with_three_sites(() => {
+    for path, contents in files_in_net() {
+      write_file(
+        path.replace("net/journal", "new/journal.new"),
+        if path.ends_with("register.0") { contents[..100] } else { contents[..] },
+      )
+    }
+
+    result = run_command("new init")
+    expect result.exit_code == 3 and result.stderr.ends_with("hopreg: {in_the_way}\n")
+    expect read_file("new/journal.new/last-revision") == "3\n"
   })
 }
 
