@@ -40,6 +40,37 @@ test "creating a register doesn't adopt or replace another that's in journal.new
   expect saved() == Snapshot { revision: 1, network: sample("a", "b", "ab") }
 }
 
+test "whatever its log is like, journal.new is only adopted if nothing in it shows an amendment" {
+  create("net")
+  for site in ["a", "b"] { save(sample(site, "", "")) }
+  io.rename("net/journal", "net/journal.new")
+
+  // The log is cut in its first record, after it, in the first amendment, or not at all.
+  log = io.read("net/journal.new/register.0")
+  size: Int? = each(none, some(0), some(30), some(56), some(100), some(log.size))
+  if size is some(kept) { io.save("net/journal.new/register.0", log[..kept]) }
+
+  if size is none or size == 0 { io.remove("net/journal.new/register.1") }
+  if size is none { io.remove("net/journal.new/register.0") }
+
+  last_revision: Text? = each(none, some("0\n"), some("1\n"), some("2\n"), some("2"), some(""))
+  io.remove("net/journal.new/last-revision")
+  if last_revision is some(text) { io.save("net/journal.new/last-revision", text) }
+
+  has_history = each(false, true)
+  if not has_history { io.remove_tree("net/journal.new/history") }
+  if has_history and each(false, true) { io.remove("net/journal.new/history/1") }
+
+  if has_history or (last_revision else "0\n") != "0\n" or size == log.size {
+    before = Fs.files
+    expect create("net") fails :in_the_way
+    expect Fs.files == before
+  } else {
+    create("net")
+    expect saved() == Snapshot { revision: 0, network: Network {} }
+  }
+}
+
 test "creating a register reports a damaged one that's in journal.new" {
   io.make_folders("net/journal.new")
   io.save("net/journal.new/register.0", "nonsense\n")
