@@ -12,6 +12,9 @@ pub fn save(log_folder: Held, revision: Int, record: [u8]) fails io.Error {
   log_folder.make_subfolder(path(log_folder)).folder.save("{revision}", record, mode: 0o600)
 }
 
+// Only an amendment makes the folder, so even an empty one counts.
+pub fn exists(log_folder: Held) -> Bool fails io.Error { log_folder.folder.exists("history") }
+
 // Returns none if the file is missing.
 pub fn read(log_folder: Held, revision: Int) -> List<u8>? fails io.Error {
   {

@@ -494,6 +494,16 @@ fn start_log(log_folder: Held) fails StoreError {
       == Snapshot { revision: 0, network: Network {}, has_receipt: true }
   }
 
+  claim if fails StoreError.in_the_way | StoreError.damaged(_) {
+    wal.open_blocking never called and receipt.save never called
+  }
+
+  // The log may have lost its amendments, so the files beside it are asked first.
+  has_history = history.exists(log_folder) catch e { fail StoreError.not_opened(e.error()) }
+  if has_history or read_receipt(log_folder) is not :missing | :revision(0) {
+    fail StoreError.in_the_way
+  }
+
   (state, digest) = read_log(log_folder)
 
   // A run that crashed may have got this far already. One that got further wasn't an init.
