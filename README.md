@@ -49,8 +49,10 @@ Hill  retune  h1   Mill      c1       17727.5       18737.5
 
 It exits with 0 for success, 1 for a rejected amendment, 2 for bad input and 3 if the register can't be read or written. None of those failures changes the register. After 4, the command may have taken effect without confirming it, so look at `show`.
 
+In the tables of `site`, `work` and `amend --work`, a name that has a character of a right-to-left script, such as Hebrew or Arabic, is printed between the invisible marks U+2068 and U+2069. They keep a display from turning the rest of the row round. To copy a name, take it from `show`, which has no marks.
+
 ## Amendments
-An amendment has one change on each line, and `#` begins a comment. The changes are made in order, and then the whole network is checked.
+An amendment has one change on each line, and a `#` at the start of a line or after white space begins a comment. A `#` anywhere else is bad input. The changes are made in order, and then the whole network is checked.
 
 | Change | What it does |
 |-|-|
@@ -65,7 +67,7 @@ Names are compared exactly, even if they look alike. Hill with a pasted zero-wid
 
 If a hop would join two sites on the same side and no loop forces that, the rejection names the flips that would mend it. `add-hop` never makes one itself.
 
-`join-hop` does, so you needn't look up the sides. A site's *group* is all that a flip of it would turn over at that line, after whatever earlier lines have done. The group with fewer sites is turned over, or the second site's if they're equal, and the answer lists the sites that flip. Nothing is turned if the two sites are on opposite sides or in one group, or if either doesn't exist at that line. It's then a plain `add-hop`, so put an import's sites before its hops. `show` writes the hop as an `add-hop`.
+`join-hop` does, so you needn't look up the sides. A site's *group* is all that a flip of it would turn over at that line, after whatever earlier lines have done. The group with fewer sites is turned over, or the second site's if they're equal, and the answer lists the sites that flip, apart from new ones. Nothing is turned if the two sites are on opposite sides or in one group, or if either doesn't exist at that line. It's then a plain `add-hop`, so put an import's sites before its hops. `show` writes the hop as an `add-hop`.
 
 Each site has to end on the side given by the last flip that names it, even if it had that side already, unless a later line removes the site. An amendment in which another flip or a `join-hop` undoes that is rejected, with both lines.
 
@@ -78,11 +80,12 @@ With `--at N`, `show` and `site` answer as they would have when N was the latest
 
 `work` compares the radios of FROM with those of TO, which defaults to the latest, and may be before FROM, for backing out. A radio is known by its site, hop and far site. One that's only in FROM is a `remove`, with FROM's settings. One that's only in TO is an `install`, and one whose frequencies differ is a `retune`, both with TO's settings. So a flip that was flipped back is no work, and nor is a move to another name for the same frequencies. Rows go by site, then job (remove, retune, install), then hop. `--site` keeps and counts only that site's rows, and is bad input if neither revision has the site.
 
-To sign work off beforehand, run `amend --dry-run --work`, which follows its answer with the amendment's counts and table. Then run `amend --after N` with the revision that the dry run named. That's rejected unless N is still the latest, so the work is exactly what was signed off.
+To sign work off beforehand, run `amend --dry-run --work`, which follows its answer with the amendment's counts and table. Then run `amend --after N` with the revision that the dry run named. That's rejected unless N is still the latest. It compares only the number, so sign off again if the register has been restored or replaced since, or has gone on from an earlier revision.
 
 A revision that isn't in digits is bad input. For `--at` and `work`, so is one that's in the future or wasn't kept. If history that's needed is damaged or missing, they exit with 3.
 
 - **A backup holds one revision.** A restored register's numbers start again, so older sheets can't be compared with it. To keep the history too, copy the whole FOLDER while no command is running.
+- **Don't copy over the files of a register that's in use.** To restore a copy, move FOLDER away and put the copy in its place. A command that's still running leaves that alone.
 - **A register from an earlier build** keeps its history from the revision that it has now. Once this build has amended it, earlier builds can't open it, and report it as damaged.
 
 ## What's proved, and what isn't
@@ -94,23 +97,24 @@ A revision that isn't in digits is bad input. For `--at` and `work`, so is one t
 - *Loops.* A loop that the check reports is a closed one, made of an odd number of the proposed hops, and no choice of sides can mend it. The check only reports a conflict without a loop if the network has no such loop, and only reports a missing site or channel if a hop lacks it.
 - *Clashes.* No amendment is saved that leaves a site transmitting on a frequency that it receives. A clash is found exactly when there is one, and it's the first by site, then frequency, then hops.
 - *Saving.* Unless the input is bad or the store fails, `amend` succeeds exactly when three things hold: any `--after` names the latest revision, every change can be made, and the network that they leave passes the check, with no undone flip or clash. It has then saved that network, unless it's the same as before or this is a dry run. It saves no other revision, and none for a rejection, bad input or a dry run. No other command can save an amendment. With `--after N`, it can only save revision N + 1.
-- *The journal.* An amendment is one record, and is only reported saved once the log has confirmed that and last-revision has been saved. Replaying the record after the old register gives the new one, and so does the record that's built for a checkpoint, alone. Opening a register starts from nothing, replays records one after another, and returns what the last one left. It fails if that's an earlier revision than the one read from last-revision.
+- *The journal.* An amendment is one record, and is only reported saved once the log has confirmed that and last-revision has been saved. Replaying the record after the old register gives the new one, and so does the record that's built for a checkpoint, alone. Opening a register starts from nothing, replays records one after another, and returns what the last one left. It fails if that's an earlier revision than the one read from last-revision. No command repairs the journal or saves last-revision, and then refuses the register or its history as damaged.
 - *History.* Before an amendment goes into the log, a record is saved that leads from the new register back to the old one, unless that's revision 0. No other revision's record is written. Each step back through the history starts where the last one ended, and only takes a record whose checksum matches. `site --at` and `work` go by the revision numbers that were asked for.
 - *Work.* Doing exactly the listed work on one register's radios gives the other's. Each row changes its radio, and no radio has two. The rows have the jobs, settings and order given above, with no digit rounded or lost, and `--site` keeps just that site's. `work` compares what it read for FROM with what it read for TO, and `amend --work` the latest register with the proposed one.
 - *Sheets.* The rows of a site's sheet are its radios in the register that was read, each once, in order of hop. Each has its hop's far site and channel, and its frequencies under the right headings, with no digit rounded or lost.
 
 **Only tested.** The proofs stop at the text that goes in and out, and at the log's files:
-- Reading the command line and an amendment's text, the exit codes, and the words that are printed. That includes `show`, the list of flips, a rejection's text and its choice among several reasons, a work list's counts, and the first line and layout of a sheet or a work list. The whole program is compared with a slow model, over histories with every kind of change.
+- Reading the command line and an amendment's text, the exit codes, and the words that are printed. That includes `show`, the list of flips, a rejection's text and its choice among several reasons, a work list's counts, and the first line and layout of a sheet or a work list, with the marks round right-to-left names. The whole program is compared with a slow model, over histories with every kind of change.
 - That a backup which is cut short changes nothing. That's tried at every byte.
 - That the files give back the last checkpoint and each confirmed record since, after a kill, a power cut or a failing disk, even during a checkpoint. That includes handing a checkpoint's record to the log, replaying all that the log holds, and refusing to open one that has a record out of place.
-- Repairing the journal's files. Any command that opens the register may rewrite them, even `show`, a dry run or one that then fails. So copy a damaged FOLDER before you run anything on it (see REVIEWS.md).
+- Repairing what a crash left. Any command may do that, even `show` or a dry run, once it has found no damage. That it's then given the records that it inspected is checked on every run, by a 64-bit checksum. That a refusal changes nothing else in FOLDER is tested with each kind of damage to each file.
+- That a command leaves alone whatever takes FOLDER's name. That's tried before each of its file operations.
 - That what `--at` and `work` read for a past revision is the register as it was then, after crashes too, and that revision 0 reads as empty. Each step back is proved, but not the whole way from the history's files to the answer. That abandoned revisions never reappear, and which revisions count as kept. A 64-bit checksum tells a damaged or stale file from the right one, which guards against accidents and not forgery.
 - That last-revision is written and read correctly, and that damage to the files is noticed.
 - That `init` happens whole or not at all and never replaces a register, and that planners who work at once take turns.
 - That a loop passes each site once, that the flips which a rejection suggests mend its hop, and which line is blamed for undoing a flip.
 - That commands end without a panic. Indexes and arithmetic that aren't proved safe are checked at run time.
 
-A register won't open if its journal's files are missing, if a record is damaged, or if its journal has lost its end, as in an unfinished copy. It tells that from FOLDER/journal/last-revision, which has the last revision that anyone was told of. So if that file is put back to an older copy along with the journal, it looks like the earlier revision.
+A register won't open if its journal's files are missing, if a record is damaged, or if its journal has lost its end, as in an unfinished copy. Its files are then left as they are, so you can put the damaged one back. It tells a lost end from FOLDER/journal/last-revision, which has the last revision that anyone was told of. So if that file is put back to an older copy along with the journal, it looks like the earlier revision.
 
 Each command loads the whole register. With 100,000 hops that takes up to about 0.3 s and 150 MB, and with a million about 3 to 4 s and 1.3 GB. Listing the work for a million hops takes up to about 7 s.
 
@@ -120,5 +124,5 @@ An amendment adds one file to the history, whose size goes by what it changed, s
 
 ## The code
 - src/checker has the network's types, the high/low rule, the searches for loops and clashes, and the work between two registers. It can't reach any file.
-- src/store has the journal, its checkpoints, the history and the receipt for its last revision, which are kept in FOLDER/journal.
+- src/store has the journal, its checkpoints, the history and the receipt for its last revision, which are kept in FOLDER/journal. Its held.stet keeps those folders open, so that no write goes by a path.
 - src/planner has amendments, their text and the commands. Its meaning.stet and ties.stet only say what an amendment means, for the claims.

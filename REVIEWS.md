@@ -1,5 +1,7 @@
 # Reviews
 
+Each review describes the commit that it names. The bugs in these two have since been fixed, and README.md and NOTES.md say what holds now.
+
 ## 2027-01-07, at d37e9a4
 One bug was found, and it loses data. None was found in the rules or in `join-hop`.
 
