@@ -96,6 +96,17 @@ test "a register that can't be opened for writing can still be read" {
   expect not reading.is_settled and reading.register.network == sample("a", "b", "ab")
 }
 
+test "a user who may only read its folders and files can read any revision" {
+  create("net")
+  for site in ["a", "b"] { save(sample(site, "", "")) }
+  for name in io.list_names("net/journal") { file_details.chmod("net/journal/{name}", 0o500) }
+  file_details.chmod("net/journal", 0o500)
+  file_details.chmod("net", 0o500)
+  reading = read_settled()
+  expect reading.revision == 2 and not reading.is_settled
+  expect network_at(1) == sample("a", "", "")
+}
+
 test "checkpoints keep the log small" {
   create("net")
   for round in 1..=100 {
