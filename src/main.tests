@@ -1190,6 +1190,7 @@ test "a register whose history is refused isn't recovered from a crash either" w
 }
 
 test "whatever happens to its history, only the revisions that need it are refused" with scenarios {
+  set_time_limit(120s)
   with_chain(() => {
     var accepted: List<CommandResult> = [shown_at(0), run_command("net show")]
     for text in ["flip Hill low", large_rework(), "add-site New low"] {
