@@ -364,6 +364,27 @@ test "wherever a backup is cut, it's restored whole or changes nothing" with sce
   })
 }
 
+test "a missing end comes before a bad last line, if a cut could have left that" with scenarios {
+  with_chain(() => {
+    cut = failure(2, "line 1: this begin has no end, so the text may be cut short")
+    not_utf8 = failure(2, "the amendment isn't UTF-8")
+    half_char = "Å".bytes[..1]
+    for last_line in ["flip Hill", "flop\n", "flip Hill low#", "begin#", "end now#", "begin"] {
+      expect amend("begin\n{last_line}") == cut
+      expect run_command("net amend", input: concat(["begin\n{last_line}", half_char])) == cut
+    }
+
+    for rest in ["end#", "end now", "begin now", "# a\rb", "flip Hill\n\n", "flip#\nflip"] {
+      result = amend("begin\n{rest}")
+      expect result.exit_code == 2 and result.stderr.starts_with("hopreg: line 2: ")
+      expect run_command("net amend", input: concat(["begin\n{rest}", half_char])) == not_utf8
+    }
+
+    expect run_command("net amend", input: concat(["begin\nbegin\nend\n", half_char])) == cut
+    expect run_command("net amend", input: concat(["begin\n", half_char, "\n"])) == not_utf8
+  })
+}
+
 test "only init creates a register, and it never replaces one" with scenarios {
   with_chain(() => {
     expect run_command("typo {each("show", "amend chain")}")
@@ -397,6 +418,39 @@ test "a survey is refused a clash, an undone flip and a cut, and then backed up"
       == failure(2, "line 2: this begin has no end, so the text may be cut short")
     flipped = overlapping.replace("Hill high", "Hill low").replace("Mill low", "Mill high")
     expect shown() == listing(2, "{flipped}add-hop h3 Hill Mill c1\n")
+  })
+}
+
+test "a survey from another system is entered, and then planned on" with scenarios {
+  survey = "\u{feff}add-channel c1 17727.500 18737.5\r\nadd-channel c2 17755 18765.000001\r\n"
+    + "add-site Hill high\r\nadd-site Mill low\r\nadd-site Tower high\r\nadd-site Farm low\r\n"
+    + "add-hop h1 Hill Mill c1\r\nadd-hop h2 Mill Tower c2\r\n"
+  scenarios.run(main, autostart: false, files: [("survey.txt", survey)], () => {
+    expect run_command("net init") == CommandResult { stdout: "created an empty register\n" }
+    expect run_command("net amend survey.txt")
+      == CommandResult { stdout: "accepted as revision 1\n" }
+
+    plan = "remove-channel c2\nadd-channel c2 17755 18765\nadd-hop h3 Farm Tower c1\n"
+    expect run_command("net amend --dry-run --work --after 01", input: plan) == CommandResult {
+      stdout: """
+        would be accepted after revision 1
+        0 to remove, 2 to retune, 2 to install
+        site   job      hop  far site  channel  transmit MHz  receive MHz
+        Farm   install  h3   Tower     c1       17727.5       18737.5
+        Mill   retune   h2   Tower     c2       17755         18765
+        Tower  retune   h2   Mill      c2       18765         17755
+        Tower  install  h3   Farm      c1       18737.5       17727.5
+
+        """,
+    }
+
+    expect amend("flip Farm high\n\njoin-hop h3 Hill Farm c1\n")
+      == failure(1, "rejected: line 1 puts Farm high, but line 3 would leave it low")
+    expect amend("# spur\nbegin\nremove-hop h1#")
+      == failure(2, "line 2: this begin has no end, so the text may be cut short")
+    expect run_command("net site Farm")
+      == CommandResult { stdout: "Farm transmits low in revision 1\nIt has no radios.\n" }
+    expect run_command("net work 0 007") == failure(2, "there's no revision 7; the latest is 1")
   })
 }
 
@@ -952,6 +1006,13 @@ test "a journal that has neither of its files is reported, and nothing is create
     expect run_command("net {each("show", "site Hill", "amend", "amend --dry-run")}", input: chain)
       == failure(3, "the register is damaged: its journal's files are missing")
     expect files_in_net() == before
+  })
+}
+
+test "a journal whose only file is empty is refused, even for revision 0" with scenarios {
+  files: [(Str, [u8]); 2] = [("old/journal/register.0", ""), ("old/journal/last-revision", "3\n")]
+  scenarios.run(main, autostart: false, files: files, () => {
+    expect run_command("old work 0") == failure(3, "the register is damaged: its journal is empty")
   })
 }
 
