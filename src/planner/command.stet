@@ -16,6 +16,9 @@ import ./numeral { Numeral }
 import ./report
 import ./syntax { Line }
 
+// Settling may write to a register, so it's left to the one function that knows when that's safe.
+claim never uses journal.settle except [look_up]
+
 pub table Status | exit_code: u8 {
   rejected       | 1
   bad_input      | 2
@@ -121,18 +124,19 @@ pub fn amend(
 }
 
 pub fn show(folder: Path, at: Numeral?) -> Text {
-  saved = read_at(folder, at)
-  "{report.caution(saved)}# revision {saved.revision}\n{syntax.network_text(saved.register.network)}"
+  Lookup { wanted, is_settled, .. } = look_up(folder, at)
+  "{report.caution(is_settled)}# revision {wanted.revision}\n"
+    + syntax.network_text(wanted.register.network)
 }
 
 pub fn site(folder: Path, word: Str, at: Numeral?) -> Text {
   // The sheet ends with the table of that site's radios, in the register that was read.
   claim before report.radio_table(radios) {
-    any read_at(from, asked) returned saved {
+    any look_up(from, asked, _) returned found {
       from == folder
         and asked == at
         and Name.of(word) is some(name)
-        and radios == radios_at(saved.register, name)
+        and radios == radios_at(found.wanted.register, name)
     }
   }
 
@@ -141,22 +145,23 @@ pub fn site(folder: Path, word: Str, at: Numeral?) -> Text {
   }
 
   name = site_name(word)
-  saved = read_at(folder, at)
-  side = saved.register.network.sites.get(name) else fail no_site(name)
-  "{report.caution(saved)}{name} transmits {side.name} in revision {saved.revision}\n"
-    + report.radio_table(radios_at(saved.register, name))
+  Lookup { wanted, is_settled, .. } = look_up(folder, at)
+  side = wanted.register.network.sites.get(name) else fail no_site(name)
+  "{report.caution(is_settled)}{name} transmits {side.name} in revision {wanted.revision}\n"
+    + report.radio_table(radios_at(wanted.register, name))
 }
 
 pub fn list_work(folder: Path, from: Numeral, to: Numeral?, word: Text?) -> Text {
   // The answer ends with the work from the first revision that was read to the second.
   claim before report.work_list(tasks) {
-    any read_both(read_from, first, second) returned both {
+    any look_up(read_from, at, since) returned found {
       read_from == folder
-        and first == from
-        and second == to
+        and since == from
+        and at == to
+        and found.baseline is some(start)
         and tasks == work_between(
-          both.0.register,
-          both.1.register,
+          start.register,
+          found.wanted.register,
           if word is some(given) { Name.of(given) } else { none },
         )
     }
@@ -167,14 +172,15 @@ pub fn list_work(folder: Path, from: Numeral, to: Numeral?, word: Text?) -> Text
   }
 
   only_site: Name? = if word is some(given) { site_name(given) } else { none }
-  (start, end) = read_both(folder, from, to)
+  Lookup { wanted: end, baseline, is_settled } = look_up(folder, to, since: from)
+  start = baseline else never
   if only_site is some(name)
       and not start.register.network.sites.has(name)
       and not end.register.network.sites.has(name) {
     fail no_site(name)
   }
 
-  "{report.caution(start)}from revision {start.revision} to revision {end.revision}\n"
+  "{report.caution(is_settled)}from revision {start.revision} to revision {end.revision}\n"
     + report.work_list(work_between(start.register, end.register, only_site))
 }
 
@@ -186,18 +192,28 @@ fn no_site(name: Name) -> Failure {
   Failure { status: :bad_input, message: report.mistake(:not_found(:site, name)) }
 }
 
-// Reads the revision that was asked for, or else the latest.
-fn read_at(folder: Path, at: Numeral?) -> Reading fails Failure | StoreError {
+data Lookup {
+  wanted: Reading,
+  baseline: Reading?,  // The revision to compare it with, if one was asked for.
+  // If this is false, the last amendment may be one whose run crashed, which a power cut could
+  // still take back.
+  is_settled: Bool,
+}
+
+// Reads the revision `at`, or else the latest, and the revision `since` if that's given.
+fn look_up(folder: Path, at: Numeral?, since: Numeral? = none) -> Lookup
+    fails Failure | StoreError {
   claim if succeeds {
     any journal.read(from) returned found {
       from == folder
-        and is_asked_for(result.revision, at, found.0)
-        and (result.revision != found.0.revision or identical(result.register, found.0.register))
+        and is_found(result.wanted, at, found.0)
+        and (result.baseline is none) == (since is none)
+        and if result.baseline is some(baseline) { is_found(baseline, since, found.0) }
     }
   }
 
   // Settling may write, so it comes after all that could find damage.
-  claim if succeeds { journal.settle returned _ }
+  claim if succeeds { journal.settle returned result.is_settled }
   claim if fails and journal.settle called {
     fails StoreError.changed or fails StoreError.not_opened(_)
   }
@@ -205,39 +221,24 @@ fn read_at(folder: Path, at: Numeral?) -> Reading fails Failure | StoreError {
   claim never uses files except [files.read, journal.read, journal.rewind, journal.settle]
 
   (latest, turn) = journal.read(folder)
-  revision = kept_revision(latest, at)
-  var reading = journal.rewind(turn, latest, revision)
-  reading.is_settled = journal.settle(turn)
-  reading
+  start: Int? = if since is none { none } else { kept_revision(latest, since) }
+  end = kept_revision(latest, at)
+
+  // The later revision comes first, so that one pass back through the history finds both.
+  later = journal.rewind(turn, latest, max(start else end, end))
+  (wanted, baseline): (Reading, Reading?) = match start {
+    none => (later, none)
+    some(number) if number <= end => (later, some(journal.rewind(turn, later, number)))
+    some(_) => (journal.rewind(turn, later, end), some(later))
+  }
+
+  Lookup { wanted, baseline, is_settled: journal.settle(turn) }
 }
 
-// Reads two revisions in one pass back through the history.
-fn read_both(folder: Path, from: Numeral, to: Numeral?) -> (Reading, Reading)
-    fails Failure | StoreError {
-  claim if succeeds {
-    any journal.read(read_from) returned found {
-      read_from == folder
-        and is_asked_for(result.0.revision, from, found.0)
-        and is_asked_for(result.1.revision, to, found.0)
-    }
-  }
-
-  // Settling may write, so it comes after all that could find damage.
-  claim if succeeds { journal.settle returned _ }
-  claim if fails and journal.settle called {
-    fails StoreError.changed or fails StoreError.not_opened(_)
-  }
-
-  claim never uses files except [files.read, journal.read, journal.rewind, journal.settle]
-
-  (latest, turn) = journal.read(folder)
-  start = kept_revision(latest, from)
-  end = kept_revision(latest, to)
-  var later = journal.rewind(turn, latest, max(start, end))
-  var earlier = journal.rewind(turn, later, min(start, end))
-  later.is_settled = journal.settle(turn)
-  earlier.is_settled = later.is_settled
-  if start <= end { (earlier, later) } else { (later, earlier) }
+// It has the number that was asked for, and if that's the latest, the register that was read.
+spec fn is_found(found: Reading, at: Numeral?, latest: Reading) -> Bool {
+  is_asked_for(found.revision, at, latest)
+    and (found.revision != latest.revision or identical(found.register, latest.register))
 }
 
 fn kept_revision(latest: Reading, at: Numeral?) -> Int fails Failure {

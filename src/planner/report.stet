@@ -7,7 +7,7 @@ import checker/network { Name, Network, Side }
 import checker/radios { Radio }
 import checker/register { Violation }
 import checker/work { Job, Task }
-import store/journal { Reading, StoreError }
+import store/journal { StoreError }
 import ./amendment { Mistake }
 import ./numeral { Numeral }
 import ./syntax { frequency_text, is_written_as }
@@ -24,8 +24,8 @@ pub fn flips(before: Network, after: Network) -> Text {
 }
 
 // This is part of the answer, so that it stays with a sheet that's handed to a crew.
-pub fn caution(reading: Reading) -> Text {
-  if reading.is_settled { return "" }
+pub fn caution(is_settled: Bool) -> Text {
+  if is_settled { return "" }
   "# The register can't be written, so its last amendment may be unconfirmed.\n"
 }
 

@@ -66,9 +66,7 @@ pub unique type Turn { home: Held, log_folder: Held, lock: io.Lock?, findings: F
 // What a register's files held when they passed inspection. The digest is of the log's records.
 data Findings { revision: Int, last_told: Receipt, digest: u64 }
 
-// Until a reading is settled, its last amendment may be one whose run crashed, which a power cut
-// could still take back.
-pub data Reading { revision: Int, register: Register, history: History?, is_settled: Bool }
+pub data Reading { revision: Int, register: Register, history: History? }
 
 // The first of the revisions that have been kept without a gap. Revision 0 needs no keeping.
 pub fn Reading.earliest(self) -> Int { @history?.earliest else @revision }
@@ -131,7 +129,7 @@ pub fn open(folder: Path, take early: Held? = none) -> Journal fails StoreError 
   log_folder = hold_log_folder(home)
   (reading, findings) = inspect(log_folder)
   log = recover(home, log_folder, findings)
-  Reading { revision, register, history: kept, .. } = take reading
+  Reading { revision, register, history: kept } = take reading
   Journal { log_folder, log, turn, revision, register, history: kept }
 }
 
@@ -194,7 +192,7 @@ pub fn rewind(turn: Turn, take reading: Reading, revision: Int) -> Reading fails
 
   if revision == reading.revision { return reading }
 
-  Reading { revision: latest, register, history: kept, is_settled } = take reading
+  Reading { revision: latest, register, history: kept } = take reading
   var snapshot = if revision == 0 {
     Snapshot { revision, network: Network {} }
   } else {
@@ -212,7 +210,7 @@ pub fn rewind(turn: Turn, take reading: Reading, revision: Int) -> Reading fails
   }
 
   past = check(take snapshot.network) catch _ { fail StoreError.breaks_rules }
-  Reading { revision, register: past, history: snapshot.history, is_settled }
+  Reading { revision, register: past, history: snapshot.history }
 }
 
 spec fn is_rewound_so_far(start: Reading, network: Network) -> Bool {
@@ -413,10 +411,7 @@ fn inspect(log_folder: Held) -> (Reading, Findings) fails StoreError {
   last_told = read_receipt(log_folder)
   (state, digest) = read_log(log_folder)
   (revision, register, kept) = checked(state, last_told)
-  (
-    Reading { revision, register, history: kept, is_settled: false },
-    Findings { revision, last_told, digest },
-  )
+  (Reading { revision, register, history: kept }, Findings { revision, last_told, digest })
 }
 
 // Opens the log of a register that has passed inspection, and repairs what a crash left.

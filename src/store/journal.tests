@@ -14,9 +14,11 @@ fn saved() -> Snapshot {
   Snapshot { revision: journal.revision, network: journal.register.network }
 }
 
-fn read_settled() -> Reading {
+data Settled { revision: Int, register: Register, is_settled: Bool }
+
+fn read_settled() -> Settled {
   (reading, turn) = read("net")
-  Reading { ..reading, is_settled: settle(turn) }
+  Settled { revision: reading.revision, register: reading.register, is_settled: settle(turn) }
 }
 
 test "a register has to be created, and only once" {
