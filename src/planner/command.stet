@@ -10,6 +10,7 @@ import checker/radios { radios_at }
 import checker/register { Register, check, is_sound }
 import checker/work { work_between }
 import store/journal { Reading, StoreError }
+import store/revision { Revision }
 import ./amendment { Change, Outcome, find_undone_flip }
 import ./meaning { is_amended, keeps_flips }
 import ./numeral { Numeral }
@@ -55,7 +56,7 @@ pub fn amend(
     any read_amendment(_) returned lines {
       any journal.open(_, _) returned opened {
         identical(into, opened)
-          and is_amended(opened.register.network, changes_of(lines), next.network)
+          and is_amended(opened.latest.register.network, changes_of(lines), next.network)
       }
     }
   }
@@ -66,13 +67,13 @@ pub fn amend(
   }
 
   // With `--after N`, it's only saved on top of revision N, and so as revision N + 1.
-  claim before journal.Journal.accept(into, _) { is_up_to_date(planned_after, into.revision) }
+  claim before journal.Journal.accept(into, _) { is_up_to_date(planned_after, into.latest.number) }
 
   // The work that it lists leads from the register that was opened to the one that's proposed.
   claim before report.work_list(tasks) {
     any propose(current, _) returned next {
       tasks == work_between(current, next)
-        and any journal.open(_, _) returned opened { identical(current, opened.register) }
+        and any journal.open(_, _) returned opened { identical(current, opened.latest.register) }
     }
   }
 
@@ -81,7 +82,8 @@ pub fn amend(
   claim succeeds
     == (any read_amendment(_) returned lines {
       any journal.open(_, _) returned opened {
-        is_up_to_date(planned_after, opened.revision) and is_acceptable(opened.register, lines)
+        is_up_to_date(planned_after, opened.latest.number)
+          and is_acceptable(opened.latest.register, lines)
       }
     } and journal.Journal.accept never failed)
 
@@ -89,8 +91,9 @@ pub fn amend(
   claim if succeeds and not is_dry_run {
     any read_amendment(_) returned lines {
       any journal.open(_, _) returned opened {
-        amendment.draft(opened.register.network, changes_of(lines)) returns whole
-          and (whole.network == opened.register.network) == (journal.Journal.accept never called)
+        amendment.draft(opened.latest.register.network, changes_of(lines)) returns whole
+          and (whole.network == opened.latest.register.network)
+            == (journal.Journal.accept never called)
       }
     }
   }
@@ -104,28 +107,29 @@ pub fn amend(
   early = journal.hold(folder)
   lines = read_amendment(file)
   var saved = journal.open(folder, early)
-  if planned_after is some(planned) and numeral.value(planned) != saved.revision {
-    fail rejection(report.out_of_date(planned, saved.revision))
+  Revision { number, register: current, .. } = saved.latest
+  if planned_after is some(planned) and numeral.value(planned) != number {
+    fail rejection(report.out_of_date(planned, number))
   }
 
-  next = propose(saved.register, lines)
-  work_list = if lists_work { report.work_list(work_between(saved.register, next)) } else { "" }
-  if next.network == saved.register.network {
-    return "nothing to change in revision {saved.revision}\n{work_list}"
+  next = propose(current, lines)
+  work_list = if lists_work { report.work_list(work_between(current, next)) } else { "" }
+  if next.network == current.network {
+    return "nothing to change in revision {number}\n{work_list}"
   }
 
-  flips = report.flips(saved.register.network, next.network)
+  flips = report.flips(current.network, next.network)
   if is_dry_run {
-    return "would be accepted after revision {saved.revision}\n{flips}{work_list}"
+    return "would be accepted after revision {number}\n{flips}{work_list}"
   }
 
   saved.accept(next)
-  "accepted as revision {saved.revision}\n{flips}{work_list}"
+  "accepted as revision {saved.latest.number}\n{flips}{work_list}"
 }
 
 pub fn show(folder: Path, at: Numeral?) -> Text {
   Lookup { wanted, is_settled, .. } = look_up(folder, at)
-  "{report.caution(is_settled)}# revision {wanted.revision}\n"
+  "{report.caution(is_settled)}# revision {wanted.number}\n"
     + syntax.network_text(wanted.register.network)
 }
 
@@ -147,7 +151,7 @@ pub fn site(folder: Path, word: Str, at: Numeral?) -> Text {
   name = site_name(word)
   Lookup { wanted, is_settled, .. } = look_up(folder, at)
   side = wanted.register.network.sites.get(name) else fail no_site(name)
-  "{report.caution(is_settled)}{name} transmits {side.name} in revision {wanted.revision}\n"
+  "{report.caution(is_settled)}{name} transmits {side.name} in revision {wanted.number}\n"
     + report.radio_table(radios_at(wanted.register, name))
 }
 
@@ -180,7 +184,7 @@ pub fn list_work(folder: Path, from: Numeral, to: Numeral?, word: Text?) -> Text
     fail no_site(name)
   }
 
-  "{report.caution(is_settled)}from revision {start.revision} to revision {end.revision}\n"
+  "{report.caution(is_settled)}from revision {start.number} to revision {end.number}\n"
     + report.work_list(work_between(start.register, end.register, only_site))
 }
 
@@ -193,8 +197,8 @@ fn no_site(name: Name) -> Failure {
 }
 
 data Lookup {
-  wanted: Reading,
-  baseline: Reading?,  // The revision to compare it with, if one was asked for.
+  wanted: Revision,
+  baseline: Revision?,  // The revision to compare it with, if one was asked for.
   // If this is false, the last amendment may be one whose run crashed, which a power cut could
   // still take back.
   is_settled: Bool,
@@ -206,9 +210,9 @@ fn look_up(folder: Path, at: Numeral?, since: Numeral? = none) -> Lookup
   claim if succeeds {
     any journal.read(from) returned found {
       from == folder
-        and is_found(result.wanted, at, found.0)
+        and is_found(result.wanted, at, found.latest)
         and (result.baseline is none) == (since is none)
-        and if result.baseline is some(baseline) { is_found(baseline, since, found.0) }
+        and if result.baseline is some(baseline) { is_found(baseline, since, found.latest) }
     }
   }
 
@@ -220,13 +224,13 @@ fn look_up(folder: Path, at: Numeral?, since: Numeral? = none) -> Lookup
 
   claim never uses files except [files.read, journal.read, journal.rewind, journal.settle]
 
-  (latest, turn) = journal.read(folder)
+  Reading { latest, turn } = journal.read(folder)
   start: Int? = if since is none { none } else { kept_revision(latest, since) }
   end = kept_revision(latest, at)
 
   // The later revision comes first, so that one pass back through the history finds both.
   later = journal.rewind(turn, latest, max(start else end, end))
-  (wanted, baseline): (Reading, Reading?) = match start {
+  (wanted, baseline): (Revision, Revision?) = match start {
     none => (later, none)
     some(number) if number <= end => (later, some(journal.rewind(turn, later, number)))
     some(_) => (journal.rewind(turn, later, end), some(later))
@@ -236,25 +240,25 @@ fn look_up(folder: Path, at: Numeral?, since: Numeral? = none) -> Lookup
 }
 
 // It has the number that was asked for, and if that's the latest, the register that was read.
-spec fn is_found(found: Reading, at: Numeral?, latest: Reading) -> Bool {
-  is_asked_for(found.revision, at, latest)
-    and (found.revision != latest.revision or identical(found.register, latest.register))
+spec fn is_found(found: Revision, at: Numeral?, latest: Revision) -> Bool {
+  is_asked_for(found.number, at, latest)
+    and (found.number != latest.number or identical(found.register, latest.register))
 }
 
-fn kept_revision(latest: Reading, at: Numeral?) -> Int fails Failure {
+fn kept_revision(latest: Revision, at: Numeral?) -> Int fails Failure {
   claim if succeeds { is_asked_for(result, at, latest) }
 
-  asked = at else return latest.revision
-  if numeral.value(asked) is some(revision) and revision <= latest.revision {
+  asked = at else return latest.number
+  if numeral.value(asked) is some(revision) and revision <= latest.number {
     if revision == 0 or revision >= latest.earliest() { return revision }
     fail Failure { status: :bad_input, message: report.not_kept(revision, latest.earliest()) }
   }
 
-  fail Failure { status: :bad_input, message: report.no_revision(asked, latest.revision) }
+  fail Failure { status: :bad_input, message: report.no_revision(asked, latest.number) }
 }
 
-spec fn is_asked_for(revision: Int, at: Numeral?, latest: Reading) -> Bool {
-  revision == if at is some(asked) { value_of_digits(asked, 10) } else { latest.revision }
+spec fn is_asked_for(revision: Int, at: Numeral?, latest: Revision) -> Bool {
+  revision == if at is some(asked) { value_of_digits(asked, 10) } else { latest.number }
 }
 
 fn read_amendment(file: Path?) -> List<Line> fails Failure {

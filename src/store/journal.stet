@@ -15,8 +15,7 @@ import ./held { Held, LogReader }
 import ./history
 import ./receipt { Receipt }
 import ./records { Snapshot }
-
-pub type History = records.History
+import ./revision { Revision }
 
 // These two are the only ways to write a record, so their claims cover the whole log and the
 // history.
@@ -54,9 +53,7 @@ pub unique type Journal {
   // The log has a lock too, but that one turns other runs away instead of making them wait. Fields
   // are dropped in order, so the log is closed before the next run gets its turn.
   turn: io.Lock,
-  pub readonly revision: Int,
-  pub readonly register: Register,
-  history: History?,
+  pub readonly latest: Revision,
 }
 
 // A reader's turn at a register, which it hasn't written to. Other runs wait until it's dropped,
@@ -66,10 +63,10 @@ pub unique type Turn { home: Held, log_folder: Held, lock: io.Lock?, findings: F
 // What a register's files held when they passed inspection. The digest is of the log's records.
 data Findings { revision: Int, last_told: Receipt, digest: u64 }
 
-pub data Reading { revision: Int, register: Register, history: History? }
+// A register that has passed inspection, and hasn't been written to.
+pub data Reading { latest: Revision, turn: Turn }
 
-// The first of the revisions that have been kept without a gap. Revision 0 needs no keeping.
-pub fn Reading.earliest(self) -> Int { @history?.earliest else @revision }
+data Inspection { latest: Revision, findings: Findings }
 
 // Makes an empty register, and its folder if that's missing.
 pub fn create(folder: Path) fails StoreError {
@@ -102,12 +99,10 @@ pub fn hold(folder: Path) -> Held? {
 // take back what this returns.
 pub fn open(folder: Path, take early: Held? = none) -> Journal fails StoreError {
   claim before records.replay(state, _) { is_replayed_so_far(state) }
-  claim if succeeds {
-    was_replayed(result.revision, result.register, result.history) and was_replayed_whole()
-  }
+  claim if succeeds { was_replayed(result.latest) and was_replayed_whole() }
 
   // What it returns may be shown to a crew, so the receipt has to cover that too.
-  claim if succeeds { has_receipt_for(result.revision) }
+  claim if succeeds { has_receipt_for(result.latest.number) }
 
   // Opening the log repairs its files, so a damaged register has to be refused before that.
   claim if fails StoreError.files_missing
@@ -120,28 +115,27 @@ pub fn open(folder: Path, take early: Held? = none) -> Journal fails StoreError 
   }
 
   claim never uses files except [files.read, Held.new, Held.subfolder, wait_for_turn, recover]
-  claim before recover(_, _, findings) { last inspect returned found and found.1 == findings }
+  claim before recover(_, _, findings) {
+    last inspect returned found and found.findings == findings
+  }
 
   home = take early else hold_home(folder)
   if not has_register(home) { fail StoreError.no_register }
 
   turn = wait_for_turn(home)
   log_folder = hold_log_folder(home)
-  (reading, findings) = inspect(log_folder)
+  Inspection { latest, findings } = inspect(log_folder)
   log = recover(home, log_folder, findings)
-  Reading { revision, register, history: kept } = take reading
-  Journal { log_folder, log, turn, revision, register, history: kept }
+  Journal { log_folder, log, turn, latest }
 }
 
 // Reads the last accepted register, and writes nothing. Before any of it is shown, and once all of
 // the history that's needed has been read too, pass the turn to `settle`.
-pub fn read(folder: Path) -> (Reading, Turn) fails StoreError {
+pub fn read(folder: Path) -> Reading fails StoreError {
   claim before records.replay(state, _) { is_replayed_so_far(state) }
-  claim if succeeds {
-    was_replayed(result.0.revision, result.0.register, result.0.history) and was_replayed_whole()
-  }
+  claim if succeeds { was_replayed(result.latest) and was_replayed_whole() }
 
-  claim if succeeds { result.1.findings.revision == result.0.revision }
+  claim if succeeds { result.turn.findings.revision == result.latest.number }
   claim never uses files except [files.read, Held.new, Held.subfolder, wait_for_turn]
 
   home = hold_home(folder)
@@ -153,8 +147,8 @@ pub fn read(folder: Path) -> (Reading, Turn) fails StoreError {
   }
 
   log_folder = hold_log_folder(home)
-  (reading, findings) = inspect(log_folder)
-  (reading, Turn { home, log_folder, lock, findings })
+  Inspection { latest, findings } = inspect(log_folder)
+  Reading { latest, turn: Turn { home, log_folder, lock, findings } }
 }
 
 // Settles what a crash left, as `open` does. Returns false if the disk is full or read-only, since
@@ -176,44 +170,44 @@ pub fn settle(take turn: Turn) -> Bool fails StoreError {
   true
 }
 
-// Returns the reading as it was at a revision that's been kept. It writes nothing.
-pub fn rewind(turn: Turn, take reading: Reading, revision: Int) -> Reading fails StoreError {
-  require revision == 0 or reading.earliest() <= revision <= reading.revision
-  claim if succeeds { result.revision == revision }
-  claim if revision == (old reading).revision { succeeds and identical(result, old reading) }
+// Goes back from one revision to another that's been kept. It writes nothing.
+pub fn rewind(turn: Turn, take start: Revision, number: Int) -> Revision fails StoreError {
+  require number == 0 or start.earliest() <= number <= start.number
+  claim if succeeds { result.number == number }
+  claim if number == (old start).number { succeeds and identical(result, old start) }
 
-  // The first step starts from the reading, each other one from where the last ended, and the
-  // result is where they all end.
+  // The first step is from the start, each other one from where the last ended, and the result is
+  // where they all end.
   claim before step_back(from, snapshot) {
-    identical(from, turn.log_folder) and is_rewound_so_far(old reading, snapshot.network)
+    identical(from, turn.log_folder) and is_rewound_so_far(old start, snapshot.network)
   }
 
-  claim if succeeds and revision > 0 { is_rewound_so_far(old reading, result.register.network) }
+  claim if succeeds and number > 0 { is_rewound_so_far(old start, result.register.network) }
 
-  if revision == reading.revision { return reading }
+  if number == start.number { return start }
 
-  Reading { revision: latest, register, history: kept } = take reading
-  var snapshot = if revision == 0 {
-    Snapshot { revision, network: Network {} }
+  Revision { number: later, register, history: kept } = take start
+  var snapshot = if number == 0 {
+    Snapshot { revision: 0, network: Network {} }
   } else {
-    Snapshot { revision: latest, network: register.into_network(), history: kept }
+    Snapshot { revision: later, network: register.into_network(), history: kept }
   }
 
-  while snapshot.revision > revision {
-    invariant if revision == 0 {
+  while snapshot.revision > number {
+    invariant if number == 0 {
       snapshot.revision == 0
     } else {
-      is_rewound_so_far(old reading, snapshot.network)
+      is_rewound_so_far(old start, snapshot.network)
     }
 
     step_back(turn.log_folder, edit snapshot)
   }
 
   past = check(take snapshot.network) catch _ { fail StoreError.breaks_rules }
-  Reading { revision, register: past, history: snapshot.history }
+  Revision { number, register: past, history: snapshot.history }
 }
 
-spec fn is_rewound_so_far(start: Reading, network: Network) -> Bool {
+spec fn is_rewound_so_far(start: Revision, network: Network) -> Bool {
   if step_back called {
     last step_back(_, left) returned _ and identical(left.network, network)
   } else {
@@ -243,15 +237,15 @@ pub fn Journal.accept(edit self, take next: Register) fails StoreError {
   proved require has_no_clash(next.network)
 
   claim if succeeds { wal.BlockingLog.append returned _ }
-  claim if succeeds { receipt.save(revision: @revision) returned _ }
-  claim before receipt.save(_, revision) {
-    wal.BlockingLog.append returned _ and revision == old @revision + 1
+  claim if succeeds { receipt.save(revision: @latest.number) returned _ }
+  claim before receipt.save(_, told) {
+    wal.BlockingLog.append returned _ and told == old @latest.number + 1
   }
 
   claim if wal.BlockingLog.append returned _ {
-    @revision == old @revision + 1 and identical(@register, old next)
+    @latest.number == old @latest.number + 1 and identical(@latest.register, old next)
   } else {
-    @revision == old @revision and identical(@register, old @register)
+    @latest.number == old @latest.number and identical(@latest.register, old @latest.register)
   }
 
   // It only says that nothing was saved if the log wasn't given the record, or has said so.
@@ -270,9 +264,9 @@ pub fn Journal.accept(edit self, take next: Register) fails StoreError {
   // Replaying that record after the old register gives the new one, and so does a checkpoint alone.
   claim before wal.BlockingLog.append(_, record) {
     every state: Snapshot {
-      if state.revision == old @revision and state.network == (old @register).network {
+      if state.revision == old @latest.number and state.network == (old @latest.register).network {
         records.replayed(state, record) is some(after)
-          and after.revision == old @revision + 1
+          and after.revision == old @latest.number + 1
           and after.network == (old next).network
       }
     }
@@ -280,32 +274,32 @@ pub fn Journal.accept(edit self, take next: Register) fails StoreError {
 
   // Before that, the old revision's file has been saved, with the record that leads back to it. No
   // other revision's file is touched.
-  claim before history.save(_, revision, _) {
-    revision == old @revision and wal.BlockingLog.append never called
+  claim before history.save(_, file_number, _) {
+    file_number == old @latest.number and wal.BlockingLog.append never called
   }
 
   claim before wal.BlockingLog.append(_, record) {
-    last records.amendment(revision, before, after, kept) returned made
-      and revision == old @revision + 1
-      and identical(before, (old @register).network)
+    last records.amendment(made_number, before, after, kept) returned made
+      and made_number == old @latest.number + 1
+      and identical(before, (old @latest.register).network)
       and identical(after, (old next).network)
-      and kept == old @history
+      and kept == old @latest.history
       and record == made.record
-      and (old @revision == 0
+      and (old @latest.number == 0
         or any history.save(_, _, saved) returned _ { made.undo_record == saved })
   }
 
   claim before put_in_checkpoint(_, record) {
     wal.BlockingLog.append returned _
       and records.replayed(none, record) is some(after)
-      and after.revision == old @revision + 1
+      and after.revision == old @latest.number + 1
       and after.network == (old next).network
       and last records.amendment returned made
       and after.history == made.history
   }
 
-  revision = @revision + 1
-  amendment = records.amendment(revision, @register.network, next.network, @history)
+  number = @latest.number + 1
+  amendment = records.amendment(number, @latest.register.network, next.network, @latest.history)
 
   // It would be saved in the right register anyway, but no planner would find it there.
   is_in_place = @log_folder.is_in_place() catch e { fail StoreError.not_saved(e.error()) }
@@ -315,25 +309,23 @@ pub fn Journal.accept(edit self, take next: Register) fails StoreError {
 
   // This has to be on disk before the log has a record that depends on it.
   if amendment.undo_record is some(undo_record) {
-    history.save(@log_folder, @revision, undo_record) catch e {
+    history.save(@log_folder, @latest.number, undo_record) catch e {
       fail StoreError.not_saved(e.error())
     }
   }
 
   append(@log_folder, edit @log, amendment.record)
-  @revision = revision
-  @register = next
-  @history = amendment.history
-  receipt.save(@log_folder, revision) catch e { fail StoreError.maybe_saved(e.error()) }
+  @latest = Revision { number, register: next, history: amendment.history }
+  receipt.save(@log_folder, number) catch e { fail StoreError.maybe_saved(e.error()) }
   with Disk, Fs = @log_folder {
     @log.checkpoint_if_due(put => {
       claim put_in_checkpoint.calls.size == 1
 
       put_in_checkpoint(put, records.checkpoint_record(Snapshot {
-        revision,
-        network: @register.network,
+        revision: number,
+        network: @latest.register.network,
         has_receipt: true,
-        history: @history,
+        history: @latest.history,
       }))
     })
   }
@@ -351,13 +343,17 @@ spec fn is_replayed_so_far(state: Snapshot?) -> Bool {
   }
 }
 
-// This is the register that the last record to be replayed left.
-spec fn was_replayed(revision: Int, register: Register, kept: History?) -> Bool {
+// This is the revision that the last record to be replayed left.
+spec fn was_replayed(latest: Revision) -> Bool {
   last records.replay(left, _) returned _
     and left is some(snapshot)
-    and snapshot.revision == revision
-    and snapshot.history == kept
-    and identical(snapshot.network, register.network)
+    and is_revision_in(snapshot, latest)
+}
+
+spec fn is_revision_in(snapshot: Snapshot, latest: Revision) -> Bool {
+  latest.number == snapshot.revision
+    and identical(latest.register.network, snapshot.network)
+    and latest.history == snapshot.history
 }
 
 // Any records that have been replayed left an empty register.
@@ -391,17 +387,15 @@ fn is_unwritable(reason: StoreError) -> Bool {
 }
 
 // Reads the register and looks for damage, without changing anything.
-fn inspect(log_folder: Held) -> (Reading, Findings) fails StoreError {
+fn inspect(log_folder: Held) -> Inspection fails StoreError {
   claim never uses files except [files.read]
   claim before records.replay(state, _) { is_replayed_so_far(state) }
-  claim if succeeds {
-    was_replayed(result.0.revision, result.0.register, result.0.history) and was_replayed_whole()
-  }
+  claim if succeeds { was_replayed(result.latest) and was_replayed_whole() }
 
   claim if succeeds {
-    result.1.revision == result.0.revision
+    result.findings.revision == result.latest.number
       and last receipt.read(_) returned last_told
-      and result.1.last_told == last_told
+      and result.findings.last_told == last_told
   }
 
   check_log_exists(log_folder)
@@ -409,9 +403,9 @@ fn inspect(log_folder: Held) -> (Reading, Findings) fails StoreError {
   // Without a lock, another run may be saving. So the receipt has to be read first, or it could be
   // ahead of the log.
   last_told = read_receipt(log_folder)
-  (state, digest) = read_log(log_folder)
-  (revision, register, kept) = checked(state, last_told)
-  (Reading { revision, register, history: kept }, Findings { revision, last_told, digest })
+  Replay { state, digest } = read_log(log_folder)
+  latest = checked(state, last_told)
+  Inspection { findings: Findings { revision: latest.number, last_told, digest }, latest }
 }
 
 // Opens the log of a register that has passed inspection, and repairs what a crash left.
@@ -499,7 +493,7 @@ fn start_log(log_folder: Held) fails StoreError {
     fail StoreError.in_the_way
   }
 
-  (state, digest) = read_log(log_folder)
+  Replay { state, digest } = read_log(log_folder)
 
   // A run that crashed may have got this far already. One that got further wasn't an init.
   if state is some(found) and (found.revision != 0 or found.network != Network {}) {
@@ -515,10 +509,13 @@ fn start_log(log_folder: Held) fails StoreError {
   receipt.save(log_folder, 0) catch e { fail StoreError.not_saved(e.error()) }
 }
 
-// Replays the log, if there is one, without changing it. Also returns a digest of its records.
-fn read_log(log_folder: Held) -> (Snapshot?, u64) fails StoreError {
+// What a log's records leave, which is none if it has none, and a digest of them.
+data Replay { state: Snapshot?, digest: u64 }
+
+// Replays the log, if there is one, without changing it.
+fn read_log(log_folder: Held) -> Replay fails StoreError {
   claim before records.replay(state, _) { is_replayed_so_far(state) }
-  claim if succeeds { is_replayed_so_far(result.0) }
+  claim if succeeds { is_replayed_so_far(result.state) }
 
   var state: Snapshot? = none, digest: u64 = 0
   with Disk = LogReader { held: log_folder, log_name } {
@@ -535,7 +532,7 @@ fn read_log(log_folder: Held) -> (Snapshot?, u64) fails StoreError {
     }
   }
 
-  (state, digest)
+  Replay { state, digest }
 }
 
 // Opens the log that `read_log` gave this digest for. That creates or repairs its files.
@@ -568,29 +565,25 @@ fn append(log_folder: Held, edit log: wal.BlockingLog, record: [u8]) fails Store
   }
 }
 
-fn checked(take state: Snapshot?, last_told: Receipt) -> (Int, Register, History?)
-    fails StoreError {
+fn checked(take state: Snapshot?, last_told: Receipt) -> Revision fails StoreError {
   claim succeeds
     == (old state is some(snapshot)
       and is_sound(snapshot.network)
       and is_whole(snapshot, last_told))
   claim if succeeds {
-    old state is some(snapshot)
-      and result.0 == snapshot.revision
-      and identical(result.1.network, snapshot.network)
-      and result.2 == snapshot.history
+    old state is some(snapshot) and is_revision_in(snapshot, result)
   }
 
-  Snapshot { revision, network, has_receipt, history: kept } =
+  Snapshot { revision: number, network, has_receipt, history: kept } =
     take state else fail StoreError.emptied
   match last_told {
-    :revision(accepted) => if revision < accepted { fail StoreError.lost_end(revision, accepted) }
-    :missing => if has_receipt { fail StoreError.no_receipt(revision) }
-    :garbled => fail StoreError.no_receipt(revision)
+    :revision(accepted) => if number < accepted { fail StoreError.lost_end(number, accepted) }
+    :missing => if has_receipt { fail StoreError.no_receipt(number) }
+    :garbled => fail StoreError.no_receipt(number)
   }
 
   register = check(network) catch _ { fail StoreError.breaks_rules }
-  (revision, register, kept)
+  Revision { number, register, history: kept }
 }
 
 // The library warns when it has to create a log, which is just what `create` asks of it.

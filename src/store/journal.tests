@@ -11,14 +11,14 @@ fn save(network: Network) {
 
 fn saved() -> Snapshot {
   journal = open("net")
-  Snapshot { revision: journal.revision, network: journal.register.network }
+  Snapshot { revision: journal.latest.number, network: journal.latest.register.network }
 }
 
-data Settled { revision: Int, register: Register, is_settled: Bool }
+data Settled { latest: Revision, is_settled: Bool }
 
 fn read_settled() -> Settled {
-  (reading, turn) = read("net")
-  Settled { revision: reading.revision, register: reading.register, is_settled: settle(turn) }
+  Reading { latest, turn } = read("net")
+  Settled { latest, is_settled: settle(turn) }
 }
 
 test "a register has to be created, and only once" {
@@ -95,7 +95,7 @@ test "a register that can't be opened for writing can still be read" {
 
   Disk.lock.answer_next(:failed(each(system.FsError.read_only, system.FsError.denied)))
   reading = read_settled()
-  expect not reading.is_settled and reading.register.network == sample("a", "b", "ab")
+  expect not reading.is_settled and reading.latest.register.network == sample("a", "b", "ab")
 }
 
 test "a user who may only read its folders and files can read any revision" {
@@ -105,7 +105,7 @@ test "a user who may only read its folders and files can read any revision" {
   file_details.chmod("net/journal", 0o500)
   file_details.chmod("net", 0o500)
   reading = read_settled()
-  expect reading.revision == 2 and not reading.is_settled
+  expect reading.latest.number == 2 and not reading.is_settled
   expect network_at(1) == sample("a", "", "")
 }
 
@@ -174,7 +174,7 @@ test "opening a register brings a receipt that a crash left behind up to date" {
   create("net")
   save(sample("a", "", ""))
   receipt.save(Held.new("net/journal"), 0)
-  expect read_settled().revision == 1
+  expect read_settled().latest.number == 1
   expect receipt.read(Held.new("net/journal")) == :revision(1)
 }
 
@@ -182,7 +182,7 @@ test "a log that's replaced after it has been inspected isn't settled as if it w
   create("net")
   earlier = io.read("net/journal/register.0")
   save(sample("a", "", ""))
-  (_, turn) = read("net")
+  Reading { turn, .. } = read("net")
   io.save("net/journal/register.0", earlier)
   expect settle(turn) fails :changed
 }
@@ -215,9 +215,9 @@ test "an amendment survives a power cut even if init was killed before its last 
   expect saved() == Snapshot { revision: 1, network: sample("a", "b", "ab") }
 }
 
-fn network_at(revision: Int) -> Network {
-  (latest, turn) = read("net")
-  rewind(turn, latest, revision).register.network
+fn network_at(number: Int) -> Network {
+  Reading { latest, turn } = read("net")
+  rewind(turn, latest, number).register.network
 }
 
 test "every revision is kept, through checkpoints and a power cut, and on a read-only disk" {
@@ -228,10 +228,10 @@ test "every revision is kept, through checkpoints and a power cut, and on a read
   Disk.restart(each(0..3))
   is_read_only = each(false, true)
   if is_read_only { deny_next_open() }
-  (latest, turn) = read("net")
+  Reading { latest, turn } = read("net")
   expect latest.earliest() == 1
-  for revision, network in networks {
-    expect rewind(turn, latest, revision).register.network == network
+  for number, network in networks {
+    expect rewind(turn, latest, number).register.network == network
   }
 
   expect settle(turn) != is_read_only
