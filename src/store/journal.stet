@@ -317,15 +317,21 @@ pub fn Journal.accept(edit self, take next: Register) fails StoreError {
   append(@log_folder, edit @log, amendment.record)
   @latest = Revision { number, register: next, history: amendment.history }
   receipt.save(@log_folder, number) catch e { fail StoreError.maybe_saved(e.error()) }
-  with Disk, Fs = @log_folder {
-    @log.checkpoint_if_due(put => {
+  checkpoint_if_due(@log_folder, edit @log, @latest)
+}
+
+// Keep this `with` out of `Journal.accept`. There it would put ten of that function's claims among
+// those that `stet prove` lists under Assumed.
+fn checkpoint_if_due(log_folder: Held, edit log: wal.BlockingLog, latest: Revision) {
+  with Disk, Fs = log_folder {
+    log.checkpoint_if_due(put => {
       claim put_in_checkpoint.calls.size == 1
 
       put_in_checkpoint(put, records.checkpoint_record(Snapshot {
-        revision: number,
-        network: @latest.register.network,
+        revision: latest.number,
+        network: latest.register.network,
         has_receipt: true,
-        history: @latest.history,
+        history: latest.history,
       }))
     })
   }
