@@ -9,12 +9,19 @@ import system { At, Disk, FileAccess, FolderAccess, Fs, OpenMode }
 // A folder that's held open, and the path that led to it.
 pub type Held { pub readonly folder: io.Folder, pub readonly path: Path }
 
+// The folders that a register has below FOLDER.
+pub type Subfolder =
+  | journal
+  | unfinished_journal  // `init` builds the journal here, and then renames it.
+  | history             // This one is inside the journal.
+
 pub fn Held.new(path: Path) -> Held fails io.Error {
   Held { folder: io.Folder.open_to_edit(path), path }
 }
 
-// Holds a folder that's in this one. The path is this one's, with one more name.
-pub fn Held.subfolder(self, path: Path) -> Held fails io.Error {
+// Holds a folder that's in this one.
+pub fn Held.subfolder(self, which: Subfolder) -> Held fails io.Error {
+  path = @path_to(which)
   folder = @folder.subfolder(last_name(path)) catch io.Error { reason: :link, .. } {
     // Only a path follows the owner's links, and it's only good if it still leads through here.
     linked = io.Folder.open_to_edit(path)
@@ -26,9 +33,24 @@ pub fn Held.subfolder(self, path: Path) -> Held fails io.Error {
 }
 
 // Like `subfolder`, but makes a private one if it's missing.
-pub fn Held.make_subfolder(self, path: Path) -> Held fails io.Error {
-  @folder.make_folders(last_name(path), mode: 0o700) catch io.Error { reason: :link, .. } {}
-  @subfolder(path)
+pub fn Held.make_subfolder(self, which: Subfolder) -> Held fails io.Error {
+  name = last_name(@path_to(which))
+  @folder.make_folders(name, mode: 0o700) catch io.Error { reason: :link, .. } {
+    // The owner has put a link there, so there's nothing to make. `subfolder` follows it, and fails
+    // if it doesn't lead to a folder.
+  }
+
+  @subfolder(which)
+}
+
+// Each name is written into its path. One that was passed in as text would count as data, and then
+// journal/history couldn't be a link to a place outside journal.
+fn Held.path_to(self, which: Subfolder) -> Path {
+  match which {
+    :journal => "{@path}/journal"
+    :unfinished_journal => "{@path}/journal.new"
+    :history => "{@path}/history"
+  }
 }
 
 // Whether its path still leads to it.

@@ -9,7 +9,7 @@ import ./held { Held }
 
 // Only call this for the latest revision, whose file nothing depends on yet.
 pub fn save(log_folder: Held, revision: Int, record: [u8]) fails io.Error {
-  log_folder.make_subfolder(path(log_folder)).folder.save("{revision}", record, mode: 0o600)
+  log_folder.make_subfolder(:history).folder.save("{revision}", record, mode: 0o600)
 }
 
 // Only an amendment makes the folder, so even an empty one counts.
@@ -18,10 +18,8 @@ pub fn exists(log_folder: Held) -> Bool fails io.Error { log_folder.folder.exist
 // Returns none if the file is missing.
 pub fn read(log_folder: Held, revision: Int) -> List<u8>? fails io.Error {
   {
-    log_folder.subfolder(path(log_folder)).folder.read("{revision}")
+    log_folder.subfolder(:history).folder.read("{revision}")
   } catch io.Error { reason: :missing, .. } {
     return none
   }
 }
-
-fn path(log_folder: Held) -> Path { "{log_folder.path}/history" }

@@ -79,7 +79,7 @@ pub fn create(folder: Path) fails StoreError {
 
   // The log only gets its real name once it has a checkpoint. So one that has no records has lost
   // them, and is never taken for an empty register.
-  unfinished = home.make_subfolder("{folder}/journal.new") catch e {
+  unfinished = home.make_subfolder(:unfinished_journal) catch e {
     fail StoreError.not_opened(e.error())
   }
 
@@ -454,7 +454,7 @@ fn hold_or_make(folder: Path) -> Held fails io.Error {
 }
 
 fn hold_log_folder(home: Held) -> Held fails StoreError {
-  home.subfolder("{home.path}/journal") catch e {
+  home.subfolder(:journal) catch e {
     if e.reason is :missing | :not_folder { fail StoreError.files_missing }
     fail StoreError.not_opened(e.error())
   }
