@@ -9,7 +9,8 @@ import checker/network { Name }
 import checker/radios { radios_at }
 import checker/register { Register, check, is_sound }
 import checker/work { work_between }
-import store/journal { Reading, StoreError }
+import store/errors { StoreError }
+import store/journal { Reading }
 import store/revision { Revision }
 import ./amendment { Change, Outcome, find_undone_flip }
 import ./meaning { is_amended, keeps_flips }

@@ -7,7 +7,7 @@ import checker/network { Name, Network, Side }
 import checker/radios { Radio }
 import checker/register { Violation }
 import checker/work { Job, Task }
-import store/journal { StoreError }
+import store/errors { StoreError }
 import ./amendment { Mistake }
 import ./numeral { Numeral }
 import ./syntax { frequency_text, is_written_as }

@@ -62,7 +62,7 @@ fn last_name(path: Path) -> Text { "{path.name() else panic("it ends with a name
 
 // server/wal only takes a path. So it's given the folder's, and run `with Disk, Fs = held`, which
 // turns each path that it uses into names below the handle.
-fn Held.below(self, at: At) -> At {
+internal fn Held.below(self, at: At) -> At {
   match at {
     :path(path) =>
       @folder.handle.below(path.display().trim_prefix(@path.display()).trim_prefix("/"))
@@ -97,26 +97,4 @@ pub Held is Fs {
   }
 
   forward begin, read, write, list_with_stat, prefetch, mkdir, rename
-}
-
-// The same for `wal.read`. A log has two files, and opening it makes an empty one if either is
-// missing. `wal.read` gives up instead, so this lets it find what opening would.
-pub data LogReader { held: read Held, log_name: Str }
-
-pub LogReader is Disk {
-  fn open(self, at: At, _mode: OpenMode, access: FileAccess) -> Disk.open {
-    opened = Disk.open(@held.below(at), :read, access)
-    if opened is :failed(:missing)
-        and at is :path(path)
-        and [0, 1].any(number => path.display().ends_with("/{@log_name}.{number}")) {
-      return Disk.open(:path("/dev/null"), :read, access)
-    }
-
-    opened
-  }
-
-  forward open_like, open_to_change, open_above, save_target, sync_parent, real_path
-  forward draft, draft_in_turn, draft_like, create_to_replace, publish, copy_range, unlink
-  forward read_at, read_at_yielding, write_at, sync, sync_yielding, resize, reserve, size
-  forward truncate_and_reopen, stat_file, lock, is_locked, keep_open, free_space, close
 }

@@ -6,13 +6,14 @@ pub module
 import error
 import io
 import system { Disk, Fs }
-import xxh
 import checker/clashes { has_no_clash }
 import checker/network { Network }
 import checker/register { Register, check, is_sound }
 import server/wal
-import ./held { Held, LogReader }
+import ./errors { StoreError }
+import ./held { Held }
 import ./history
+import ./log_files { Replay, is_replayed_so_far }
 import ./receipt { Receipt }
 import ./records { Snapshot }
 import ./revision { Revision }
@@ -22,29 +23,6 @@ import ./revision { Revision }
 claim never uses history.save except [Journal.accept]
 claim never uses wal.BlockingLog.append except [start_log, Journal.accept]
 claim never uses wal.BlockingLog.checkpoint_if_due except [Journal.accept]
-
-const log_name = "register"
-
-// Every command replays the log, so checkpoints come much sooner than a server's would. The log
-// also waits until it has grown by the size of the last one.
-const min_bytes_between_checkpoints = 16 * 1024
-
-pub type StoreError =
-  | no_register
-  | already_created
-  | in_the_way  // Another register is where a new one has to be built.
-  | files_missing
-  | damaged(log_folder: Path)  // A record can't be read, or is out of place.
-  | emptied                    // The log has lost all of its records.
-  | lost_end(found: Int, accepted: Int)
-  | no_receipt(found: Int)       // The log may have lost its end too.
-  | history_lost(revision: Int)  // The undo record that leads to it is missing or damaged.
-  | breaks_rules                 // The files were read, but what they hold fails the check.
-  | unsettled                    // A crash has to be recovered from, and the disk won't allow it.
-  | changed                      // Another program wrote to the files while they were being read.
-  | not_opened(error.Error)
-  | not_saved(error.Error)
-  | maybe_saved(error.Error)
 
 // An open register. Other runs wait until it's dropped.
 pub unique type Journal {
@@ -142,7 +120,7 @@ pub fn read(folder: Path) -> Reading fails StoreError {
   if not has_register(home) { fail StoreError.no_register }
 
   lock = some(wait_for_turn(home)) catch e {
-    if not is_unwritable(e) { fail e }
+    if not e.is_unwritable() { fail e }
     none
   }
 
@@ -163,7 +141,7 @@ pub fn settle(take turn: Turn) -> Bool fails StoreError {
 
   if turn.lock is none { return false }
   _ = recover(turn.home, turn.log_folder, turn.findings) catch e {
-    if not is_unwritable(e) { fail e }
+    if not e.is_unwritable() { fail e }
     return false
   }
 
@@ -289,7 +267,7 @@ pub fn Journal.accept(edit self, take next: Register) fails StoreError {
         or any history.save(_, _, saved) returned _ { made.undo_record == saved })
   }
 
-  claim before put_in_checkpoint(_, record) {
+  claim before log_files.put_in_checkpoint(_, record) {
     wal.BlockingLog.append returned _
       and records.replayed(none, record) is some(after)
       and after.revision == old @latest.number + 1
@@ -314,39 +292,10 @@ pub fn Journal.accept(edit self, take next: Register) fails StoreError {
     }
   }
 
-  append(@log_folder, edit @log, amendment.record)
+  log_files.append(@log_folder, edit @log, amendment.record)
   @latest = Revision { number, register: next, history: amendment.history }
   receipt.save(@log_folder, number) catch e { fail StoreError.maybe_saved(e.error()) }
-  checkpoint_if_due(@log_folder, edit @log, @latest)
-}
-
-// Keep this `with` out of `Journal.accept`. There it would put ten of that function's claims among
-// those that `stet prove` lists under Assumed.
-fn checkpoint_if_due(log_folder: Held, edit log: wal.BlockingLog, latest: Revision) {
-  with Disk, Fs = log_folder {
-    log.checkpoint_if_due(put => {
-      claim put_in_checkpoint.calls.size == 1
-
-      put_in_checkpoint(put, records.checkpoint_record(Snapshot {
-        revision: latest.number,
-        network: latest.register.network,
-        has_receipt: true,
-        history: latest.history,
-      }))
-    })
-  }
-}
-
-// A claim can't name a callback's calls, so always call `put` through this.
-fn put_in_checkpoint(put: fn([u8]), record: [u8]) { put(record) }
-
-// Replay starts from nothing, and each record is applied to what the one before it left.
-spec fn is_replayed_so_far(state: Snapshot?) -> Bool {
-  if records.replay called {
-    last records.replay(left, _) returned _ and identical(left, state)
-  } else {
-    state is none
-  }
+  log_files.checkpoint_if_due(@log_folder, edit @log, @latest)
 }
 
 // This is the revision that the last record to be replayed left.
@@ -387,11 +336,6 @@ spec fn has_receipt_for(revision: Int) -> Bool {
     or any receipt.save(_, saved) returned _ { saved == revision }
 }
 
-fn is_unwritable(reason: StoreError) -> Bool {
-  reason is :unsettled
-    or (reason is :not_opened(e) and system.fs_error_of(e) is some(:full | :read_only | :denied))
-}
-
 // Reads the register and looks for damage, without changing anything.
 fn inspect(log_folder: Held) -> Inspection fails StoreError {
   claim never uses files except [files.read]
@@ -404,12 +348,12 @@ fn inspect(log_folder: Held) -> Inspection fails StoreError {
       and result.findings.last_told == last_told
   }
 
-  check_log_exists(log_folder)
+  log_files.check_exist(log_folder)
 
   // Without a lock, another run may be saving. So the receipt has to be read first, or it could be
   // ahead of the log.
   last_told = read_receipt(log_folder)
-  Replay { state, digest } = read_log(log_folder)
+  Replay { state, digest } = log_files.replay(log_folder)
   latest = checked(state, last_told)
   Inspection { findings: Findings { revision: latest.number, last_told, digest }, latest }
 }
@@ -426,7 +370,7 @@ fn recover(home: Held, log_folder: Held, findings: Findings) -> wal.BlockingLog 
   }
 
   home.folder.sync() catch e { fail StoreError.not_opened(e.error()) }
-  log = open_log(log_folder, findings.digest)
+  log = log_files.open(log_folder, findings.digest)
   if findings.last_told != :revision(findings.revision) {
     receipt.save(log_folder, findings.revision) catch e { fail StoreError.not_opened(e.error()) }
   }
@@ -464,15 +408,6 @@ fn has_register(home: Held) -> Bool fails StoreError {
   home.folder.exists("journal") catch e { fail StoreError.not_opened(e.error()) }
 }
 
-fn check_log_exists(log_folder: Held) fails StoreError {
-  files = [0, 1].filter_map(number => log_folder.folder.stat("{log_name}.{number}")) catch e {
-    fail StoreError.not_opened(e.error())
-  }
-
-  if files.is_empty() { fail StoreError.files_missing }
-  if files.all(file => file.size == 0) { fail StoreError.emptied }
-}
-
 fn read_receipt(log_folder: Held) -> Receipt fails StoreError {
   receipt.read(log_folder) catch e { fail StoreError.not_opened(e.error()) }
 }
@@ -499,76 +434,20 @@ fn start_log(log_folder: Held) fails StoreError {
     fail StoreError.in_the_way
   }
 
-  Replay { state, digest } = read_log(log_folder)
+  Replay { state, digest } = log_files.replay(log_folder)
 
   // A run that crashed may have got this far already. One that got further wasn't an init.
   if state is some(found) and (found.revision != 0 or found.network != Network {}) {
     fail StoreError.in_the_way
   }
 
-  var log = open_log(log_folder, digest)
+  var log = log_files.open(log_folder, digest)
   if state is none {
     empty = Snapshot { revision: 0, network: Network {}, has_receipt: true }
-    append(log_folder, edit log, records.checkpoint_record(empty))
+    log_files.append(log_folder, edit log, records.checkpoint_record(empty))
   }
 
   receipt.save(log_folder, 0) catch e { fail StoreError.not_saved(e.error()) }
-}
-
-// What a log's records leave, which is none if it has none, and a digest of them.
-data Replay { state: Snapshot?, digest: u64 }
-
-// Replays the log, if there is one, without changing it.
-fn read_log(log_folder: Held) -> Replay fails StoreError {
-  claim before records.replay(state, _) { is_replayed_so_far(state) }
-  claim if succeeds { is_replayed_so_far(result.state) }
-
-  var state: Snapshot? = none, digest: u64 = 0
-  with Disk = LogReader { held: log_folder, log_name } {
-    wal.read(log_folder.path, log_name, record => {
-      digest = xxh.xxh64(record, seed: digest)
-      records.replay(edit state, record)
-    })
-  } catch e {
-    // The library's own words for damage point to its documentation, which planners don't have.
-    fail if e.cause is :damaged {
-      StoreError.damaged(log_folder.path)
-    } else {
-      StoreError.not_opened(e)
-    }
-  }
-
-  Replay { state, digest }
-}
-
-// Opens the log that `read_log` gave this digest for. That creates or repairs its files.
-fn open_log(log_folder: Held, digest: u64) -> wal.BlockingLog fails StoreError {
-  claim if fails {
-    fails StoreError.changed or fails StoreError.unsettled or fails StoreError.not_opened(_)
-  }
-
-  var reread: u64 = 0
-  var log = with Disk, Fs = log_folder {
-    wal.open_blocking(log_folder.path, log_name, record => {
-      reread = xxh.xxh64(record, seed: reread)
-      true
-    })
-  } catch e {
-    fail if e.cause is :damaged { StoreError.changed } else { StoreError.not_opened(e) }
-  }
-
-  if reread != digest { fail StoreError.changed }
-  is_repaired = with Disk, Fs = log_folder { log.repair() }
-  if not is_repaired { fail StoreError.unsettled }
-
-  log.set_checkpoint_size(min_bytes_between_checkpoints)
-  log
-}
-
-fn append(log_folder: Held, edit log: wal.BlockingLog, record: [u8]) fails StoreError {
-  with Disk, Fs = log_folder { log.append(record) } catch e {
-    fail if e.had_no_effect() { StoreError.not_saved(e) } else { StoreError.maybe_saved(e) }
-  }
 }
 
 fn checked(take state: Snapshot?, last_told: Receipt) -> Revision fails StoreError {

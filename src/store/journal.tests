@@ -149,7 +149,7 @@ test "a record that's out of place is never skipped, even on a read-only disk" {
 
 test "a log that has no records isn't an empty register" {
   io.make_folders("net/journal")
-  with Log = Silence {} { _ = open_log(Held.new("net/journal"), digest: 0) }
+  with Log = Silence {} { _ = log_files.open(Held.new("net/journal"), digest: 0) }
 
   expect open("net") fails :emptied
   deny_next_open()
