@@ -9,7 +9,9 @@ import checker/network { Name }
 import checker/radios { radios_at }
 import checker/register { Register, check, is_sound }
 import checker/work { work_between }
+import store/creation
 import store/errors { StoreError }
+import store/folders
 import store/journal { Reading }
 import store/revision { Revision }
 import ./amendment { Change, Outcome, find_undone_flip }
@@ -31,7 +33,7 @@ pub table Status | exit_code: u8 {
 pub data Failure { status: Status, message: Text }
 
 pub fn init(folder: Path) -> Text {
-  journal.create(folder)
+  creation.create(folder)
   "created an empty register\n"
 }
 
@@ -47,9 +49,9 @@ pub fn amend(
   claim before journal.open(from, _) { from == folder and not journal.open called }
 
   // Reading may take any time, so the folder is the one that had the name before that.
-  claim before read_amendment(_) { journal.hold called }
+  claim before read_amendment(_) { folders.hold called }
   claim before journal.open(_, held) {
-    any journal.hold(from) returned early { from == folder and identical(held, early) }
+    any folders.hold(from) returned early { from == folder and identical(held, early) }
   }
 
   // What's saved is the register that was opened, with all of the changes that were read.
@@ -103,9 +105,9 @@ pub fn amend(
   claim if fails Failure { .. } { journal.Journal.accept never called }
   claim journal.Journal.accept.calls.size <= 1
   claim if is_dry_run { journal.Journal.accept never called }
-  claim never uses files except [files.read, journal.hold, journal.open, journal.Journal.accept]
+  claim never uses files except [files.read, folders.hold, journal.open, journal.Journal.accept]
 
-  early = journal.hold(folder)
+  early = folders.hold(folder)
   lines = read_amendment(file)
   var saved = journal.open(folder, early)
   Revision { number, register: current, .. } = saved.latest

@@ -5,12 +5,13 @@ pub module
 
 import error
 import io
-import system { Disk, Fs }
 import checker/clashes { has_no_clash }
 import checker/network { Network }
 import checker/register { Register, check, is_sound }
 import server/wal
+import ./creation
 import ./errors { StoreError }
+import ./folders { has_register, hold_home, hold_log_folder, wait_for_turn }
 import ./held { Held }
 import ./history
 import ./log_files { Replay, is_replayed_so_far }
@@ -21,7 +22,7 @@ import ./revision { Revision }
 // These two are the only ways to write a record, so their claims cover the whole log and the
 // history.
 claim never uses history.save except [Journal.accept]
-claim never uses wal.BlockingLog.append except [start_log, Journal.accept]
+claim never uses wal.BlockingLog.append except [creation.start_log, Journal.accept]
 claim never uses wal.BlockingLog.checkpoint_if_due except [Journal.accept]
 
 // An open register. Other runs wait until it's dropped.
@@ -45,33 +46,6 @@ data Findings { revision: Int, last_told: Receipt, digest: u64 }
 pub data Reading { latest: Revision, turn: Turn }
 
 data Inspection { latest: Revision, findings: Findings }
-
-// Makes an empty register, and its folder if that's missing.
-pub fn create(folder: Path) fails StoreError {
-  // The log that's put into service is empty, whether this run began it or an earlier one did.
-  claim before io.Folder.rename_new(_, _, _) { start_log returned _ and found_nothing_amended() }
-
-  home = hold_or_make(folder) catch e { fail StoreError.not_opened(e.error()) }
-  _turn = wait_for_turn(home)
-  if has_register(home) { fail StoreError.already_created }
-
-  // The log only gets its real name once it has a checkpoint. So one that has no records has lost
-  // them, and is never taken for an empty register.
-  unfinished = home.make_subfolder(:unfinished_journal) catch e {
-    fail StoreError.not_opened(e.error())
-  }
-
-  with Log = Silence {} { start_log(unfinished) }
-  home.folder.rename_new("journal.new", "journal") catch e {
-    fail StoreError.maybe_saved(e.error())
-  }
-}
-
-// A command that has to wait before it calls `open` holds the folder first, so that it isn't given
-// one that has been put there meanwhile. If this can't, `open` tries again, and says what's wrong.
-pub fn hold(folder: Path) -> Held? {
-  Held.new(folder) catch _ { return none }
-}
 
 // Opens the last accepted register. It also settles what a crash left, so that a power cut can't
 // take back what this returns.
@@ -311,13 +285,6 @@ spec fn is_revision_in(snapshot: Snapshot, latest: Revision) -> Bool {
     and latest.history == snapshot.history
 }
 
-// Any records that have been replayed left an empty register.
-spec fn found_nothing_amended() -> Bool {
-  if last records.replay(left, _) returned _ and left is some(snapshot) {
-    snapshot.revision == 0 and snapshot.network == Network {}
-  }
-}
-
 // The receipt has been read, and shows that the replayed log hasn't lost its end.
 spec fn was_replayed_whole() -> Bool {
   last receipt.read(_) returned last_told
@@ -352,7 +319,7 @@ fn inspect(log_folder: Held) -> Inspection fails StoreError {
 
   // Without a lock, another run may be saving. So the receipt has to be read first, or it could be
   // ahead of the log.
-  last_told = read_receipt(log_folder)
+  last_told = receipt.read(log_folder) catch e { fail StoreError.not_opened(e.error()) }
   Replay { state, digest } = log_files.replay(log_folder)
   latest = checked(state, last_told)
   Inspection { findings: Findings { revision: latest.number, last_told, digest }, latest }
@@ -378,78 +345,6 @@ fn recover(home: Held, log_folder: Held, findings: Findings) -> wal.BlockingLog 
   log
 }
 
-fn hold_home(folder: Path) -> Held fails StoreError {
-  Held.new(folder) catch e {
-    if e.reason is :missing | :not_folder { fail StoreError.no_register }
-    fail StoreError.not_opened(e.error())
-  }
-}
-
-fn hold_or_make(folder: Path) -> Held fails io.Error {
-  home = Held.new(folder) catch io.Error { reason: :missing, .. } {
-    io.make_private_folders(folder)
-    return Held.new(folder)
-  }
-
-  // This makes nothing. It warns if the folder isn't private, and syncs its name, which an earlier
-  // run may have failed to do.
-  with Disk, Fs = home { io.make_private_folders(folder) }
-  home
-}
-
-fn hold_log_folder(home: Held) -> Held fails StoreError {
-  home.subfolder(:journal) catch e {
-    if e.reason is :missing | :not_folder { fail StoreError.files_missing }
-    fail StoreError.not_opened(e.error())
-  }
-}
-
-fn has_register(home: Held) -> Bool fails StoreError {
-  home.folder.exists("journal") catch e { fail StoreError.not_opened(e.error()) }
-}
-
-fn read_receipt(log_folder: Held) -> Receipt fails StoreError {
-  receipt.read(log_folder) catch e { fail StoreError.not_opened(e.error()) }
-}
-
-fn wait_for_turn(home: Held) -> io.Lock fails StoreError {
-  home.folder.lock() catch e { fail StoreError.not_opened(e.error()) }
-}
-
-fn start_log(log_folder: Held) fails StoreError {
-  claim before records.replay(state, _) { is_replayed_so_far(state) }
-  claim if succeeds { found_nothing_amended() }
-  claim before wal.BlockingLog.append(_, record) {
-    records.replayed(none, record)
-      == Snapshot { revision: 0, network: Network {}, has_receipt: true }
-  }
-
-  claim if fails StoreError.in_the_way | StoreError.damaged(_) {
-    wal.open_blocking never called and receipt.save never called
-  }
-
-  // The log may have lost its amendments, so the files beside it are asked first.
-  has_history = history.exists(log_folder) catch e { fail StoreError.not_opened(e.error()) }
-  if has_history or read_receipt(log_folder) is not :missing | :revision(0) {
-    fail StoreError.in_the_way
-  }
-
-  Replay { state, digest } = log_files.replay(log_folder)
-
-  // A run that crashed may have got this far already. One that got further wasn't an init.
-  if state is some(found) and (found.revision != 0 or found.network != Network {}) {
-    fail StoreError.in_the_way
-  }
-
-  var log = log_files.open(log_folder, digest)
-  if state is none {
-    empty = Snapshot { revision: 0, network: Network {}, has_receipt: true }
-    log_files.append(log_folder, edit log, records.checkpoint_record(empty))
-  }
-
-  receipt.save(log_folder, 0) catch e { fail StoreError.not_saved(e.error()) }
-}
-
 fn checked(take state: Snapshot?, last_told: Receipt) -> Revision fails StoreError {
   claim succeeds
     == (old state is some(snapshot)
@@ -469,13 +364,4 @@ fn checked(take state: Snapshot?, last_told: Receipt) -> Revision fails StoreErr
 
   register = check(network) catch _ { fail StoreError.breaks_rules }
   Revision { number, register, history: kept }
-}
-
-// The library warns when it has to create a log, which is just what `create` asks of it.
-type Silence {}
-
-Silence is Log {
-  fn line(self, _line: LogLine) {}
-  fn record(self, _record: system.LogRecord) {}
-  fn is_enabled(self, _level: system.LogLevel) -> Bool { false }
 }

@@ -1,83 +1,16 @@
 import file_details
-import system { FakeDisk }
-import checker/samples { name, sample }
+import system { Disk, FakeDisk, Fs }
+import checker/samples { sample }
+import ./creation { create }
+import ./fixtures { save, saved }
 
 with Fs, Disk, FileInfo, FileControl = FakeDisk.new()
-
-fn save(network: Network) {
-  var journal = open("net")
-  journal.accept(check(network))
-}
-
-fn saved() -> Snapshot {
-  journal = open("net")
-  Snapshot { revision: journal.latest.number, network: journal.latest.register.network }
-}
 
 data Settled { latest: Revision, is_settled: Bool }
 
 fn read_settled() -> Settled {
   Reading { latest, turn } = read("net")
   Settled { latest, is_settled: settle(turn) }
-}
-
-test "a register has to be created, and only once" {
-  expect open("net") fails :no_register
-  expect not io.exists("net")
-
-  create("net")
-  save(sample("a", "", ""))
-  expect create("net") fails :already_created
-  expect saved() == Snapshot { revision: 1, network: sample("a", "", "") }
-}
-
-test "creating a register doesn't adopt or replace another that's in journal.new" {
-  create("net")
-  save(sample("a", "b", "ab"))
-  io.rename("net/journal", "net/journal.new")
-
-  expect create("net") fails :in_the_way
-  expect open("net") fails :no_register
-  io.rename("net/journal.new", "net/journal")
-  expect saved() == Snapshot { revision: 1, network: sample("a", "b", "ab") }
-}
-
-test "whatever its log is like, journal.new is only adopted if nothing in it shows an amendment" {
-  create("net")
-  for site in ["a", "b"] { save(sample(site, "", "")) }
-  io.rename("net/journal", "net/journal.new")
-
-  // The log is cut in its first record, after it, in the first amendment, or not at all.
-  log = io.read("net/journal.new/register.0")
-  size: Int? = each(none, some(0), some(30), some(56), some(100), some(log.size))
-  if size is some(kept) { io.save("net/journal.new/register.0", log[..kept]) }
-
-  if size is none or size == 0 { io.remove("net/journal.new/register.1") }
-  if size is none { io.remove("net/journal.new/register.0") }
-
-  last_revision: Text? = each(none, some("0\n"), some("1\n"), some("2\n"), some("2"), some(""))
-  io.remove("net/journal.new/last-revision")
-  if last_revision is some(text) { io.save("net/journal.new/last-revision", text) }
-
-  has_history = each(false, true)
-  if not has_history { io.remove_tree("net/journal.new/history") }
-  if has_history and each(false, true) { io.remove("net/journal.new/history/1") }
-
-  if has_history or (last_revision else "0\n") != "0\n" or size == log.size {
-    before = Fs.files
-    expect create("net") fails :in_the_way
-    expect Fs.files == before
-  } else {
-    create("net")
-    expect saved() == Snapshot { revision: 0, network: Network {} }
-  }
-}
-
-test "creating a register reports a damaged one that's in journal.new" {
-  io.make_folders("net/journal.new")
-  io.save("net/journal.new/register.0", "nonsense\n")
-  expect create("net") fails :damaged(_)
-  expect io.list_names("net/journal.new") == ["register.0"]
 }
 
 test "what was accepted survives a power cut" {
@@ -149,7 +82,7 @@ test "a record that's out of place is never skipped, even on a read-only disk" {
 
 test "a log that has no records isn't an empty register" {
   io.make_folders("net/journal")
-  with Log = Silence {} { _ = log_files.open(Held.new("net/journal"), digest: 0) }
+  _ = log_files.open(Held.new("net/journal"), digest: 0)
 
   expect open("net") fails :emptied
   deny_next_open()
@@ -203,16 +136,6 @@ test "a disk that fails in another way isn't taken for a read-only one" {
   create("net")
   Disk.lock.answer_next(:failed(:other))
   expect read_settled() fails :not_opened(_)
-}
-
-test "an amendment survives a power cut even if init was killed before its last sync" {
-  io.make_folders("net/journal.new")
-  with Log = Silence {} { start_log(Held.new("net/journal.new")) }
-  io.rename("net/journal.new", "net/journal", durable: false)
-
-  save(sample("a", "b", "ab"))
-  Disk.restart(each(0..10))
-  expect saved() == Snapshot { revision: 1, network: sample("a", "b", "ab") }
 }
 
 fn network_at(number: Int) -> Network {
