@@ -12,7 +12,8 @@ import checker/work { work_between }
 import store/creation
 import store/errors { StoreError }
 import store/folders
-import store/journal { Reading }
+import store/inspection { Inspection, inspect }
+import store/journal
 import store/revision { Revision }
 import ./amendment { Change, Outcome, find_undone_flip }
 import ./meaning { is_amended, keeps_flips }
@@ -211,7 +212,7 @@ data Lookup {
 fn look_up(folder: Path, at: Numeral?, since: Numeral? = none) -> Lookup
     fails Failure | StoreError {
   claim if succeeds {
-    any journal.read(from) returned found {
+    any inspect(from, _, _) returned found {
       from == folder
         and is_found(result.wanted, at, found.latest)
         and (result.baseline is none) == (since is none)
@@ -225,9 +226,9 @@ fn look_up(folder: Path, at: Numeral?, since: Numeral? = none) -> Lookup
     fails StoreError.changed or fails StoreError.not_opened(_)
   }
 
-  claim never uses files except [files.read, journal.read, journal.rewind, journal.settle]
+  claim never uses files except [files.read, inspect, journal.rewind, journal.settle]
 
-  Reading { latest, turn } = journal.read(folder)
+  Inspection { latest, turn } = inspect(folder, :reading)
   start: Int? = if since is none { none } else { kept_revision(latest, since) }
   end = kept_revision(latest, at)
 

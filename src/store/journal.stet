@@ -4,18 +4,17 @@ pub module
 // revisions are worked out from the latest, with the undo records in ./history.
 
 import error
-import io
 import checker/clashes { has_no_clash }
 import checker/network { Network }
-import checker/register { Register, check, is_sound }
+import checker/register { Register, check }
 import server/wal
 import ./creation
 import ./errors { StoreError }
-import ./folders { has_register, hold_home, hold_log_folder, wait_for_turn }
 import ./held { Held }
 import ./history
-import ./log_files { Replay, is_replayed_so_far }
-import ./receipt { Receipt }
+import ./inspection { Findings, Inspection, Turn, inspect, was_replayed, was_replayed_whole }
+import ./log_files { is_replayed_so_far }
+import ./receipt
 import ./records { Snapshot }
 import ./revision { Revision }
 
@@ -27,25 +26,12 @@ claim never uses wal.BlockingLog.checkpoint_if_due except [Journal.accept]
 
 // An open register. Other runs wait until it's dropped.
 pub unique type Journal {
-  log_folder: Held,
-  log: wal.BlockingLog,
   // The log has a lock too, but that one turns other runs away instead of making them wait. Fields
   // are dropped in order, so the log is closed before the next run gets its turn.
-  turn: io.Lock,
+  log: wal.BlockingLog,
+  turn: Turn,
   pub readonly latest: Revision,
 }
-
-// A reader's turn at a register, which it hasn't written to. Other runs wait until it's dropped,
-// unless the disk wouldn't allow a lock.
-pub unique type Turn { home: Held, log_folder: Held, lock: io.Lock?, findings: Findings }
-
-// What a register's files held when they passed inspection. The digest is of the log's records.
-data Findings { revision: Int, last_told: Receipt, digest: u64 }
-
-// A register that has passed inspection, and hasn't been written to.
-pub data Reading { latest: Revision, turn: Turn }
-
-data Inspection { latest: Revision, findings: Findings }
 
 // Opens the last accepted register. It also settles what a crash left, so that a power cut can't
 // take back what this returns.
@@ -66,41 +52,17 @@ pub fn open(folder: Path, take early: Held? = none) -> Journal fails StoreError 
     wal.open_blocking never called and receipt.save never called
   }
 
-  claim never uses files except [files.read, Held.new, Held.subfolder, wait_for_turn, recover]
-  claim before recover(_, _, findings) {
-    last inspect returned found and found.findings == findings
+  claim never uses files except [files.read, inspect, recover]
+  claim inspect.calls.size == 1
+  claim before recover(turn) {
+    any inspect returned found { identical(found.turn, turn) }
   }
 
-  home = take early else hold_home(folder)
-  if not has_register(home) { fail StoreError.no_register }
+  claim if succeeds { result.turn.lock is not none }
 
-  turn = wait_for_turn(home)
-  log_folder = hold_log_folder(home)
-  Inspection { latest, findings } = inspect(log_folder)
-  log = recover(home, log_folder, findings)
-  Journal { log_folder, log, turn, latest }
-}
-
-// Reads the last accepted register, and writes nothing. Before any of it is shown, and once all of
-// the history that's needed has been read too, pass the turn to `settle`.
-pub fn read(folder: Path) -> Reading fails StoreError {
-  claim before records.replay(state, _) { is_replayed_so_far(state) }
-  claim if succeeds { was_replayed(result.latest) and was_replayed_whole() }
-
-  claim if succeeds { result.turn.findings.revision == result.latest.number }
-  claim never uses files except [files.read, Held.new, Held.subfolder, wait_for_turn]
-
-  home = hold_home(folder)
-  if not has_register(home) { fail StoreError.no_register }
-
-  lock = some(wait_for_turn(home)) catch e {
-    if not e.is_unwritable() { fail e }
-    none
-  }
-
-  log_folder = hold_log_folder(home)
-  Inspection { latest, findings } = inspect(log_folder)
-  Reading { latest, turn: Turn { home, log_folder, lock, findings } }
+  Inspection { latest, turn } = inspect(folder, :amending, early)
+  log = recover(turn)
+  Journal { log, turn, latest }
 }
 
 // Settles what a crash left, as `open` does. Returns false if the disk is full or read-only, since
@@ -114,7 +76,7 @@ pub fn settle(take turn: Turn) -> Bool fails StoreError {
   }
 
   if turn.lock is none { return false }
-  _ = recover(turn.home, turn.log_folder, turn.findings) catch e {
+  _ = recover(turn) catch e {
     if not e.is_unwritable() { fail e }
     return false
   }
@@ -254,48 +216,22 @@ pub fn Journal.accept(edit self, take next: Register) fails StoreError {
   amendment = records.amendment(number, @latest.register.network, next.network, @latest.history)
 
   // It would be saved in the right register anyway, but no planner would find it there.
-  is_in_place = @log_folder.is_in_place() catch e { fail StoreError.not_saved(e.error()) }
+  is_in_place = @turn.log_folder.is_in_place() catch e { fail StoreError.not_saved(e.error()) }
   if not is_in_place {
     fail StoreError.not_saved(error.other("the register was moved or replaced meanwhile"))
   }
 
   // This has to be on disk before the log has a record that depends on it.
   if amendment.undo_record is some(undo_record) {
-    history.save(@log_folder, @latest.number, undo_record) catch e {
+    history.save(@turn.log_folder, @latest.number, undo_record) catch e {
       fail StoreError.not_saved(e.error())
     }
   }
 
-  log_files.append(@log_folder, edit @log, amendment.record)
+  log_files.append(@turn.log_folder, edit @log, amendment.record)
   @latest = Revision { number, register: next, history: amendment.history }
-  receipt.save(@log_folder, number) catch e { fail StoreError.maybe_saved(e.error()) }
-  log_files.checkpoint_if_due(@log_folder, edit @log, @latest)
-}
-
-// This is the revision that the last record to be replayed left.
-spec fn was_replayed(latest: Revision) -> Bool {
-  last records.replay(left, _) returned _
-    and left is some(snapshot)
-    and is_revision_in(snapshot, latest)
-}
-
-spec fn is_revision_in(snapshot: Snapshot, latest: Revision) -> Bool {
-  latest.number == snapshot.revision
-    and identical(latest.register.network, snapshot.network)
-    and latest.history == snapshot.history
-}
-
-// The receipt has been read, and shows that the replayed log hasn't lost its end.
-spec fn was_replayed_whole() -> Bool {
-  last receipt.read(_) returned last_told
-    and last records.replay(left, _) returned _
-    and left is some(snapshot)
-    and is_whole(snapshot, last_told)
-}
-
-spec fn is_whole(snapshot: Snapshot, last_told: Receipt) -> Bool {
-  (last_told is :revision(accepted) and accepted <= snapshot.revision)
-    or (last_told is :missing and not snapshot.has_receipt)
+  receipt.save(@turn.log_folder, number) catch e { fail StoreError.maybe_saved(e.error()) }
+  log_files.checkpoint_if_due(@turn.log_folder, edit @log, @latest)
 }
 
 spec fn has_receipt_for(revision: Int) -> Bool {
@@ -303,65 +239,23 @@ spec fn has_receipt_for(revision: Int) -> Bool {
     or any receipt.save(_, saved) returned _ { saved == revision }
 }
 
-// Reads the register and looks for damage, without changing anything.
-fn inspect(log_folder: Held) -> Inspection fails StoreError {
-  claim never uses files except [files.read]
-  claim before records.replay(state, _) { is_replayed_so_far(state) }
-  claim if succeeds { was_replayed(result.latest) and was_replayed_whole() }
-
-  claim if succeeds {
-    result.findings.revision == result.latest.number
-      and last receipt.read(_) returned last_told
-      and result.findings.last_told == last_told
-  }
-
-  log_files.check_exist(log_folder)
-
-  // Without a lock, another run may be saving. So the receipt has to be read first, or it could be
-  // ahead of the log.
-  last_told = receipt.read(log_folder) catch e { fail StoreError.not_opened(e.error()) }
-  Replay { state, digest } = log_files.replay(log_folder)
-  latest = checked(state, last_told)
-  Inspection { findings: Findings { revision: latest.number, last_told, digest }, latest }
-}
-
 // Opens the log of a register that has passed inspection, and repairs what a crash left.
-fn recover(home: Held, log_folder: Held, findings: Findings) -> wal.BlockingLog fails StoreError {
+fn recover(turn: Turn) -> wal.BlockingLog fails StoreError {
   claim if fails {
     fails StoreError.changed or fails StoreError.unsettled or fails StoreError.not_opened(_)
   }
 
   claim if succeeds {
-    findings.last_told == :revision(findings.revision)
-      or any receipt.save(_, saved) returned _ { saved == findings.revision }
+    turn.findings.last_told == :revision(turn.findings.revision)
+      or any receipt.save(_, saved) returned _ { saved == turn.findings.revision }
   }
 
-  home.folder.sync() catch e { fail StoreError.not_opened(e.error()) }
-  log = log_files.open(log_folder, findings.digest)
-  if findings.last_told != :revision(findings.revision) {
-    receipt.save(log_folder, findings.revision) catch e { fail StoreError.not_opened(e.error()) }
+  Findings { revision: latest, last_told, digest } = turn.findings
+  turn.home.folder.sync() catch e { fail StoreError.not_opened(e.error()) }
+  log = log_files.open(turn.log_folder, digest)
+  if last_told != :revision(latest) {
+    receipt.save(turn.log_folder, latest) catch e { fail StoreError.not_opened(e.error()) }
   }
 
   log
-}
-
-fn checked(take state: Snapshot?, last_told: Receipt) -> Revision fails StoreError {
-  claim succeeds
-    == (old state is some(snapshot)
-      and is_sound(snapshot.network)
-      and is_whole(snapshot, last_told))
-  claim if succeeds {
-    old state is some(snapshot) and is_revision_in(snapshot, result)
-  }
-
-  Snapshot { revision: number, network, has_receipt, history: kept } =
-    take state else fail StoreError.emptied
-  match last_told {
-    :revision(accepted) => if number < accepted { fail StoreError.lost_end(number, accepted) }
-    :missing => if has_receipt { fail StoreError.no_receipt(number) }
-    :garbled => fail StoreError.no_receipt(number)
-  }
-
-  register = check(network) catch _ { fail StoreError.breaks_rules }
-  Revision { number, register, history: kept }
 }

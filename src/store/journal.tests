@@ -1,4 +1,5 @@
 import file_details
+import io
 import system { Disk, FakeDisk, Fs }
 import checker/samples { sample }
 import ./creation { create }
@@ -9,7 +10,7 @@ with Fs, Disk, FileInfo, FileControl = FakeDisk.new()
 data Settled { latest: Revision, is_settled: Bool }
 
 fn read_settled() -> Settled {
-  Reading { latest, turn } = read("net")
+  Inspection { latest, turn } = inspect("net", :reading)
   Settled { latest, is_settled: settle(turn) }
 }
 
@@ -63,8 +64,8 @@ test "a saved register that breaks the rules isn't opened" {
   expect open("net") fails :breaks_rules
 }
 
-// The folder can't be locked, so the next `read` has to do without a turn.
-fn deny_next_open() { FileControl.flock.answer_next(:failed(:read_only)) }
+// The folder can't be locked, as on a read-only disk, so the next reader has to do without a lock.
+fn deny_next_lock() { FileControl.flock.answer_next(:failed(:read_only)) }
 
 test "a record that's out of place is never skipped, even on a read-only disk" {
   create("net")
@@ -76,7 +77,7 @@ test "a record that's out of place is never skipped, even on a read-only disk" {
 
   expect open("net") fails :damaged(_)
   expect read_settled() fails :damaged(_)
-  deny_next_open()
+  deny_next_lock()
   expect read_settled() fails :damaged(_)
 }
 
@@ -85,7 +86,7 @@ test "a log that has no records isn't an empty register" {
   _ = log_files.open(Held.new("net/journal"), digest: 0)
 
   expect open("net") fails :emptied
-  deny_next_open()
+  deny_next_lock()
   expect read_settled() fails :emptied
 }
 
@@ -95,11 +96,11 @@ test "a log that doesn't reach its receipt isn't read, even on a read-only disk"
   is_read_only = each(false, true)
 
   receipt.save(Held.new("net/journal"), 2)
-  if is_read_only { deny_next_open() }
+  if is_read_only { deny_next_lock() }
   expect read_settled() fails :lost_end(1, 2)
 
   io.save("net/journal/last-revision", each("", "1", "\n", "-1\n", "1 2\n"))
-  if is_read_only { deny_next_open() }
+  if is_read_only { deny_next_lock() }
   expect read_settled() fails :no_receipt(1)
 }
 
@@ -115,7 +116,7 @@ test "a log that's replaced after it has been inspected isn't settled as if it w
   create("net")
   earlier = io.read("net/journal/register.0")
   save(sample("a", "", ""))
-  Reading { turn, .. } = read("net")
+  Inspection { turn, .. } = inspect("net", :reading)
   io.save("net/journal/register.0", earlier)
   expect settle(turn) fails :changed
 }
@@ -139,7 +140,7 @@ test "a disk that fails in another way isn't taken for a read-only one" {
 }
 
 fn network_at(number: Int) -> Network {
-  Reading { latest, turn } = read("net")
+  Inspection { latest, turn } = inspect("net", :reading)
   rewind(turn, latest, number).register.network
 }
 
@@ -150,8 +151,8 @@ test "every revision is kept, through checkpoints and a power cut, and on a read
 
   Disk.restart(each(0..3))
   is_read_only = each(false, true)
-  if is_read_only { deny_next_open() }
-  Reading { latest, turn } = read("net")
+  if is_read_only { deny_next_lock() }
+  Inspection { latest, turn } = inspect("net", :reading)
   expect latest.earliest() == 1
   for number, network in networks {
     expect rewind(turn, latest, number).register.network == network
