@@ -14,6 +14,8 @@ import store/errors { StoreError }
 import store/folders
 import store/inspection { Inspection, inspect }
 import store/journal
+import store/past
+import store/recovery
 import store/revision { Revision }
 import ./amendment { Change, Outcome, find_undone_flip }
 import ./meaning { is_amended, keeps_flips }
@@ -22,7 +24,7 @@ import ./report
 import ./syntax { Line }
 
 // Settling may write to a register, so it's left to the one function that knows when that's safe.
-claim never uses journal.settle except [look_up]
+claim never uses recovery.settle except [look_up]
 
 pub table Status | exit_code: u8 {
   rejected       | 1
@@ -221,26 +223,26 @@ fn look_up(folder: Path, at: Numeral?, since: Numeral? = none) -> Lookup
   }
 
   // Settling may write, so it comes after all that could find damage.
-  claim if succeeds { journal.settle returned result.is_settled }
-  claim if fails and journal.settle called {
+  claim if succeeds { recovery.settle returned result.is_settled }
+  claim if fails and recovery.settle called {
     fails StoreError.changed or fails StoreError.not_opened(_)
   }
 
-  claim never uses files except [files.read, inspect, journal.rewind, journal.settle]
+  claim never uses files except [files.read, inspect, past.rewind, recovery.settle]
 
   Inspection { latest, turn } = inspect(folder, :reading)
   start: Int? = if since is none { none } else { kept_revision(latest, since) }
   end = kept_revision(latest, at)
 
   // The later revision comes first, so that one pass back through the history finds both.
-  later = journal.rewind(turn, latest, max(start else end, end))
+  later = past.rewind(turn, latest, max(start else end, end))
   (wanted, baseline): (Revision, Revision?) = match start {
     none => (later, none)
-    some(number) if number <= end => (later, some(journal.rewind(turn, later, number)))
-    some(_) => (journal.rewind(turn, later, end), some(later))
+    some(number) if number <= end => (later, some(past.rewind(turn, later, number)))
+    some(_) => (past.rewind(turn, later, end), some(later))
   }
 
-  Lookup { wanted, baseline, is_settled: journal.settle(turn) }
+  Lookup { wanted, baseline, is_settled: recovery.settle(turn) }
 }
 
 // It has the number that was asked for, and if that's the latest, the register that was read.

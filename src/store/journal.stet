@@ -1,21 +1,20 @@
 pub module
 
-// Keeps the register in a folder, as a write-ahead log of the records in ./records. Past
-// revisions are worked out from the latest, with the undo records in ./history.
+// A register that's open for amendment. Each amendment is saved as a record in its write-ahead log.
 
 import error
 import checker/clashes { has_no_clash }
-import checker/network { Network }
-import checker/register { Register, check }
+import checker/register { Register }
 import server/wal
 import ./creation
 import ./errors { StoreError }
 import ./held { Held }
 import ./history
-import ./inspection { Findings, Inspection, Turn, inspect, was_replayed, was_replayed_whole }
+import ./inspection { Inspection, Turn, inspect, was_replayed, was_replayed_whole }
 import ./log_files { is_replayed_so_far }
 import ./receipt
 import ./records { Snapshot }
+import ./recovery { recover }
 import ./revision { Revision }
 
 // These two are the only ways to write a record, so their claims cover the whole log and the
@@ -33,8 +32,8 @@ pub unique type Journal {
   pub readonly latest: Revision,
 }
 
-// Opens the last accepted register. It also settles what a crash left, so that a power cut can't
-// take back what this returns.
+// Opens the last accepted register. It also recovers from any crash, so that a power cut can't take
+// back what this returns.
 pub fn open(folder: Path, take early: Held? = none) -> Journal fails StoreError {
   claim before records.replay(state, _) { is_replayed_so_far(state) }
   claim if succeeds { was_replayed(result.latest) and was_replayed_whole() }
@@ -65,84 +64,9 @@ pub fn open(folder: Path, take early: Held? = none) -> Journal fails StoreError 
   Journal { log, turn, latest }
 }
 
-// Settles what a crash left, as `open` does. Returns false if the disk is full or read-only, since
-// crews still need the register then.
-pub fn settle(take turn: Turn) -> Bool fails StoreError {
-  claim if fails { fails StoreError.changed or fails StoreError.not_opened(_) }
-
-  claim if succeeds and result {
-    (old turn).findings.last_told == :revision((old turn).findings.revision)
-      or receipt.save(revision: (old turn).findings.revision) returned _
-  }
-
-  if turn.lock is none { return false }
-  _ = recover(turn) catch e {
-    if not e.is_unwritable() { fail e }
-    return false
-  }
-
-  true
-}
-
-// Goes back from one revision to another that's been kept. It writes nothing.
-pub fn rewind(turn: Turn, take start: Revision, number: Int) -> Revision fails StoreError {
-  require number == 0 or start.earliest() <= number <= start.number
-  claim if succeeds { result.number == number }
-  claim if number == (old start).number { succeeds and identical(result, old start) }
-
-  // The first step is from the start, each other one from where the last ended, and the result is
-  // where they all end.
-  claim before step_back(from, snapshot) {
-    identical(from, turn.log_folder) and is_rewound_so_far(old start, snapshot.network)
-  }
-
-  claim if succeeds and number > 0 { is_rewound_so_far(old start, result.register.network) }
-
-  if number == start.number { return start }
-
-  Revision { number: later, register, history: kept } = take start
-  var snapshot = if number == 0 {
-    Snapshot { revision: 0, network: Network {} }
-  } else {
-    Snapshot { revision: later, network: register.into_network(), history: kept }
-  }
-
-  while snapshot.revision > number {
-    invariant if number == 0 {
-      snapshot.revision == 0
-    } else {
-      is_rewound_so_far(old start, snapshot.network)
-    }
-
-    step_back(turn.log_folder, edit snapshot)
-  }
-
-  past = check(take snapshot.network) catch _ { fail StoreError.breaks_rules }
-  Revision { number, register: past, history: snapshot.history }
-}
-
-spec fn is_rewound_so_far(start: Revision, network: Network) -> Bool {
-  if step_back called {
-    last step_back(_, left) returned _ and identical(left.network, network)
-  } else {
-    identical(start.register.network, network)
-  }
-}
-
-fn step_back(log_folder: Held, edit snapshot: Snapshot) fails StoreError {
-  claim if succeeds {
-    any history.read(_, asked) returned found {
-      asked == (old snapshot).revision - 1
-        and found is some(record)
-        and records.undone(old snapshot, record) == snapshot
-    }
-  }
-
-  previous = snapshot.revision - 1
-  found = history.read(log_folder, previous) catch e { fail StoreError.not_opened(e.error()) }
-
-  record = found else fail StoreError.history_lost(previous)
-  if not records.undo(edit snapshot, record) { fail StoreError.history_lost(previous) }
+spec fn has_receipt_for(revision: Int) -> Bool {
+  (any receipt.read(_) returned found { found == :revision(revision) })
+    or any receipt.save(_, saved) returned _ { saved == revision }
 }
 
 // Saves the register as the next revision, and returns once that's on disk.
@@ -232,30 +156,4 @@ pub fn Journal.accept(edit self, take next: Register) fails StoreError {
   @latest = Revision { number, register: next, history: amendment.history }
   receipt.save(@turn.log_folder, number) catch e { fail StoreError.maybe_saved(e.error()) }
   log_files.checkpoint_if_due(@turn.log_folder, edit @log, @latest)
-}
-
-spec fn has_receipt_for(revision: Int) -> Bool {
-  (any receipt.read(_) returned found { found == :revision(revision) })
-    or any receipt.save(_, saved) returned _ { saved == revision }
-}
-
-// Opens the log of a register that has passed inspection, and repairs what a crash left.
-fn recover(turn: Turn) -> wal.BlockingLog fails StoreError {
-  claim if fails {
-    fails StoreError.changed or fails StoreError.unsettled or fails StoreError.not_opened(_)
-  }
-
-  claim if succeeds {
-    turn.findings.last_told == :revision(turn.findings.revision)
-      or any receipt.save(_, saved) returned _ { saved == turn.findings.revision }
-  }
-
-  Findings { revision: latest, last_told, digest } = turn.findings
-  turn.home.folder.sync() catch e { fail StoreError.not_opened(e.error()) }
-  log = log_files.open(turn.log_folder, digest)
-  if last_told != :revision(latest) {
-    receipt.save(turn.log_folder, latest) catch e { fail StoreError.not_opened(e.error()) }
-  }
-
-  log
 }
