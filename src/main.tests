@@ -32,17 +32,28 @@ fn failure(exit_code: Int, message: Str) -> CommandResult {
   CommandResult { exit_code, stderr: "hopreg: {message}\n" }
 }
 
-// Runs the scene with a register in net/ whose first revision is `chain`.
-fn with_chain(scene: fn()) {
-  scenarios.run(main, autostart: false, files: [("chain", chain)], () => {
+// Runs the scene on a machine that has these files, and no register.
+fn with_machine(files: [(Str, [u8])] = [], scene: fn()) {
+  scenarios.run(main, autostart: false, files: files, scene)
+}
+
+// Runs the scene with a register in net/ that has a revision for each of the amendments.
+fn with_register(amendments: [Str], scene: fn()) {
+  with_machine(() => {
     expect run_command("net init") == CommandResult { stdout: "created an empty register\n" }
-    expect run_command("net amend chain") == CommandResult { stdout: "accepted as revision 1\n" }
+    for index, text in amendments {
+      expect amend(text) == CommandResult { stdout: "accepted as revision {index + 1}\n" }
+    }
+
     scene()
   })
 }
 
+// A line that's long enough for its amendment to be followed by a checkpoint.
+fn force_checkpoint() -> Text { "add-site {"x".repeat(17_000)} low" }
+
 test "an accepted amendment is there in the next run" with scenarios {
-  with_chain(() => {
+  with_register([chain], () => {
     expect shown() == listing(1, chain)
     expect amend("move-channel h2 c1") == CommandResult { stdout: "accepted as revision 2\n" }
     expect shown() == listing(2, chain.replace("Tower c2", "Tower c1"))
@@ -50,7 +61,7 @@ test "an accepted amendment is there in the next run" with scenarios {
 }
 
 test "a flip lists every site that it turns over, and repeating it does nothing" with scenarios {
-  with_chain(() => {
+  with_register([chain], () => {
     expect amend("flip Hill low").stdout
       == "accepted as revision 2\nHill flips to low\nMill flips to high\nTower flips to low\n"
     expect amend("flip Hill low") == CommandResult { stdout: "nothing to change in revision 2\n" }
@@ -58,7 +69,7 @@ test "a flip lists every site that it turns over, and repeating it does nothing"
 }
 
 test "an amendment is rejected if one of its flips undoes another" with scenarios {
-  with_chain(() => {
+  with_register([chain], () => {
     command = each("net amend", "net amend --dry-run")
     expect run_command(command, input: "flip Hill low\nflip Mill low")
       == failure(1, "rejected: line 1 puts Hill low, but line 2 would leave it high")
@@ -69,7 +80,7 @@ test "an amendment is rejected if one of its flips undoes another" with scenario
 
 test "it gives the first flip that's undone, and the last that turned its site over"
     with scenarios {
-  with_chain(() => {
+  with_register([chain], () => {
     expect amend(
       "# keep\nflip Tower high\n\nflip Hill low\nflip Mill low\nflip Mill high\nflip Mill high"
     ) == failure(1, "rejected: line 2 puts Tower high, but line 6 would leave it low")
@@ -79,7 +90,7 @@ test "it gives the first flip that's undone, and the last that turned its site o
 }
 
 test "a flip doesn't bind a site that's removed after it" with scenarios {
-  with_chain(() => {
+  with_register([chain], () => {
     replace_hill = "remove-site Hill\nadd-site Hill high"
     expect amend("{replace_hill}\nflip Hill low\nflip Mill low")
       == failure(1, "rejected: line 3 puts Hill low, but line 4 would leave it high")
@@ -90,7 +101,7 @@ test "a flip doesn't bind a site that's removed after it" with scenarios {
 }
 
 test "a dry run gives the verdict and saves nothing" with scenarios {
-  with_chain(() => {
+  with_register([chain], () => {
     expect run_command("net amend --dry-run", input: "remove-hop h2\nflip Tower low")
       == CommandResult { stdout: "would be accepted after revision 1\nTower flips to low\n" }
     expect run_command("net amend --dry-run", input: "add-hop h3 Tower Hill c1").exit_code == 1
@@ -99,7 +110,7 @@ test "a dry run gives the verdict and saves nothing" with scenarios {
 }
 
 test "an amendment that closes an odd loop is rejected whole, with the loop" with scenarios {
-  with_chain(() => {
+  with_register([chain], () => {
     expect amend("move-channel h1 c2\nadd-hop h3 Tower Hill c1") == failure(1, """
       rejected: Tower would have to transmit both high and low, because of this loop of 3 hops:
         h2: Tower -> Mill
@@ -111,7 +122,7 @@ test "an amendment that closes an odd loop is rejected whole, with the loop" wit
 }
 
 test "a conflict with no loop is rejected with the flips that mend it" with scenarios {
-  with_chain(() => {
+  with_register([chain], () => {
     join = "add-site Farm high\nadd-hop h3 Tower Farm c1\n"
     expect amend(join) == failure(1, """
       rejected: hop h3 would join Tower and Farm, which both transmit high
@@ -122,7 +133,7 @@ test "a conflict with no loop is rejected with the flips that mend it" with scen
 }
 
 test "other bad amendments say why, and change nothing" with scenarios {
-  with_chain(() => {
+  with_register([chain], () => {
     expect amend("move-channel h1 c9")
       == failure(1, "rejected: hop h1 needs channel c9, which wouldn't be in the band plan")
     expect amend("remove-channel c2")
@@ -145,7 +156,7 @@ test "other bad amendments say why, and change nothing" with scenarios {
 }
 
 test "a # in a word is refused, and one after a space begins a comment" with scenarios {
-  with_chain(() => {
+  with_register([chain], () => {
     expect amend("move-channel h2 c1\nremove-hop h1#2\n")
       == failure(2, "line 2: a # can't be part of a word; put a space before a comment")
     expect shown() == listing(1, chain)
@@ -167,17 +178,8 @@ const overlapping = """
 
   """
 
-// Runs the scene with a register in net/ whose first revision is `overlapping`.
-fn with_overlap(scene: fn()) {
-  scenarios.run(main, autostart: false, () => {
-    expect run_command("net init").exit_code == 0
-    expect amend(overlapping) == CommandResult { stdout: "accepted as revision 1\n" }
-    scene()
-  })
-}
-
 test "a site can't be left transmitting on a frequency that it receives" with scenarios {
-  with_overlap(() => {
+  with_register([overlapping], () => {
     before = shown()
     expect run_command(each("net amend", "net amend --dry-run"), input: "add-hop h3 Hill Tower c2")
       == failure(1, "rejected: Hill would transmit 18737.5 MHz on hop h1 and receive it on hop h3")
@@ -187,7 +189,7 @@ test "a site can't be left transmitting on a frequency that it receives" with sc
 }
 
 test "moving a hop, or changing a pair under it, can't make a clash either" with scenarios {
-  with_overlap(() => {
+  with_register([overlapping], () => {
     expect amend("add-channel c3 18737.500001 19747.5\nadd-hop h3 Hill Mill c3").exit_code == 0
     expect amend(each("move-channel h3 c2", "remove-channel c3\nadd-channel c3 18737.50 19000"))
       == failure(1, "rejected: Hill would transmit 18737.5 MHz on hop h1 and receive it on hop h3")
@@ -196,7 +198,7 @@ test "moving a hop, or changing a pair under it, can't make a clash either" with
 
 test "of several clashes, it gives the first site, its lowest frequency and the first hops"
     with scenarios {
-  with_overlap(() => {
+  with_register([overlapping], () => {
     expect amend("""
       add-channel c0 9000 17727.5
       add-site Abbey low
@@ -211,7 +213,7 @@ test "of several clashes, it gives the first site, its lowest frequency and the 
 }
 
 test "an undone flip comes after the other reasons to reject, but before a clash" with scenarios {
-  with_overlap(() => {
+  with_register([overlapping], () => {
     both = "add-hop h3 Hill Tower c2\nflip Hill low\nflip Mill low\n"
     expect amend(both)
       == failure(1, "rejected: line 2 puts Hill low, but line 3 would leave it high")
@@ -222,8 +224,17 @@ test "an undone flip comes after the other reasons to reject, but before a clash
   })
 }
 
+// Runs the scene with a register in net/ that an earlier build left. Its log is in hex.
+fn with_earlier_build(hex: Str, last_revision: Int?, scene: fn()) {
+  log = codec.from_hex(hex) else panic("it's hex")
+  with_machine(files: [("net/journal/register.0", log)], () => {
+    if last_revision is some(number) { write_file("net/journal/last-revision", "{number}\n") }
+    scene()
+  })
+}
+
 // The journal of a build that allowed clashes. Hill has h1 on c1 of `overlapping`, and h3 on c2.
-const clashing_journal =
+const journal_with_clash =
   "0a323138343231333439362031200a0a3131373635383430303120313520c19b52838eb9ddd48cd80083f415"
     + "d642bdbd606060010a0a3231323135343734393620353320c10ed684f415d6428eb9bdbd822cc09cf0606442"
     + "633182d02520841ce02ea420041c608fd75c0442633282d02520841c608fd75c041ce0effb4a9904822cc09c"
@@ -233,9 +244,7 @@ const clashing_journal =
 
 test "a register that was saved with a clash can be read, and only amended to mend it"
     with scenarios {
-  log = codec.from_hex(clashing_journal) else panic("it's hex")
-  scenarios.run(main, autostart: false, files: [("net/journal/register.0", log)], () => {
-    write_file("net/journal/last-revision", "1\n")
+  with_earlier_build(journal_with_clash, last_revision: 1, () => {
     expect shown().contains("add-hop h1 Hill Mill c1\nadd-hop h3 Hill Tower c2\n")
     expect run_command("net site Hill").stdout.count("18737.5") == 2
 
@@ -248,7 +257,7 @@ test "a register that was saved with a clash can be read, and only amended to me
 }
 
 test "a crew's sheet has each of the site's radios" with scenarios {
-  with_chain(() => {
+  with_register([chain], () => {
     expect amend("add-hop h0 Tower Mill c1\nadd-site Farm low").exit_code == 0
     expect run_command("net site Mill").stdout == """
       Mill transmits low in revision 2
@@ -272,7 +281,7 @@ test "a crew's sheet has each of the site's radios" with scenarios {
 }
 
 test "a crew's sheet has each frequency to the hertz" with scenarios {
-  with_chain(() => {
+  with_register([chain], () => {
     expect amend("add-channel c3 10000.000001 18713.125\nmove-channel h1 c3").exit_code == 0
     expect run_command("net site Hill").stdout.lines()[2].words().list()
       == ["h1", "Mill", "c3", "18713.125", "10000.000001"]
@@ -282,7 +291,7 @@ test "a crew's sheet has each frequency to the hertz" with scenarios {
 }
 
 test "a right-to-left name is set apart in each table, and nowhere else" with scenarios {
-  scenarios.run(main, autostart: false, () => {
+  with_machine(() => {
     survey = """
       add-channel 12 17727.5 18737.5
       add-channel c2 17755 18765
@@ -331,7 +340,7 @@ test "a right-to-left name is set apart in each table, and nowhere else" with sc
 fn with_visible_marks(text: Str) -> Text { text.replace("\u{2068}", "<").replace("\u{2069}", ">") }
 
 test "a backup that's cut short isn't restored" with scenarios {
-  with_chain(() => {
+  with_register([chain], () => {
     expect amend("add-channel c12 18000 19010\nmove-channel h2 c12").exit_code == 0
     (before_h2, _) = shown().cut_text("add-hop h2")
     cut = "{before_h2}{each("", "add-hop h2 Mill Tower c1")}"
@@ -344,7 +353,7 @@ test "a backup that's cut short isn't restored" with scenarios {
 }
 
 test "wherever a backup is cut, it's restored whole or changes nothing" with scenarios {
-  with_chain(() => {
+  with_register([chain], () => {
     expect amend("add-site Åre low\nadd-hop h3 Tower Åre c1").exit_code == 0
     backup = shown()
     expect run_command("copy init").exit_code == 0
@@ -365,7 +374,7 @@ test "wherever a backup is cut, it's restored whole or changes nothing" with sce
 }
 
 test "a missing end comes before a bad last line, if a cut could have left that" with scenarios {
-  with_chain(() => {
+  with_register([chain], () => {
     cut = failure(2, "line 1: this begin has no end, so the text may be cut short")
     not_utf8 = failure(2, "the amendment isn't UTF-8")
     half_char = "Å".bytes[..1]
@@ -386,7 +395,8 @@ test "a missing end comes before a bad last line, if a cut could have left that"
 }
 
 test "only init creates a register, and it never replaces one" with scenarios {
-  with_chain(() => {
+  with_register([chain], () => {
+    write_file("chain", chain)
     expect run_command("typo {each("show", "amend chain")}")
       == failure(3, "there's no register in that folder. `init` creates one")
     expect run_command("net init") == failure(3, "there's already a register in that folder")
@@ -395,7 +405,7 @@ test "only init creates a register, and it never replaces one" with scenarios {
 }
 
 test "a lost answer isn't reported as a rejection" with scenarios {
-  with_chain(() => {
+  with_register([chain], () => {
     process = start_command("net amend")
     process.close_output()
     process.type_text("remove-hop h2\n")
@@ -406,7 +416,7 @@ test "a lost answer isn't reported as a rejection" with scenarios {
 }
 
 test "a survey is refused a clash, an undone flip and a cut, and then backed up" with scenarios {
-  scenarios.run(main, autostart: false, () => {
+  with_machine(() => {
     expect run_command("net init").exit_code == 0
     expect amend("begin # first survey\n{overlapping}end\n").stdout == "accepted as revision 1\n"
     expect amend("add-hop h3 Hill Tower c2\n").exit_code == 1
@@ -425,7 +435,7 @@ test "a survey from another system is entered, and then planned on" with scenari
   survey = "\u{feff}add-channel c1 17727.500 18737.5\r\nadd-channel c2 17755 18765.000001\r\n"
     + "add-site Hill high\r\nadd-site Mill low\r\nadd-site Tower high\r\nadd-site Farm low\r\n"
     + "add-hop h1 Hill Mill c1\r\nadd-hop h2 Mill Tower c2\r\n"
-  scenarios.run(main, autostart: false, files: [("survey.txt", survey)], () => {
+  with_machine(files: [("survey.txt", survey)], () => {
     expect run_command("net init") == CommandResult { stdout: "created an empty register\n" }
     expect run_command("net amend survey.txt")
       == CommandResult { stdout: "accepted as revision 1\n" }
@@ -457,7 +467,7 @@ test "a survey from another system is entered, and then planned on" with scenari
 // Joining.
 
 test "a survey is joined up without looking up its sides" with scenarios {
-  scenarios.run(main, autostart: false, () => {
+  with_machine(() => {
     expect run_command("net init").stdout == "created an empty register\n"
     expect amend("""
       add-channel c1 17727.5 18737.5
@@ -550,7 +560,7 @@ test "a survey is joined up without looking up its sides" with scenarios {
 }
 
 test "a bad join-hop fails as add-hop does" with scenarios {
-  with_chain(() => {
+  with_register([chain], () => {
     for operands in [
       "h3 Hill Mill",
       "h3 Hill Mill c1 c2",
@@ -571,7 +581,7 @@ test "a bad join-hop fails as add-hop does" with scenarios {
 }
 
 test "a join can't undo an earlier flip" with scenarios {
-  with_chain(() => {
+  with_register([chain], () => {
     undone =
       "add-site Farm low\nflip Farm high\n\njoin-hop h3 {each("Farm Hill", "Hill Farm")} c1\n"
     expect amend("{undone}move-channel h3 c2")
@@ -583,7 +593,7 @@ test "a join can't undo an earlier flip" with scenarios {
 }
 
 test "a join that would make a clash is rejected, and turns nothing over" with scenarios {
-  with_overlap(() => {
+  with_register([overlapping], () => {
     expect amend("join-hop h3 Hill Farm c1")
       == failure(1, "rejected: Farm would transmit 18737.5 MHz on hop h2 and receive it on hop h3")
     expect shown() == listing(1, overlapping)
@@ -595,7 +605,7 @@ test "a join that would make a clash is rejected, and turns nothing over" with s
 fn shown_at(revision: Int) -> CommandResult { run_command("net show --at {revision}") }
 
 test "a past revision is shown just as it was" with scenarios {
-  with_chain(() => {
+  with_register([chain], () => {
     commands = ["net show", "net site Hill", "net site Farm"]
     var answers: List<List<CommandResult>> = [commands.map(command => run_command(command))]
     for text in [large_rework(), "remove-site Hill", "flip Mill low"] {
@@ -613,7 +623,7 @@ test "a past revision is shown just as it was" with scenarios {
 }
 
 test "a revision has to be in digits, and not in the future" with scenarios {
-  with_chain(() => {
+  with_register([chain], () => {
     command = each("net show --at", "net site Hill --at")
     expect run_command("{command} 01") == run_command("{command} 1")
     for future in ["2", "9223372036854775807", "18446744073709551617"] {
@@ -640,13 +650,11 @@ const journal_without_history =
 
 test "a register from an earlier build keeps its history from the revision that it has"
     with scenarios {
-  log = codec.from_hex(journal_without_history) else panic("it's hex")
-  scenarios.run(main, autostart: false, files: [("net/journal/register.0", log)], () => {
-    write_file("net/journal/last-revision", "3\n")
+  with_earlier_build(journal_without_history, last_revision: 3, () => {
     third = run_command("net show")
     expect third.stdout.ends_with("add-hop h1 Hill Mill c1\nend\n")
 
-    for text in ["flip Hill low", "add-site {"x".repeat(17_000)} low", "remove-hop h1", ""] {
+    for text in ["flip Hill low", force_checkpoint(), "remove-hop h1", ""] {
       expect shown_at(3) == third and shown_at(0).stdout == listing(0, "")
       expect shown_at(2) == failure(2, "revision 2 wasn't kept; the earliest is 3")
       expect run_command("net work 1") == failure(2, "revision 1 wasn't kept; the earliest is 3")
@@ -670,7 +678,7 @@ fn out_of_date(planned_after: Str, latest: Int) -> CommandResult {
 }
 
 test "an amendment that's planned after the latest revision goes ahead" with scenarios {
-  with_chain(() => {
+  with_register([chain], () => {
     command = "net amend --after {each("1", "001")}"
     expect run_command(command).stdout == "nothing to change in revision 1\n"
     expect run_command("{command} --dry-run", input: "remove-hop h1").stdout
@@ -681,7 +689,7 @@ test "an amendment that's planned after the latest revision goes ahead" with sce
 }
 
 test "any other --after is the first reason to reject, whatever the amendment does" with scenarios {
-  with_chain(() => {
+  with_register([chain], () => {
     planned = each("0", "2", "18446744073709551617")
     for text in ["", "remove-hop h1", "remove-hop h9", "add-hop h3 Tower Hill c1"] {
       for command in ["net amend", "net amend --dry-run"] {
@@ -694,7 +702,7 @@ test "any other --after is the first reason to reject, whatever the amendment do
 }
 
 test "bad input comes before the wrong --after" with scenarios {
-  with_chain(() => {
+  with_register([chain], () => {
     expect run_command("net amend --after 0", input: "flip Hill")
       == failure(2, "line 1: expected flip SITE high|low")
 
@@ -706,7 +714,7 @@ test "bad input comes before the wrong --after" with scenarios {
 const no_work = "0 to remove, 0 to retune, 0 to install\n"
 
 test "--work follows each successful answer with the amendment's work" with scenarios {
-  with_chain(() => {
+  with_register([chain], () => {
     text = "flip Hill low\nremove-hop h2\nadd-site Quay low\nadd-hop h2 Mill Quay c2"
     rest = """
       Hill flips to low
@@ -732,7 +740,7 @@ test "--work follows each successful answer with the amendment's work" with scen
 }
 
 test "a change that leaves every radio's frequencies alone is no work" with scenarios {
-  with_chain(() => {
+  with_register([chain], () => {
     text = each(
       "add-channel d1 17727.50 18737.5\nmove-channel h1 d1",
       "remove-hop h1\nadd-hop h1 Mill Hill c1",
@@ -744,7 +752,7 @@ test "a change that leaves every radio's frequencies alone is no work" with scen
 }
 
 test "changing one half of a pair retunes both ends of its hops" with scenarios {
-  with_chain(() => {
+  with_register([chain], () => {
     text = "remove-channel c1\nadd-channel c1 17727.5 18737.500001"
     expect run_command("net amend --work", input: text).stdout == """
       accepted as revision 2
@@ -761,7 +769,7 @@ test "changing one half of a pair retunes both ends of its hops" with scenarios 
 
 test "a survey is reworked twice, and crews are told what's changed since their sheets"
     with scenarios {
-  scenarios.run(main, autostart: false, () => {
+  with_machine(() => {
     expect run_command("net init").stdout == "created an empty register\n"
     expect run_command("net amend --after 0", input: """
       add-channel c1 17727.5 18737.5
@@ -848,7 +856,7 @@ test "a survey is reworked twice, and crews are told what's changed since their 
 }
 
 test "a flip that was flipped back is no work" with scenarios {
-  with_chain(() => {
+  with_register([chain], () => {
     expect amend("flip Hill low").exit_code == 0 and amend("flip Mill low").exit_code == 0
     expect run_command("net work 1").stdout == "from revision 1 to revision 3\n{no_work}"
     expect run_command("net work 2 2").stdout == "from revision 2 to revision 2\n{no_work}"
@@ -857,7 +865,7 @@ test "a flip that was flipped back is no work" with scenarios {
 }
 
 test "work refuses a bad revision, and a site that neither revision has" with scenarios {
-  with_chain(() => {
+  with_register([chain], () => {
     expect amend("add-site Farm low").exit_code == 0 and amend("remove-site Farm").exit_code == 0
     expect run_command("net work 1 3 --site Farm") == failure(2, "there's no site Farm")
     expect run_command("net work 2 3 --site Farm").stdout
@@ -881,33 +889,36 @@ const rework = "add-site Farm high\nadd-hop h3 Tower Farm c1\nflip Tower low\nre
 const old_and_new: List<Text> = ["net show", "net show --at 1"]
 
 // This one is large enough to be followed by a checkpoint.
-fn large_rework() -> Text { "{rework}\nadd-site {"x".repeat(17_000)} low" }
+fn large_rework() -> Text { "{rework}\n{force_checkpoint()}" }
 
 fn log_files() -> List<List<u8>> {
   ["net/journal/register.0", "net/journal/register.1"].map(path => read_file_bytes(path) else [])
 }
 
 test "whatever fails, init happens whole or not at all" with scenarios {
-  scenarios.run(main, autostart: false, () => check_all_or_nothing("net init", reads: ["net show"]))
+  with_machine(() => check_all_or_nothing("net init", reads: ["net show"]))
 }
 
 test "whatever fails, an amendment happens whole or not at all" with scenarios {
-  with_chain(() => check_all_or_nothing("net amend", input: rework, reads: old_and_new))
+  with_register([chain], () => check_all_or_nothing("net amend", input: rework, reads: old_and_new))
 }
 
 test "whatever fails during a checkpoint, nothing is lost" with scenarios {
-  with_chain(() => check_all_or_nothing("net amend", input: large_rework(), reads: old_and_new))
+  with_register(
+    [chain],
+    () => check_all_or_nothing("net amend", input: large_rework(), reads: old_and_new),
+  )
 }
 
 test "whatever fails, a history that has begun is kept" with scenarios {
-  with_chain(() => {
+  with_register([chain], () => {
     expect amend("move-channel h2 c1").exit_code == 0
     check_all_or_nothing("net amend", input: rework, reads: old_and_new)
   })
 }
 
 test "what a failed amendment left never gets into the history" with scenarios {
-  with_chain(() => {
+  with_register([chain], () => {
     simulate(() => { _ = amend(rework) })
     before = shown()
     expect amend("add-site New low").exit_code == 0
@@ -919,7 +930,7 @@ test "what a failed amendment left never gets into the history" with scenarios {
 }
 
 test "a checkpoint replaces the records before it" with scenarios {
-  with_chain(() => {
+  with_register([chain], () => {
     expect log_files().any(file => file.contains("h1"))
     expect amend(large_rework()).exit_code == 0
     expect not log_files().any(file => file.contains("h1"))
@@ -928,7 +939,7 @@ test "a checkpoint replaces the records before it" with scenarios {
 }
 
 test "whatever fails, the exit code is honest and what's been shown stays" with scenarios {
-  with_chain(() => {
+  with_register([chain], () => {
     var exit_code = 0
     simulate(() => { exit_code = amend(rework).exit_code })
     seen = shown()
@@ -944,7 +955,7 @@ test "whatever fails, the exit code is honest and what's been shown stays" with 
 const caution = "# The register can't be written, so its last amendment may be unconfirmed.\n"
 
 test "a full disk refuses amendments, and crews can still read" with scenarios {
-  with_chain(() => {
+  with_register([chain], () => {
     set_disk_fault(:full)
     expect amend(large_rework()).exit_code == 3
     expect shown() == caution + listing(1, chain)
@@ -957,7 +968,7 @@ test "a full disk refuses amendments, and crews can still read" with scenarios {
 }
 
 test "past revisions and work lists are read from a full disk too" with scenarios {
-  with_chain(() => {
+  with_register([chain], () => {
     expect amend(rework).exit_code == 0
     commands = [
       "net show --at 0",
@@ -977,13 +988,14 @@ test "past revisions and work lists are read from a full disk too" with scenario
 }
 
 test "damage to an accepted amendment is reported, even if it's the last" with scenarios {
-  with_chain(() => {
+  with_register([chain], () => {
     expect amend(rework).exit_code == 0
     var log = read_file_bytes("net/journal/register.0") else []
     at = log.find_bytes(each("c2", "Farm")) else panic("the log has that name")
     log[at] = 'Z'
     write_file("net/journal/register.0", log)
 
+    write_file("chain", chain)
     expect run_command("net {each("show", "site Hill", "amend chain")}") == failure(
       3,
       "the register is damaged: a record in net/journal can't be read, so keep the files and restore a backup",
@@ -1001,7 +1013,7 @@ fn files_in_net() -> Map<Text, List<u8>> { files_in("net") }
 
 test "a journal that has neither of its files is reported, and nothing is created" with scenarios {
   file = each("net/journal/last-revision", "net/journal/diary.txt")
-  scenarios.run(main, autostart: false, files: [(file, "7\n")], () => {
+  with_machine(files: [(file, "7\n")], () => {
     before = files_in_net()
     expect run_command("net {each("show", "site Hill", "amend", "amend --dry-run")}", input: chain)
       == failure(3, "the register is damaged: its journal's files are missing")
@@ -1011,13 +1023,13 @@ test "a journal that has neither of its files is reported, and nothing is create
 
 test "a journal whose only file is empty is refused, even for revision 0" with scenarios {
   files: [(Str, [u8]); 2] = [("old/journal/register.0", ""), ("old/journal/last-revision", "3\n")]
-  scenarios.run(main, autostart: false, files: files, () => {
+  with_machine(files: files, () => {
     expect run_command("old work 0") == failure(3, "the register is damaged: its journal is empty")
   })
 }
 
 test "a journal that has been emptied isn't taken for a new register" with scenarios {
-  with_chain(() => {
+  with_register([chain], () => {
     write_file("net/journal/register.0", "")
     result = run_command("net show")
     expect result.exit_code == 3 and result.stderr.contains("damaged")
@@ -1026,7 +1038,7 @@ test "a journal that has been emptied isn't taken for a new register" with scena
 }
 
 test "a journal that has lost its last amendment isn't taken for the register" with scenarios {
-  with_chain(() => {
+  with_register([chain], () => {
     log = read_file_bytes("net/journal/register.0") else []
     expect amend("flip Hill low").stdout.starts_with("accepted as revision 2")
     write_file("net/journal/register.0", log)
@@ -1037,7 +1049,7 @@ test "a journal that has lost its last amendment isn't taken for the register" w
 }
 
 test "the owner is told what was lost, and can go on from what's left" with scenarios {
-  with_chain(() => {
+  with_register([chain], () => {
     log = read_file_bytes("net/journal/register.0") else []
     expect amend("flip Hill low").exit_code == 0
     write_file("net/journal/register.0", log)
@@ -1051,25 +1063,17 @@ test "the owner is told what was lost, and can go on from what's left" with scen
   })
 }
 
-// Runs the scene with a register in net/ that added the sites A, B and C in three amendments.
-fn with_three_sites(scene: fn()) {
-  scenarios.run(main, autostart: false, () => {
-    expect run_command("net init").exit_code == 0
-    for site in ["A", "B", "C"] { expect amend("add-site {site} high").exit_code == 0 }
-    scene()
-  })
-}
-
-const three_sites = "add-site A high\nadd-site B high\nadd-site C high\n"
+// These are three amendments, so the register has a history.
+const three_sites: List<Str> = ["add-site A high\n", "add-site B high\n", "add-site C high\n"]
 
 test "a journal that was cut short can be restored after it has been refused" with scenarios {
-  with_three_sites(() => {
+  with_register(three_sites, () => {
     whole = read_file_bytes("net/journal/register.0") else []
     write_file("net/journal/register.0", whole[..200])
     expect run_command("net show").exit_code == 3
 
     write_file("net/journal/register.0", whole)
-    expect shown() == listing(3, three_sites)
+    expect shown() == listing(3, three_sites.join(""))
   })
 }
 
@@ -1077,7 +1081,7 @@ const in_the_way =
   "there's already a register in that folder's journal.new. Rename it to journal, or move it away"
 
 test "init doesn't empty a register in journal.new whose journal was cut short" with scenarios {
-  with_three_sites(() => {
+  with_register(three_sites, () => {
     for path, contents in files_in_net() {
       write_file(
         path.replace("net/journal", "new/journal.new"),
@@ -1092,7 +1096,7 @@ test "init doesn't empty a register in journal.new whose journal was cut short" 
 }
 
 test "a journal's missing file isn't replaced with an empty one" with scenarios {
-  with_three_sites(() => {
+  with_register(three_sites, () => {
     remove_file("net/journal/register.0")
     expect run_command("net show").exit_code == 3
     expect read_file_bytes("net/journal/register.0") is none
@@ -1100,7 +1104,7 @@ test "a journal's missing file isn't replaced with an empty one" with scenarios 
 }
 
 test "revisions that the owner has abandoned never reappear" with scenarios {
-  with_chain(() => {
+  with_register([chain], () => {
     expect amend("move-channel h2 c1").exit_code == 0
     kept = shown()
     log = read_file_bytes("net/journal/register.0") else []
@@ -1137,19 +1141,18 @@ fn history_lost(revision: Int) -> CommandResult {
 }
 
 // The journal that a build with no receipts left, after `init` and `add-site Hill high`.
-const earlier_journal =
+const journal_without_receipt =
   "0a323138343231333439362031200a0a3132333230323135383520313520c19b52828eb9ddd40083f415d642"
     + "bdbd6060600a0a34373734353339373520353020c10ed684f415d6428eb9bdbd822cc09cf06060822cc09cf0"
     + "606001822cc09cf060624448696c6cc020840a0a33303636333739373439203d3130370a"
 
 test "a register from before there were receipts opens, and is given one" with scenarios {
-  log = codec.from_hex(earlier_journal) else panic("it's hex")
-  scenarios.run(main, autostart: false, files: [("net/journal/register.0", log)], () => {
+  with_earlier_build(journal_without_receipt, last_revision: none, () => {
     expect shown() == listing(1, "add-site Hill high\n")
     expect read_file_bytes("net/journal/last-revision") == "1\n".bytes
 
     // From its next checkpoint on, it can't do without one.
-    expect amend("add-site {"x".repeat(17_000)} low").exit_code == 0
+    expect amend(force_checkpoint()).exit_code == 0
     remove_file("net/journal/last-revision")
     expect run_command("net show").exit_code == 3
   })
@@ -1192,7 +1195,7 @@ fn run_on_damage(command: Str) -> CommandResult {
 test "whatever happens to its files, a register is the last accepted one or is refused"
     with scenarios {
   set_time_limit(120s)
-  with_chain(() => {
+  with_register([chain], () => {
     if each(false, true) { expect amend(large_rework()).exit_code == 0 }
     if each(false, true) { expect amend("add-site New low").exit_code == 0 }
     accepted = shown()
@@ -1229,7 +1232,7 @@ test "whatever happens to its files, a register is the last accepted one or is r
 
 test "wherever a journal is cut, it's left as it is until the file is put back" with scenarios {
   set_time_limit(120s)
-  with_three_sites(() => {
+  with_register(three_sites, () => {
     path = "net/journal/register.0"
     whole = read_file_bytes(path) else []
     last_name = whole.find_last('C') else panic("the log has that name")
@@ -1237,12 +1240,12 @@ test "wherever a journal is cut, it's left as it is until the file is put back" 
     expect run_on_damage("net show").stderr.contains("damaged")
 
     write_file(path, whole)
-    expect shown() == listing(3, three_sites)
+    expect shown() == listing(3, three_sites.join(""))
   })
 }
 
 test "a register whose history is refused isn't recovered from a crash either" with scenarios {
-  with_three_sites(() => {
+  with_register(three_sites, () => {
     write_file("net/journal/last-revision", "2\n")
     remove_file("net/journal/history/1")
     expect run_on_damage("net {each("show --at 1", "site A --at 1", "work 1", "work 3 1")}")
@@ -1252,7 +1255,7 @@ test "a register whose history is refused isn't recovered from a crash either" w
 
 test "whatever happens to its history, only the revisions that need it are refused" with scenarios {
   set_time_limit(120s)
-  with_chain(() => {
+  with_register([chain], () => {
     var accepted: List<CommandResult> = [shown_at(0), run_command("net show")]
     for text in ["flip Hill low", large_rework(), "add-site New low"] {
       expect amend(text).exit_code == 0
@@ -1290,7 +1293,7 @@ table Concurrent | arguments: Str  | input: Str {
 test "two commands at once act as if one ran after the other" with scenarios {
   first = each(Concurrent.first_hop, Concurrent.sheet, Concurrent.work_list)
   second = each(Concurrent.second_hop, Concurrent.flip, Concurrent.sheet)
-  with_chain(() => {
+  with_register([chain], () => {
     expect amend("add-site East low\nadd-site West high\nadd-hop h5 East West c1").exit_code == 0
     check_concurrent(
       first.arguments,
@@ -1303,7 +1306,7 @@ test "two commands at once act as if one ran after the other" with scenarios {
 }
 
 test "of two planners who race with the same --after, only one gets a revision" with scenarios {
-  with_chain(() => {
+  with_register([chain], () => {
     check_concurrent(
       "net amend --after 1",
       "net amend --after 1",
@@ -1317,7 +1320,7 @@ test "of two planners who race with the same --after, only one gets a revision" 
 }
 
 test "init and another command at once act as if one ran after the other" with scenarios {
-  scenarios.run(main, autostart: false, files: [("chain", chain)], () => {
+  with_machine(files: [("chain", chain)], () => {
     check_concurrent("net init", each("net init", "net amend chain", "net show"), reads: [
       "net show",
     ])
@@ -1374,13 +1377,13 @@ test "whenever FOLDER is swapped, a command leaves the name alone, and its exit 
   set_time_limit(120s)
   command = each(Running.all)
   swap = each(Swap.all)
-  with_three_sites(() => {
+  with_register(three_sites, () => {
     var own = files_in_net()
     expect amend("add-site D high").exit_code == 0
     var others = files_in_net()
     if command == :init { (own, others) = (Map(), Map()) }
     if command == :recovery { own["net/journal/last-revision"] = copy "2\n".bytes }
-    input = "add-site {if command == :checkpoint { "x".repeat(17_000) } else { "x" }} low"
+    input = if command == :checkpoint { force_checkpoint() } else { "add-site x low" }
 
     set_up(:moved, own, others)
     before = shown()
@@ -1414,7 +1417,7 @@ test "whenever FOLDER is swapped, a command leaves the name alone, and its exit 
 }
 
 test "an amendment that's still being typed isn't given to another register" with scenarios {
-  with_three_sites(() => {
+  with_register(three_sites, () => {
     files = files_in_net()
     swap = each(Swap.all)
     set_up(swap, files, files)
@@ -1426,7 +1429,8 @@ test "an amendment that's still being typed isn't given to another register" wit
     found = under_name()
     process.close_input()
     expect process.wait_for_exit(1m) == 3
-    expect under_name() == found and run_command("old show").stdout == listing(3, three_sites)
+    expect under_name() == found
+      and run_command("old show").stdout == listing(3, three_sites.join(""))
   })
 }
 
@@ -1445,7 +1449,7 @@ fn is_rejected_for(result: CommandResult, reasons: [Text]) -> Bool {
 }
 
 fn compare_with_model(history: [List<Step>]) {
-  scenarios.run(main, autostart: false, () => {
+  with_machine(() => {
     var accepted = first_model(), revision = 1
     var revisions: List<Model> = [Model {}, accepted]
     expect run_command("net init").exit_code == 0 and amend(accepted.listing()).exit_code == 0
