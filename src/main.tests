@@ -11,7 +11,7 @@ import server/scenarios {
 
 import ./model { Model, Site, Step, Written }
 
-const chain = """
+pub const chain = """
   add-channel c1 17727.5 18737.5
   add-channel c2 17755 18765
   add-site Hill high
@@ -22,23 +22,25 @@ const chain = """
 
   """
 
-fn amend(text: Str) -> CommandResult { run_command("net amend", input: text) }
+pub fn amend(text: Str) -> CommandResult { run_command("net amend", input: text) }
 
-fn shown() -> Text { run_command("net show").stdout }
+pub fn shown() -> Text { run_command("net show").stdout }
 
-fn listing(revision: Int, changes: Str) -> Text { "# revision {revision}\nbegin\n{changes}end\n" }
+pub fn listing(revision: Int, changes: Str) -> Text {
+  "# revision {revision}\nbegin\n{changes}end\n"
+}
 
-fn failure(exit_code: Int, message: Str) -> CommandResult {
+pub fn failure(exit_code: Int, message: Str) -> CommandResult {
   CommandResult { exit_code, stderr: "hopreg: {message}\n" }
 }
 
 // Runs the scene on a machine that has these files, and no register.
-fn with_machine(files: [(Str, [u8])] = [], scene: fn()) {
+pub fn with_machine(files: [(Str, [u8])] = [], scene: fn()) {
   scenarios.run(main, autostart: false, files: files, scene)
 }
 
 // Runs the scene with a register in net/ that has a revision for each of the amendments.
-fn with_register(amendments: [Str], scene: fn()) {
+pub fn with_register(amendments: [Str], scene: fn()) {
   with_machine(() => {
     expect run_command("net init") == CommandResult { stdout: "created an empty register\n" }
     for index, text in amendments {
@@ -50,123 +52,10 @@ fn with_register(amendments: [Str], scene: fn()) {
 }
 
 // A line that's long enough for its amendment to be followed by a checkpoint.
-fn force_checkpoint() -> Text { "add-site {"x".repeat(17_000)} low" }
-
-test "an accepted amendment is there in the next run" with scenarios {
-  with_register([chain], () => {
-    expect shown() == listing(1, chain)
-    expect amend("move-channel h2 c1") == CommandResult { stdout: "accepted as revision 2\n" }
-    expect shown() == listing(2, chain.replace("Tower c2", "Tower c1"))
-  })
-}
-
-test "a flip lists every site that it turns over, and repeating it does nothing" with scenarios {
-  with_register([chain], () => {
-    expect amend("flip Hill low").stdout
-      == "accepted as revision 2\nHill flips to low\nMill flips to high\nTower flips to low\n"
-    expect amend("flip Hill low") == CommandResult { stdout: "nothing to change in revision 2\n" }
-  })
-}
-
-test "an amendment is rejected if one of its flips undoes another" with scenarios {
-  with_register([chain], () => {
-    command = each("net amend", "net amend --dry-run")
-    expect run_command(command, input: "flip Hill low\nflip Mill low")
-      == failure(1, "rejected: line 1 puts Hill low, but line 2 would leave it high")
-    expect amend("flip Hill low\nflip Mill low\nflip Mill high").stdout
-      == "accepted as revision 2\nHill flips to low\nMill flips to high\nTower flips to low\n"
-  })
-}
-
-test "it gives the first flip that's undone, and the last that turned its site over"
-    with scenarios {
-  with_register([chain], () => {
-    expect amend(
-      "# keep\nflip Tower high\n\nflip Hill low\nflip Mill low\nflip Mill high\nflip Mill high"
-    ) == failure(1, "rejected: line 2 puts Tower high, but line 6 would leave it low")
-    expect amend("flip Hill low\nflip Mill low\nflip Hill low")
-      == failure(1, "rejected: line 2 puts Mill low, but line 3 would leave it high")
-  })
-}
-
-test "a flip doesn't bind a site that's removed after it" with scenarios {
-  with_register([chain], () => {
-    replace_hill = "remove-site Hill\nadd-site Hill high"
-    expect amend("{replace_hill}\nflip Hill low\nflip Mill low")
-      == failure(1, "rejected: line 3 puts Hill low, but line 4 would leave it high")
-    expect amend(
-      "flip Hill low\nflip Mill low\n{each(replace_hill, "remove-site Hill\nremove-hop h1")}"
-    ).exit_code == 0
-  })
-}
-
-test "a dry run gives the verdict and saves nothing" with scenarios {
-  with_register([chain], () => {
-    expect run_command("net amend --dry-run", input: "remove-hop h2\nflip Tower low")
-      == CommandResult { stdout: "would be accepted after revision 1\nTower flips to low\n" }
-    expect run_command("net amend --dry-run", input: "add-hop h3 Tower Hill c1").exit_code == 1
-    expect shown() == listing(1, chain)
-  })
-}
-
-test "an amendment that closes an odd loop is rejected whole, with the loop" with scenarios {
-  with_register([chain], () => {
-    expect amend("move-channel h1 c2\nadd-hop h3 Tower Hill c1") == failure(1, """
-      rejected: Tower would have to transmit both high and low, because of this loop of 3 hops:
-        h2: Tower -> Mill
-        h1: Mill -> Hill
-        h3: Hill -> Tower
-      """)
-    expect shown() == listing(1, chain)
-  })
-}
-
-test "a conflict with no loop is rejected with the flips that mend it" with scenarios {
-  with_register([chain], () => {
-    join = "add-site Farm high\nadd-hop h3 Tower Farm c1\n"
-    expect amend(join) == failure(1, """
-      rejected: hop h3 would join Tower and Farm, which both transmit high
-      No loop forces that. To mend it, add `flip Tower low` or `flip Farm low`.
-      """)
-    expect amend("{join}flip {each("Tower", "Farm")} low").exit_code == 0
-  })
-}
-
-test "other bad amendments say why, and change nothing" with scenarios {
-  with_register([chain], () => {
-    expect amend("move-channel h1 c9")
-      == failure(1, "rejected: hop h1 needs channel c9, which wouldn't be in the band plan")
-    expect amend("remove-channel c2")
-      == failure(1, "rejected: hop h2 needs channel c2, which wouldn't be in the band plan")
-    expect amend("remove-site Hill")
-      == failure(1, "rejected: hop h1 needs site Hill, which wouldn't be in the register")
-    expect amend("remove-hop h1\n\nremove-hop h1")
-      == failure(1, "rejected: line 3: there's no hop h1")
-    expect amend("add-site Hill low") == failure(1, "rejected: line 1: there's already a site Hill")
-    expect amend("remove-hop h1\nflip Hill") == failure(2, "line 2: expected flip SITE high|low")
-    expect run_command("net amend", input: [255]) == failure(2, "the amendment isn't UTF-8")
-    expect run_command("net amend", input: concat([each("flip ", "begin\nend # "), "Å".bytes[..1]]))
-      == failure(2, "the amendment isn't UTF-8")
-    expect amend("remove-hop h1\nend") == failure(2, "line 2: this end has no begin")
-    expect amend("begin\nend now")
-      == failure(2, "line 2: only a comment can follow begin or end on its line")
-    expect run_command("net amend x") == failure(2, "x: no such file or folder")
-    expect shown() == listing(1, chain)
-  })
-}
-
-test "a # in a word is refused, and one after a space begins a comment" with scenarios {
-  with_register([chain], () => {
-    expect amend("move-channel h2 c1\nremove-hop h1#2\n")
-      == failure(2, "line 2: a # can't be part of a word; put a space before a comment")
-    expect shown() == listing(1, chain)
-    expect amend("# survey\nadd-channel 12 1 2 # pair#12\nadd-site Farm low\t#north\n").stdout
-      == "accepted as revision 2\n"
-  })
-}
+pub fn force_checkpoint() -> Text { "add-site {"x".repeat(17_000)} low" }
 
 // The high half of c1 is the low half of c2.
-const overlapping = """
+pub const overlapping = """
   add-channel c1 17727.5 18737.5
   add-channel c2 18737.5 19747.5
   add-site Farm high
@@ -177,52 +66,6 @@ const overlapping = """
   add-hop h2 Farm Tower c2
 
   """
-
-test "a site can't be left transmitting on a frequency that it receives" with scenarios {
-  with_register([overlapping], () => {
-    before = shown()
-    expect run_command(each("net amend", "net amend --dry-run"), input: "add-hop h3 Hill Tower c2")
-      == failure(1, "rejected: Hill would transmit 18737.5 MHz on hop h1 and receive it on hop h3")
-    expect shown() == before
-    expect amend("add-hop h3 Hill Mill c1").exit_code == 0
-  })
-}
-
-test "moving a hop, or changing a pair under it, can't make a clash either" with scenarios {
-  with_register([overlapping], () => {
-    expect amend("add-channel c3 18737.500001 19747.5\nadd-hop h3 Hill Mill c3").exit_code == 0
-    expect amend(each("move-channel h3 c2", "remove-channel c3\nadd-channel c3 18737.50 19000"))
-      == failure(1, "rejected: Hill would transmit 18737.5 MHz on hop h1 and receive it on hop h3")
-  })
-}
-
-test "of several clashes, it gives the first site, its lowest frequency and the first hops"
-    with scenarios {
-  with_register([overlapping], () => {
-    expect amend("""
-      add-channel c0 9000 17727.5
-      add-site Abbey low
-      add-hop h4 Hill Abbey c2
-      add-hop h9 Hill Abbey c0
-      add-hop h8 Farm Abbey c0
-      add-hop h7 Hill Abbey c1
-      add-hop h6 Farm Abbey c1
-      """)
-      == failure(1, "rejected: Abbey would transmit 17727.5 MHz on hop h6 and receive it on hop h8")
-  })
-}
-
-test "an undone flip comes after the other reasons to reject, but before a clash" with scenarios {
-  with_register([overlapping], () => {
-    both = "add-hop h3 Hill Tower c2\nflip Hill low\nflip Mill low\n"
-    expect amend(both)
-      == failure(1, "rejected: line 2 puts Hill low, but line 3 would leave it high")
-    expect amend("{both}remove-hop h9") == failure(1, "rejected: line 4: there's no hop h9")
-    expect amend("{both}add-hop h4 Hill Farm c1").stderr.contains("loop of 3 hops")
-    expect amend("{both}add-site Quay high\nadd-hop h4 Hill Quay c1").stderr
-      .contains("No loop forces that")
-  })
-}
 
 // Runs the scene with a register in net/ that an earlier build left. Its log is in hex.
 fn with_earlier_build(hex: Str, last_revision: Int?, scene: fn()) {
@@ -339,61 +182,6 @@ test "a right-to-left name is set apart in each table, and nowhere else" with sc
 
 fn with_visible_marks(text: Str) -> Text { text.replace("\u{2068}", "<").replace("\u{2069}", ">") }
 
-test "a backup that's cut short isn't restored" with scenarios {
-  with_register([chain], () => {
-    expect amend("add-channel c12 18000 19010\nmove-channel h2 c12").exit_code == 0
-    (before_h2, _) = shown().cut_text("add-hop h2")
-    cut = "{before_h2}{each("", "add-hop h2 Mill Tower c1")}"
-
-    expect run_command("copy init").exit_code == 0
-    expect run_command("copy amend", input: cut)
-      == failure(2, "line 2: this begin has no end, so the text may be cut short")
-    expect run_command("copy show").stdout == "# revision 0\nbegin\nend\n"
-  })
-}
-
-test "wherever a backup is cut, it's restored whole or changes nothing" with scenarios {
-  with_register([chain], () => {
-    expect amend("add-site Åre low\nadd-hop h3 Tower Åre c1").exit_code == 0
-    backup = shown()
-    expect run_command("copy init").exit_code == 0
-    empty = run_command("copy show")
-
-    begun = "# revision 2\nbegin".size
-    for size in 0..backup.size - 1 {
-      result = run_command("copy amend", input: backup.bytes[..size])
-      expect run_command("copy show") == empty
-      if size >= begun {
-        expect result == failure(2, "line 2: this begin has no end, so the text may be cut short")
-      }
-    }
-
-    expect run_command("copy amend", input: backup[..backup.size - each(0, 1)]).exit_code == 0
-    expect run_command("copy show").stdout == backup.replace("revision 2", "revision 1")
-  })
-}
-
-test "a missing end comes before a bad last line, if a cut could have left that" with scenarios {
-  with_register([chain], () => {
-    cut = failure(2, "line 1: this begin has no end, so the text may be cut short")
-    not_utf8 = failure(2, "the amendment isn't UTF-8")
-    half_char = "Å".bytes[..1]
-    for last_line in ["flip Hill", "flop\n", "flip Hill low#", "begin#", "end now#", "begin"] {
-      expect amend("begin\n{last_line}") == cut
-      expect run_command("net amend", input: concat(["begin\n{last_line}", half_char])) == cut
-    }
-
-    for rest in ["end#", "end now", "begin now", "# a\rb", "flip Hill\n\n", "flip#\nflip"] {
-      result = amend("begin\n{rest}")
-      expect result.exit_code == 2 and result.stderr.starts_with("hopreg: line 2: ")
-      expect run_command("net amend", input: concat(["begin\n{rest}", half_char])) == not_utf8
-    }
-
-    expect run_command("net amend", input: concat(["begin\nbegin\nend\n", half_char])) == cut
-    expect run_command("net amend", input: concat(["begin\n", half_char, "\n"])) == not_utf8
-  })
-}
-
 test "only init creates a register, and it never replaces one" with scenarios {
   with_register([chain], () => {
     write_file("chain", chain)
@@ -404,205 +192,7 @@ test "only init creates a register, and it never replaces one" with scenarios {
   })
 }
 
-test "a lost answer isn't reported as a rejection" with scenarios {
-  with_register([chain], () => {
-    process = start_command("net amend")
-    process.close_output()
-    process.type_text("remove-hop h2\n")
-    process.close_input()
-    expect process.wait_for_exit(1m) == 4 and process.stderr() == ""
-    expect shown().starts_with("# revision 2\n")
-  })
-}
-
-test "a survey is refused a clash, an undone flip and a cut, and then backed up" with scenarios {
-  with_machine(() => {
-    expect run_command("net init").exit_code == 0
-    expect amend("begin # first survey\n{overlapping}end\n").stdout == "accepted as revision 1\n"
-    expect amend("add-hop h3 Hill Tower c2\n").exit_code == 1
-    expect run_command("net amend --dry-run", input: "flip Hill low\nflip Mill low\n").exit_code
-      == 1
-    expect amend("flip Hill low\nflip Mill low\nflip Mill high\nadd-hop h3 Hill Mill c1\n").stdout
-      == "accepted as revision 2\nHill flips to low\nMill flips to high\n"
-    expect amend("# new spur\nbegin\nadd-site Quay low\nadd-hop h4 Mill Quay c1")
-      == failure(2, "line 2: this begin has no end, so the text may be cut short")
-    flipped = overlapping.replace("Hill high", "Hill low").replace("Mill low", "Mill high")
-    expect shown() == listing(2, "{flipped}add-hop h3 Hill Mill c1\n")
-  })
-}
-
-test "a survey from another system is entered, and then planned on" with scenarios {
-  survey = "\u{feff}add-channel c1 17727.500 18737.5\r\nadd-channel c2 17755 18765.000001\r\n"
-    + "add-site Hill high\r\nadd-site Mill low\r\nadd-site Tower high\r\nadd-site Farm low\r\n"
-    + "add-hop h1 Hill Mill c1\r\nadd-hop h2 Mill Tower c2\r\n"
-  with_machine(files: [("survey.txt", survey)], () => {
-    expect run_command("net init") == CommandResult { stdout: "created an empty register\n" }
-    expect run_command("net amend survey.txt")
-      == CommandResult { stdout: "accepted as revision 1\n" }
-
-    plan = "remove-channel c2\nadd-channel c2 17755 18765\nadd-hop h3 Farm Tower c1\n"
-    expect run_command("net amend --dry-run --work --after 01", input: plan) == CommandResult {
-      stdout: """
-        would be accepted after revision 1
-        0 to remove, 2 to retune, 2 to install
-        site   job      hop  far site  channel  transmit MHz  receive MHz
-        Farm   install  h3   Tower     c1       17727.5       18737.5
-        Mill   retune   h2   Tower     c2       17755         18765
-        Tower  retune   h2   Mill      c2       18765         17755
-        Tower  install  h3   Farm      c1       18737.5       17727.5
-
-        """,
-    }
-
-    expect amend("flip Farm high\n\njoin-hop h3 Hill Farm c1\n")
-      == failure(1, "rejected: line 1 puts Farm high, but line 3 would leave it low")
-    expect amend("# spur\nbegin\nremove-hop h1#")
-      == failure(2, "line 2: this begin has no end, so the text may be cut short")
-    expect run_command("net site Farm")
-      == CommandResult { stdout: "Farm transmits low in revision 1\nIt has no radios.\n" }
-    expect run_command("net work 0 007") == failure(2, "there's no revision 7; the latest is 1")
-  })
-}
-
-// Joining.
-
-test "a survey is joined up without looking up its sides" with scenarios {
-  with_machine(() => {
-    expect run_command("net init").stdout == "created an empty register\n"
-    expect amend("""
-      add-channel c1 17727.5 18737.5
-      add-channel c2 17755 18765
-      add-site Hill high
-      add-site Mill low
-      add-site Tower high
-      add-site Farm high
-      add-site Quay low
-      add-site Kiln high
-      add-site Pier low
-      add-hop h1 Hill Mill c1
-      add-hop h2 Mill Tower c2
-      add-hop h3 Farm Quay c1
-      join-hop h4 Kiln Pier c2
-      """)
-      == CommandResult { stdout: "accepted as revision 1\n" }
-    expect run_command("net amend --dry-run", input: "join-hop h5 Farm Kiln c1\n").stdout
-      == "would be accepted after revision 1\nKiln flips to low\nPier flips to high\n"
-    expect run_command("net amend --work --after 1", input: "join-hop h5 Farm Hill c2\n").stdout
-      == """
-        accepted as revision 2
-        Farm flips to low
-        Quay flips to high
-        0 to remove, 2 to retune, 2 to install
-        site  job      hop  far site  channel  transmit MHz  receive MHz
-        Farm  retune   h3   Quay      c1       17727.5       18737.5
-        Farm  install  h5   Hill      c2       17755         18765
-        Hill  install  h5   Farm      c2       18765         17755
-        Quay  retune   h3   Farm      c1       18737.5       17727.5
-
-        """
-    expect amend("join-hop h6 Tower Hill c1\n") == failure(1, """
-      rejected: Tower would have to transmit both high and low, because of this loop of 3 hops:
-        h2: Tower -> Mill
-        h1: Mill -> Hill
-        h6: Hill -> Tower
-      """)
-    expect amend("""
-      add-site Dock high
-      add-site Rise high
-      add-site Vale high
-      add-site Weir high
-      join-hop h6 Dock Kiln c1
-      join-hop h7 Rise Pier c1
-      join-hop h8 Rise Vale c2
-      join-hop h9 Weir Vale c1
-      join-hop j1 Tower Kiln c1
-      """).stdout
-      == """
-        accepted as revision 3
-        Farm flips to high
-        Hill flips to low
-        Mill flips to high
-        Quay flips to low
-        Tower flips to low
-
-        """
-    expect amend("join-hop j2 Hill Yard c1\nadd-site Yard low\n") == failure(1, """
-      rejected: hop j2 would join Hill and Yard, which both transmit low
-      No loop forces that. To mend it, add `flip Hill high` or `flip Yard high`.
-      """)
-    expect shown() == listing(3, """
-      add-channel c1 17727.5 18737.5
-      add-channel c2 17755 18765
-      add-site Dock low
-      add-site Farm high
-      add-site Hill low
-      add-site Kiln high
-      add-site Mill high
-      add-site Pier low
-      add-site Quay low
-      add-site Rise high
-      add-site Tower low
-      add-site Vale low
-      add-site Weir high
-      add-hop h1 Hill Mill c1
-      add-hop h2 Mill Tower c2
-      add-hop h3 Farm Quay c1
-      add-hop h4 Kiln Pier c2
-      add-hop h5 Farm Hill c2
-      add-hop h6 Dock Kiln c1
-      add-hop h7 Rise Pier c1
-      add-hop h8 Rise Vale c2
-      add-hop h9 Weir Vale c1
-      add-hop j1 Tower Kiln c1
-
-      """)
-  })
-}
-
-test "a bad join-hop fails as add-hop does" with scenarios {
-  with_register([chain], () => {
-    for operands in [
-      "h3 Hill Mill",
-      "h3 Hill Mill c1 c2",
-      "h\u{1b} Hill Mill c1",
-      "h1 Hill Tower c1",
-      "h3 Hill Mill c9",
-      "h3 Hill Yard c1",
-      "h3 Hill Hill c1",
-    ] {
-      added = amend("add-hop {operands}")
-      expect added.exit_code != 0
-      expect amend("join-hop {operands}")
-        == CommandResult { ..added, stderr: added.stderr.replace("add-hop", "join-hop") }
-    }
-
-    expect shown() == listing(1, chain)
-  })
-}
-
-test "a join can't undo an earlier flip" with scenarios {
-  with_register([chain], () => {
-    undone =
-      "add-site Farm low\nflip Farm high\n\njoin-hop h3 {each("Farm Hill", "Hill Farm")} c1\n"
-    expect amend("{undone}move-channel h3 c2")
-      == failure(1, "rejected: line 2 puts Farm high, but line 4 would leave it low")
-    expect shown() == listing(1, chain)
-    expect amend("{undone}flip Farm high").stdout
-      == "accepted as revision 2\nHill flips to low\nMill flips to high\nTower flips to low\n"
-  })
-}
-
-test "a join that would make a clash is rejected, and turns nothing over" with scenarios {
-  with_register([overlapping], () => {
-    expect amend("join-hop h3 Hill Farm c1")
-      == failure(1, "rejected: Farm would transmit 18737.5 MHz on hop h2 and receive it on hop h3")
-    expect shown() == listing(1, overlapping)
-  })
-}
-
-// Past revisions.
-
-fn shown_at(revision: Int) -> CommandResult { run_command("net show --at {revision}") }
+pub fn shown_at(revision: Int) -> CommandResult { run_command("net show --at {revision}") }
 
 test "a past revision is shown just as it was" with scenarios {
   with_register([chain], () => {
@@ -668,9 +258,7 @@ test "a register from an earlier build keeps its history from the revision that 
   })
 }
 
-// Signing off.
-
-fn out_of_date(planned_after: Str, latest: Int) -> CommandResult {
+pub fn out_of_date(planned_after: Str, latest: Int) -> CommandResult {
   failure(
     1,
     "rejected: it was planned after revision {planned_after}, but the register is at revision {latest}",
@@ -711,7 +299,7 @@ test "bad input comes before the wrong --after" with scenarios {
   })
 }
 
-const no_work = "0 to remove, 0 to retune, 0 to install\n"
+pub const no_work = "0 to remove, 0 to retune, 0 to install\n"
 
 test "--work follows each successful answer with the amendment's work" with scenarios {
   with_register([chain], () => {
@@ -764,8 +352,6 @@ test "changing one half of a pair retunes both ends of its hops" with scenarios 
       """
   })
 }
-
-// The work between two revisions.
 
 test "a survey is reworked twice, and crews are told what's changed since their sheets"
     with scenarios {
@@ -884,14 +470,14 @@ test "work refuses a bad revision, and a site that neither revision has" with sc
 
 // Crashes, failing disks and planners who work at the same time.
 
-const rework = "add-site Farm high\nadd-hop h3 Tower Farm c1\nflip Tower low\nremove-hop h1"
+pub const rework = "add-site Farm high\nadd-hop h3 Tower Farm c1\nflip Tower low\nremove-hop h1"
 
-const old_and_new: List<Text> = ["net show", "net show --at 1"]
+pub const old_and_new: List<Text> = ["net show", "net show --at 1"]
 
 // This one is large enough to be followed by a checkpoint.
-fn large_rework() -> Text { "{rework}\n{force_checkpoint()}" }
+pub fn large_rework() -> Text { "{rework}\n{force_checkpoint()}" }
 
-fn log_files() -> List<List<u8>> {
+pub fn log_files() -> List<List<u8>> {
   ["net/journal/register.0", "net/journal/register.1"].map(path => read_file_bytes(path) else [])
 }
 
@@ -1003,13 +589,13 @@ test "damage to an accepted amendment is reported, even if it's the last" with s
   })
 }
 
-fn files_in(folder: Str) -> Map<Text, List<u8>> {
+pub fn files_in(folder: Str) -> Map<Text, List<u8>> {
   var files = main_host().edit_disk(disk => disk.files)
   files.retain((path, _) => path.starts_with("{folder}/"))
   files
 }
 
-fn files_in_net() -> Map<Text, List<u8>> { files_in("net") }
+pub fn files_in_net() -> Map<Text, List<u8>> { files_in("net") }
 
 test "a journal that has neither of its files is reported, and nothing is created" with scenarios {
   file = each("net/journal/last-revision", "net/journal/diary.txt")
@@ -1064,7 +650,7 @@ test "the owner is told what was lost, and can go on from what's left" with scen
 }
 
 // These are three amendments, so the register has a history.
-const three_sites: List<Str> = ["add-site A high\n", "add-site B high\n", "add-site C high\n"]
+pub const three_sites: List<Str> = ["add-site A high\n", "add-site B high\n", "add-site C high\n"]
 
 test "a journal that was cut short can be restored after it has been refused" with scenarios {
   with_register(three_sites, () => {
