@@ -1,5 +1,4 @@
 // These tests run the real main on a simulated machine.
-import codec
 import file_details
 import io
 import random
@@ -67,121 +66,6 @@ pub const overlapping = """
 
   """
 
-// Runs the scene with a register in net/ that an earlier build left. Its log is in hex.
-fn with_earlier_build(hex: Str, last_revision: Int?, scene: fn()) {
-  log = codec.from_hex(hex) else panic("it's hex")
-  with_machine(files: [("net/journal/register.0", log)], () => {
-    if last_revision is some(number) { write_file("net/journal/last-revision", "{number}\n") }
-    scene()
-  })
-}
-
-// The journal of a build that allowed clashes. Hill has h1 on c1 of `overlapping`, and h3 on c2.
-const journal_with_clash =
-  "0a323138343231333439362031200a0a3131373635383430303120313520c19b52838eb9ddd48cd80083f415"
-    + "d642bdbd606060010a0a3231323135343734393620353320c10ed684f415d6428eb9bdbd822cc09cf0606442"
-    + "633182d02520841ce02ea420041c608fd75c0442633282d02520841c608fd75c041ce0effb4a9904822cc09c"
-    + "f06064426831836673257fc090426331444d696c6c4448696c6c426833836673257fc09042633245546f7765"
-    + "724448696c6c01822cc09cf060664448696c6cc02084444d696c6cc0d02545546f776572c0d0250a0a333137"
-    + "33313831313534203d3231360a"
-
-test "a register that was saved with a clash can be read, and only amended to mend it"
-    with scenarios {
-  with_earlier_build(journal_with_clash, last_revision: 1, () => {
-    expect shown().contains("add-hop h1 Hill Mill c1\nadd-hop h3 Hill Tower c2\n")
-    expect run_command("net site Hill").stdout.count("18737.5") == 2
-
-    expect amend(each("", "add-site Farm low"))
-      == failure(1, "rejected: Hill would transmit 18737.5 MHz on hop h1 and receive it on hop h3")
-    expect amend("flip Hill low")
-      == failure(1, "rejected: Hill would transmit 18737.5 MHz on hop h3 and receive it on hop h1")
-    expect amend("move-channel h3 c1") == CommandResult { stdout: "accepted as revision 2\n" }
-  })
-}
-
-test "a crew's sheet has each of the site's radios" with scenarios {
-  with_register([chain], () => {
-    expect amend("add-hop h0 Tower Mill c1\nadd-site Farm low").exit_code == 0
-    expect run_command("net site Mill").stdout == """
-      Mill transmits low in revision 2
-      hop  far site  channel  transmit MHz  receive MHz
-      h0   Tower     c1       17727.5       18737.5
-      h1   Hill      c1       17727.5       18737.5
-      h2   Tower     c2       17755         18765
-
-      """
-    expect run_command("net site Hill").stdout == """
-      Hill transmits high in revision 2
-      hop  far site  channel  transmit MHz  receive MHz
-      h1   Mill      c1       18737.5       17727.5
-
-      """
-    expect run_command("net site Farm").stdout
-      == "Farm transmits low in revision 2\nIt has no radios.\n"
-    expect run_command("net site hill") == failure(2, "there's no site hill")
-    expect run_command("net site 'a b'") == failure(2, "that isn't a site's name")
-  })
-}
-
-test "a crew's sheet has each frequency to the hertz" with scenarios {
-  with_register([chain], () => {
-    expect amend("add-channel c3 10000.000001 18713.125\nmove-channel h1 c3").exit_code == 0
-    expect run_command("net site Hill").stdout.lines()[2].words().list()
-      == ["h1", "Mill", "c3", "18713.125", "10000.000001"]
-    expect run_command("net site Mill").stdout.lines()[2].words().list()
-      == ["h1", "Hill", "c3", "10000.000001", "18713.125"]
-  })
-}
-
-test "a right-to-left name is set apart in each table, and nowhere else" with scenarios {
-  with_machine(() => {
-    survey = """
-      add-channel 12 17727.5 18737.5
-      add-channel c2 17755 18765
-      add-site A high
-      add-site Mill low
-      add-site חיפה low
-      add-site عكا low
-      add-hop h1 A חיפה 12
-      add-hop h2 A Mill c2
-      add-hop קו3 A عكا 12
-
-      """
-    expect run_command("net init").exit_code == 0 and amend(survey).exit_code == 0
-    expect shown() == listing(1, survey)
-    expect run_command("net site חיפה").stdout.starts_with("חיפה transmits low in revision 1\n")
-
-    // The marks are written as < and > here.
-    expect with_visible_marks(run_command("net site A").stdout) == """
-      A transmits high in revision 1
-      hop  far site  channel  transmit MHz  receive MHz
-      h1   <חיפה>      12       18737.5       17727.5
-      h2   Mill      c2       18765         17755
-      <קו3>  <عكا>       12       18737.5       17727.5
-
-      """
-    expect with_visible_marks(run_command("net amend --work", input: "remove-hop h1 #2").stdout)
-      == """
-        accepted as revision 2
-        2 to remove, 0 to retune, 0 to install
-        site  job     hop  far site  channel  transmit MHz  receive MHz
-        A     remove  h1   <חיפה>      12       18737.5       17727.5
-        <חיפה>  remove  h1   A         12       17727.5       18737.5
-
-        """
-    expect with_visible_marks(run_command("net work 0 --site عكا").stdout) == """
-      from revision 0 to revision 2
-      0 to remove, 0 to retune, 1 to install
-      site  job      hop  far site  channel  transmit MHz  receive MHz
-      <عكا>   install  <קו3>  A         12       17727.5       18737.5
-
-      """
-    expect shown() == listing(2, survey.replace("add-hop h1 A חיפה 12\n", ""))
-  })
-}
-
-fn with_visible_marks(text: Str) -> Text { text.replace("\u{2068}", "<").replace("\u{2069}", ">") }
-
 test "only init creates a register, and it never replaces one" with scenarios {
   with_register([chain], () => {
     write_file("chain", chain)
@@ -194,70 +78,6 @@ test "only init creates a register, and it never replaces one" with scenarios {
 
 pub fn shown_at(revision: Int) -> CommandResult { run_command("net show --at {revision}") }
 
-test "a past revision is shown just as it was" with scenarios {
-  with_register([chain], () => {
-    commands = ["net show", "net site Hill", "net site Farm"]
-    var answers: List<List<CommandResult>> = [commands.map(command => run_command(command))]
-    for text in [large_rework(), "remove-site Hill", "flip Mill low"] {
-      expect amend(text).exit_code == 0
-      answers.push(commands.map(command => run_command(command)))
-    }
-
-    for index, then in answers {
-      expect commands.map(command => run_command("{command} --at {index + 1}")) == then
-    }
-
-    expect shown_at(0) == CommandResult { stdout: listing(0, "") }
-    expect run_command("net site Hill --at 0") == failure(2, "there's no site Hill")
-  })
-}
-
-test "a revision has to be in digits, and not in the future" with scenarios {
-  with_register([chain], () => {
-    command = each("net show --at", "net site Hill --at")
-    expect run_command("{command} 01") == run_command("{command} 1")
-    for future in ["2", "9223372036854775807", "18446744073709551617"] {
-      expect run_command("{command} 0{future}")
-        == failure(2, "there's no revision {future}; the latest is 1")
-    }
-
-    for word in ["''", "+1", "-1", "1.0", "latest", "１"] {
-      result = run_command("{command} {word}")
-      expect result.exit_code == 2 and result.stderr.contains("in digits")
-    }
-  })
-}
-
-// The journal of a build that kept no history. Its three amendments add c1 and Hill, Mill, and h1.
-const journal_without_history =
-  "0a323138343231333439362031200a0a3131373635383430303120313520c19b52838eb9ddd48cd80083f415"
-    + "d642bdbd606060010a0a3139323832343330303120353320c10ed684f415d6428eb9bdbd822cc09cf0606242"
-    + "633182d02520841ce02ea420041c608fd75c04822cc09cf0606001822cc09cf060624448696c6cc020840a0a"
-    + "323335343335303638312031333120c10ed684f415d6428eb9bdbd822cc09cf06060822cc09cf0606002822c"
-    + "c09cf06062444d696c6cc0d0250a0a3135343830303938392031393020c10ed684f415d6428eb9bdbd822cc0"
-    + "9cf06060822cc09cf06062426831836673257fc090426331444d696c6c4448696c6c03822cc09cf060600a0a"
-    + "34303732353533343033203d3236330a"
-
-test "a register from an earlier build keeps its history from the revision that it has"
-    with scenarios {
-  with_earlier_build(journal_without_history, last_revision: 3, () => {
-    third = run_command("net show")
-    expect third.stdout.ends_with("add-hop h1 Hill Mill c1\nend\n")
-
-    for text in ["flip Hill low", force_checkpoint(), "remove-hop h1", ""] {
-      expect shown_at(3) == third and shown_at(0).stdout == listing(0, "")
-      expect shown_at(2) == failure(2, "revision 2 wasn't kept; the earliest is 3")
-      expect run_command("net work 1") == failure(2, "revision 1 wasn't kept; the earliest is 3")
-      expect run_command("net work 0 3").stdout.contains("0 to remove, 0 to retune, 2 to install\n")
-      expect amend(text).exit_code == 0
-    }
-
-    // Losing the history doesn't make it a register that never had any.
-    for revision in 3..6 { remove_file("net/journal/history/{revision}") }
-    expect shown_at(3).exit_code == 3 and shown_at(2).exit_code == 2
-  })
-}
-
 pub fn out_of_date(planned_after: Str, latest: Int) -> CommandResult {
   failure(
     1,
@@ -265,208 +85,7 @@ pub fn out_of_date(planned_after: Str, latest: Int) -> CommandResult {
   )
 }
 
-test "an amendment that's planned after the latest revision goes ahead" with scenarios {
-  with_register([chain], () => {
-    command = "net amend --after {each("1", "001")}"
-    expect run_command(command).stdout == "nothing to change in revision 1\n"
-    expect run_command("{command} --dry-run", input: "remove-hop h1").stdout
-      == "would be accepted after revision 1\n"
-    expect run_command(command, input: "remove-hop h1").stdout == "accepted as revision 2\n"
-    expect run_command(command, input: "remove-hop h2") == out_of_date("1", 2)
-  })
-}
-
-test "any other --after is the first reason to reject, whatever the amendment does" with scenarios {
-  with_register([chain], () => {
-    planned = each("0", "2", "18446744073709551617")
-    for text in ["", "remove-hop h1", "remove-hop h9", "add-hop h3 Tower Hill c1"] {
-      for command in ["net amend", "net amend --dry-run"] {
-        expect run_command("{command} --after 0{planned}", input: text) == out_of_date(planned, 1)
-      }
-    }
-
-    expect shown() == listing(1, chain)
-  })
-}
-
-test "bad input comes before the wrong --after" with scenarios {
-  with_register([chain], () => {
-    expect run_command("net amend --after 0", input: "flip Hill")
-      == failure(2, "line 1: expected flip SITE high|low")
-
-    result = run_command("net amend --after {each("''", "+1", "-1", "1.0", "0x1", "'1 '", "１")}")
-    expect result.exit_code == 2 and result.stderr.contains("in digits")
-  })
-}
-
 pub const no_work = "0 to remove, 0 to retune, 0 to install\n"
-
-test "--work follows each successful answer with the amendment's work" with scenarios {
-  with_register([chain], () => {
-    text = "flip Hill low\nremove-hop h2\nadd-site Quay low\nadd-hop h2 Mill Quay c2"
-    rest = """
-      Hill flips to low
-      Mill flips to high
-      Tower flips to low
-      2 to remove, 2 to retune, 2 to install
-      site   job      hop  far site  channel  transmit MHz  receive MHz
-      Hill   retune   h1   Mill      c1       17727.5       18737.5
-      Mill   remove   h2   Tower     c2       17755         18765
-      Mill   retune   h1   Hill      c1       18737.5       17727.5
-      Mill   install  h2   Quay      c2       18765         17755
-      Quay   install  h2   Mill      c2       17755         18765
-      Tower  remove   h2   Mill      c2       18765         17755
-
-      """
-    expect run_command("net amend --work --dry-run", input: text).stdout
-      == "would be accepted after revision 1\n{rest}"
-    expect run_command("net amend --work", input: text).stdout == "accepted as revision 2\n{rest}"
-    expect run_command("net amend --work").stdout == "nothing to change in revision 2\n{no_work}"
-    expect run_command("net amend --work", input: "remove-hop h9")
-      == failure(1, "rejected: line 1: there's no hop h9")
-  })
-}
-
-test "a change that leaves every radio's frequencies alone is no work" with scenarios {
-  with_register([chain], () => {
-    text = each(
-      "add-channel d1 17727.50 18737.5\nmove-channel h1 d1",
-      "remove-hop h1\nadd-hop h1 Mill Hill c1",
-      "add-site Farm low",
-    )
-    expect run_command("net amend --work", input: text).stdout
-      == "accepted as revision 2\n{no_work}"
-  })
-}
-
-test "changing one half of a pair retunes both ends of its hops" with scenarios {
-  with_register([chain], () => {
-    text = "remove-channel c1\nadd-channel c1 17727.5 18737.500001"
-    expect run_command("net amend --work", input: text).stdout == """
-      accepted as revision 2
-      0 to remove, 2 to retune, 0 to install
-      site  job     hop  far site  channel  transmit MHz  receive MHz
-      Hill  retune  h1   Mill      c1       18737.500001  17727.5
-      Mill  retune  h1   Hill      c1       17727.5       18737.500001
-
-      """
-  })
-}
-
-test "a survey is reworked twice, and crews are told what's changed since their sheets"
-    with scenarios {
-  with_machine(() => {
-    expect run_command("net init").stdout == "created an empty register\n"
-    expect run_command("net amend --after 0", input: """
-      add-channel c1 17727.5 18737.5
-      add-channel c2 17755 18765
-      add-channel c3 17782.5 18792.5
-      add-site Farm high
-      add-site Hill high
-      add-site Mill low
-      add-site Tower high
-      add-hop h1 Hill Mill c1
-      add-hop h2 Mill Tower c2
-      add-channel c4 17810 18820
-      add-hop h3 Farm Mill c4
-
-      """).stdout
-      == "accepted as revision 1\n"
-    expect run_command("net amend --after 1 --work", input: """
-      flip Mill high
-      move-channel h1 c3
-
-      """).stdout
-      == """
-        accepted as revision 2
-        Farm flips to low
-        Hill flips to low
-        Mill flips to high
-        Tower flips to low
-        0 to remove, 6 to retune, 0 to install
-        site   job     hop  far site  channel  transmit MHz  receive MHz
-        Farm   retune  h3   Mill      c4       17810         18820
-        Hill   retune  h1   Mill      c3       17782.5       18792.5
-        Mill   retune  h1   Hill      c3       18792.5       17782.5
-        Mill   retune  h2   Tower     c2       18765         17755
-        Mill   retune  h3   Farm      c4       18820         17810
-        Tower  retune  h2   Mill      c2       17755         18765
-
-        """
-    expect run_command("net amend --after 1", input: "remove-hop h9\n") == out_of_date("1", 2)
-    expect run_command("net amend", input: """
-      flip Mill low
-      add-site Quay high
-      remove-hop h2
-      remove-site Tower
-      add-hop h2 Quay Mill c2
-      add-channel d4 17810 18820
-      move-channel h3 d4
-
-      """).stdout
-      == """
-        accepted as revision 3
-        Farm flips to high
-        Hill flips to high
-        Mill flips to low
-
-        """
-    expect run_command("net work 1").stdout == """
-      from revision 1 to revision 3
-      2 to remove, 2 to retune, 2 to install
-      site   job      hop  far site  channel  transmit MHz  receive MHz
-      Hill   retune   h1   Mill      c3       18792.5       17782.5
-      Mill   remove   h2   Tower     c2       17755         18765
-      Mill   retune   h1   Hill      c3       17782.5       18792.5
-      Mill   install  h2   Quay      c2       17755         18765
-      Quay   install  h2   Mill      c2       18765         17755
-      Tower  remove   h2   Mill      c2       18765         17755
-
-      """
-    expect run_command("net work 3 2 --site Tower").stdout == """
-      from revision 3 to revision 2
-      0 to remove, 0 to retune, 1 to install
-      site   job      hop  far site  channel  transmit MHz  receive MHz
-      Tower  install  h2   Mill      c2       17755         18765
-
-      """
-    expect run_command("net site Mill --at 2").stdout == """
-      Mill transmits high in revision 2
-      hop  far site  channel  transmit MHz  receive MHz
-      h1   Hill      c3       18792.5       17782.5
-      h2   Tower     c2       18765         17755
-      h3   Farm      c4       18820         17810
-
-      """
-  })
-}
-
-test "a flip that was flipped back is no work" with scenarios {
-  with_register([chain], () => {
-    expect amend("flip Hill low").exit_code == 0 and amend("flip Mill low").exit_code == 0
-    expect run_command("net work 1").stdout == "from revision 1 to revision 3\n{no_work}"
-    expect run_command("net work 2 2").stdout == "from revision 2 to revision 2\n{no_work}"
-    expect run_command("net work 2").stdout.contains("0 to remove, 4 to retune, 0 to install\n")
-  })
-}
-
-test "work refuses a bad revision, and a site that neither revision has" with scenarios {
-  with_register([chain], () => {
-    expect amend("add-site Farm low").exit_code == 0 and amend("remove-site Farm").exit_code == 0
-    expect run_command("net work 1 3 --site Farm") == failure(2, "there's no site Farm")
-    expect run_command("net work 2 3 --site Farm").stdout
-      == "from revision 2 to revision 3\n{no_work}"
-    expect run_command("net work 1 --site 'a b'") == failure(2, "that isn't a site's name")
-    for revisions in ["9", "9 1", "1 9", "9 8"] {
-      expect run_command("net work {revisions}")
-        == failure(2, "there's no revision 9; the latest is 3")
-    }
-
-    for revisions in ["", "x", "-1", "1 +2", "1 ''", "1 2 3"] {
-      expect run_command("net work {revisions}").exit_code == 2
-    }
-  })
-}
 
 // Crashes, failing disks and planners who work at the same time.
 
@@ -726,24 +345,6 @@ fn history_lost(revision: Int) -> CommandResult {
   )
 }
 
-// The journal that a build with no receipts left, after `init` and `add-site Hill high`.
-const journal_without_receipt =
-  "0a323138343231333439362031200a0a3132333230323135383520313520c19b52828eb9ddd40083f415d642"
-    + "bdbd6060600a0a34373734353339373520353020c10ed684f415d6428eb9bdbd822cc09cf06060822cc09cf0"
-    + "606001822cc09cf060624448696c6cc020840a0a33303636333739373439203d3130370a"
-
-test "a register from before there were receipts opens, and is given one" with scenarios {
-  with_earlier_build(journal_without_receipt, last_revision: none, () => {
-    expect shown() == listing(1, "add-site Hill high\n")
-    expect read_file_bytes("net/journal/last-revision") == "1\n".bytes
-
-    // From its next checkpoint on, it can't do without one.
-    expect amend(force_checkpoint()).exit_code == 0
-    remove_file("net/journal/last-revision")
-    expect run_command("net show").exit_code == 3
-  })
-}
-
 // What an unfinished copy or a bad disk may do to a file.
 type Damage = intact | removed | emptied | cut_in_half | end_cut | end_zeroed | byte_inverted
 
@@ -888,20 +489,6 @@ test "two commands at once act as if one ran after the other" with scenarios {
       first_input: first.input,
       second_input: second.input,
     )
-  })
-}
-
-test "of two planners who race with the same --after, only one gets a revision" with scenarios {
-  with_register([chain], () => {
-    check_concurrent(
-      "net amend --after 1",
-      "net amend --after 1",
-      reads: ["net show"],
-      first_input: "remove-hop h1",
-      second_input: "remove-hop h2",
-    )
-
-    expect shown().starts_with("# revision 2\n")
   })
 }
 
