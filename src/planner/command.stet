@@ -21,7 +21,7 @@ import ./amendment { Change, Outcome, find_undone_flip }
 import ./meaning { is_amended, keeps_flips }
 import ./numeral { Numeral }
 import ./report
-import ./syntax { Line }
+import ./syntax { BadLine, Line, NotUtf8 }
 
 // Settling may write to a register, so it's left to the one function that knows when that's safe.
 claim never uses recovery.settle except [look_up]
@@ -272,20 +272,14 @@ fn read_amendment(file: Path?) -> List<Line> fails Failure {
     fail Failure { status: :bad_input, message: "{e.unquoted()}" }
   }
 
-  text = contents.utf8()
-    else fail Failure { status: :bad_input, message: not_utf8_reason(contents) }
-  syntax.parse(text) catch bad { fail Failure { status: :bad_input, message: bad.message() } }
-}
-
-// A backup that's cut inside a character is reported like any other that's cut short.
-fn not_utf8_reason(contents: [u8]) -> Text {
-  if contents.trim_partial_char().utf8() is some(start) {
-    _ = syntax.parse(start) catch bad {
-      if bad.problem is :missing_end { return bad.message() }
+  syntax.parse(contents) catch e {
+    message = match e {
+      BadLine(bad) => bad.message()
+      NotUtf8(_) => "the amendment isn't UTF-8"
     }
-  }
 
-  "the amendment isn't UTF-8"
+    fail Failure { status: :bad_input, message }
+  }
 }
 
 fn propose(current: Register, lines: [Line]) -> Register fails Failure {

@@ -8,6 +8,7 @@ import ./amendment { Change }
 
 pub data Line { number: Int, change: Change }
 pub data BadLine { number: Int, problem: Problem }
+pub data NotUtf8 {}
 
 pub type Problem =
   | unknown_verb
@@ -34,47 +35,71 @@ pub table Verb   | word: Str        | operands: Str {
   join_hop       | "join-hop"       | "HOP SITE SITE CHANNEL"
 }
 
-pub fn parse(text: Str) -> List<Line> fails BadLine {
-  var lines = List<Line>(), open_begin: Int? = none
+pub fn parse(contents: [u8]) -> List<Line> fails BadLine | NotUtf8 {
+  text = contents.trim_partial_char().utf8() else fail NotUtf8 {}
   all_lines = text.trim_prefix("\u{feff}").lines()
+  var parser = Parser {}
+  bad_line = parser.read(all_lines)
+
+  // A cut can leave half of a line or half of a character, and then it's the cut that has to be
+  // reported. So a missing end comes before those two faults, and after any other.
+  if parser.open_begin is some(number) and (bad_line?.could_be_cut(all_lines) else true) {
+    fail BadLine { number, problem: :missing_end }
+  }
+
+  if text.size < contents.size { fail NotUtf8 {} }
+  if bad_line is some(bad) { fail bad }
+  parser.lines
+}
+
+// Whether the line may be bad just because the rest of the text is missing.
+fn BadLine.could_be_cut(self, all_lines: [Str]) -> Bool {
+  if @number < all_lines.size { return false }
+
+  match @problem {
+    :words_after_marker | :line_end_in_comment => false
+    // `end#` was meant to be the end, so that isn't missing.
+    :hash_in_word => unicode.trim(all_lines[@number - 1].cut('#').0) != "end"
+    else => true
+  }
+}
+
+type Parser { lines: List<Line> = [], open_begin: Int? = none }
+
+// Reads as far as the first bad line, and returns that. It also stops at a `begin` if the last one
+// is still open, since that can no longer get its end.
+fn Parser.read(edit self, all_lines: [Str]) -> BadLine? {
   for index, line in all_lines {
     number = index + 1
-    (code, comment) = line.cut('#')
-    if comment is not none and ends_in_word(code) {
-      // As for any bad line, a missing end comes first, unless this line was meant to be that.
-      if number == all_lines.size and unicode.trim(code) != "end" { check_ended(open_begin) }
-      fail BadLine { number, problem: :hash_in_word }
-    }
-
-    if has_second_line(comment else "") { fail BadLine { number, problem: :line_end_in_comment } }
-
-    words = unicode.words(code).list()
-    match words {
-      [] => {}
-      ["begin"] => {
-        check_ended(open_begin)
-        open_begin = number
-      }
-      ["end"] => if open_begin.take() is none { fail BadLine { number, problem: :missing_begin } }
-      ["begin" | "end", ..] => fail BadLine { number, problem: :words_after_marker }
-      else => {
-        change = parse_change(words[0], words[1..]) catch problem {
-          // A cut can leave half of a line, and then it's the cut that has to be reported.
-          if number == all_lines.size { check_ended(open_begin) }
-          fail BadLine { number, problem }
-        }
-
-        lines.push(Line { number, change })
-      }
+    content = parse_line(line) catch problem { return BadLine { number, problem } }
+    match take content {
+      :blank => {}
+      :begin if @open_begin is not none => break
+      :begin => @open_begin = number
+      :end if @open_begin is none => return BadLine { number, problem: :missing_begin }
+      :end => @open_begin = none
+      :change(change) => @lines.push(Line { number, change })
     }
   }
 
-  check_ended(open_begin)
-  lines
+  none
 }
 
-fn check_ended(open_begin: Int?) fails BadLine {
-  if open_begin is some(number) { fail BadLine { number, problem: :missing_end } }
+type Content = blank | begin | end | change(Change)
+
+fn parse_line(line: Str) -> Content fails Problem {
+  (code, comment) = line.cut('#')
+  if comment is not none and ends_in_word(code) { fail Problem.hash_in_word }
+  if has_second_line(comment else "") { fail Problem.line_end_in_comment }
+
+  words = unicode.words(code).list()
+  match words {
+    [] => :blank
+    ["begin"] => :begin
+    ["end"] => :end
+    ["begin" | "end", ..] => fail Problem.words_after_marker
+    else => :change(parse_change(words[0], words[1..]))
+  }
 }
 
 fn ends_in_word(code: Str) -> Bool {

@@ -51,7 +51,7 @@ test "wherever a # is put, it never cuts a word short" {
 }
 
 fn outcome(text: Str) -> (List<Line>, BadLine?) {
-  (parse(text) catch bad { return ([], bad) }, none)
+  (parse(text) catch BadLine(bad) { return ([], bad) }, none)
 }
 
 test "a comment can't hide the changes after a bare CR" {
