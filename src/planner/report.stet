@@ -29,6 +29,21 @@ pub fn caution(is_settled: Bool) -> Text {
   "# The register can't be written, so its last amendment may be unconfirmed.\n"
 }
 
+const radio_headings: List<Text> = ["hop", "far site", "channel", "transmit MHz", "receive MHz"]
+
+// The first cells, and then one under each of `radio_headings`.
+fn radio_row(first_cells: [Str], radio: Radio) -> List<Text> {
+  var row = List<Text>()
+  row.reserve(first_cells.size + radio_headings.size)
+  for cell in first_cells { row.push(cell) }
+  row.push(radio.hop)
+  row.push(radio.far_site)
+  row.push(radio.channel)
+  row.push(frequency_text(radio.transmits))
+  row.push(frequency_text(radio.receives))
+  row
+}
+
 pub fn radio_table(radios: [Radio]) -> Text {
   // Each radio has a row, with its frequencies under the right headings.
   claim before lined_up(rows) {
@@ -41,17 +56,8 @@ pub fn radio_table(radios: [Radio]) -> Text {
 
   if radios.is_empty() { return "It has no radios.\n" }
 
-  var rows: List<List<Text>> = [["hop", "far site", "channel", "transmit MHz", "receive MHz"]]
-  for radio in radios {
-    rows.push([
-      radio.hop,
-      radio.far_site,
-      radio.channel,
-      frequency_text(radio.transmits),
-      frequency_text(radio.receives),
-    ])
-  }
-
+  var rows: List<List<Text>> = [radio_headings]
+  for radio in radios { rows.push(radio_row([], radio)) }
   lined_up(rows)
 }
 
@@ -84,21 +90,8 @@ fn work_table(tasks: [Task]) -> Text {
 
   if tasks.is_empty() { return "" }
 
-  var rows: List<List<Text>> = [
-    ["site", "job", "hop", "far site", "channel", "transmit MHz", "receive MHz"],
-  ]
-  for task in tasks {
-    rows.push([
-      task.site,
-      task.job.name,
-      task.radio.hop,
-      task.radio.far_site,
-      task.radio.channel,
-      frequency_text(task.radio.transmits),
-      frequency_text(task.radio.receives),
-    ])
-  }
-
+  var rows: List<List<Text>> = [["site", "job"] + radio_headings]
+  for task in tasks { rows.push(radio_row([task.site, task.job.name], task.radio)) }
   lined_up(rows)
 }
 
