@@ -155,10 +155,7 @@ fn Draft.apply(edit self, index: Int, change: Change) fails Mistake {
     :remove_channel(channel) => _ = remove(edit @network.band_plan, :channel, channel)
     :add_site(site, side) => add(edit @network.sites, :site, site, side)
     :remove_site(site) => _ = remove(edit @network.sites, :site, site)
-    :add_hop(name, hop) => {
-      add(edit @network.hops, :hop, name, hop)
-      @links.add(name, hop)
-    }
+    :add_hop(name, hop) => @add_hop(name, hop)
     :remove_hop(name) => @links.remove(name, remove(edit @network.hops, :hop, name))
     :move_channel(name, channel) => {
       edit hop = @network.hops.get(name) else fail Mistake.not_found(:hop, name)
@@ -174,8 +171,7 @@ fn Draft.apply(edit self, index: Int, change: Change) fails Mistake {
         @turn_over(index, site)
       }
 
-      add(edit @network.hops, :hop, name, hop)
-      @links.add(name, hop)
+      @add_hop(name, hop)
     }
   }
 }
@@ -187,6 +183,11 @@ fn add<V>(edit entries: Map<Name, V>, kind: Kind, name: Name, take value: V) fai
 
 fn remove<V>(edit entries: Map<Name, V>, kind: Kind, name: Name) -> V fails Mistake {
   entries.swap_remove(name) else fail Mistake.not_found(kind, name)
+}
+
+fn Draft.add_hop(edit self, name: Name, hop: Hop) fails Mistake {
+  add(edit @network.hops, :hop, name, hop)
+  @links.add(name, hop)
 }
 
 // Puts the site on the side, and turns over every site that's tied to it.

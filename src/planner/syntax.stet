@@ -125,12 +125,12 @@ fn parse_change(word: Str, operands: [Str]) -> Change fails Problem {
     (:add_site, [site, half]) => :add_site(name(site), side(half))
     (:remove_site, [site]) => :remove_site(name(site))
     (:add_hop, [hop, first, second, channel]) =>
-      :add_hop(name(hop), Hop { first: name(first), second: name(second), channel: name(channel) })
+      :add_hop(name(hop), hop_between(first, second, channel))
     (:remove_hop, [hop]) => :remove_hop(name(hop))
     (:move_channel, [hop, channel]) => :move_channel(name(hop), name(channel))
     (:flip, [site, half]) => :flip(name(site), side(half))
     (:join_hop, [hop, first, second, channel]) =>
-      :join_hop(name(hop), Hop { first: name(first), second: name(second), channel: name(channel) })
+      :join_hop(name(hop), hop_between(first, second, channel))
     else => fail Problem.wrong_operands(verb)
   }
 }
@@ -138,6 +138,10 @@ fn parse_change(word: Str, operands: [Str]) -> Change fails Problem {
 fn name(word: Str) -> Name fails Problem { Name.of(word) else fail Problem.bad_name }
 
 fn side(word: Str) -> Side fails Problem { Side.from_name(word) else fail Problem.bad_side }
+
+fn hop_between(first: Str, second: Str, channel: Str) -> Hop fails Problem {
+  Hop { first: name(first), second: name(second), channel: name(channel) }
+}
 
 fn channel_pair(low_word: Str, high_word: Str) -> ChannelPair fails Problem {
   low = Megahertz.read(low_word) else fail Problem.bad_frequency
