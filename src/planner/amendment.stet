@@ -31,8 +31,9 @@ pub data BadChange { index: Int, mistake: Mistake }
 
 pub data Outcome {
   network: Network,
-  // For each site that a flip names, the index of the last change to name it or turn it over.
-  last_flips: Map<Name, Int>,
+  // For each site that a flip names, the index of the last change that set its side: a flip that
+  // named it, or a flip or a join that turned it over.
+  side_set_by: Map<Name, Int>,
 }
 
 // Returns the network as the amendment would leave it, which has yet to be checked.
@@ -63,7 +64,7 @@ pub fn draft(network: Network, changes: [Change]) -> Outcome fails BadChange {
     work.apply(index, change) catch mistake { fail BadChange { index, mistake } }
   }
 
-  Outcome { network: work.network, last_flips: work.last_flips }
+  Outcome { network: work.network, side_set_by: work.side_set_by }
 }
 
 // Returns the index of the first flip whose site ends on the other side, with no later change
@@ -138,7 +139,7 @@ proof fn ties_stay_in_regions(network: Network, site: Name) {
   }
 }
 
-type Draft { network: Network, links: Links, last_flips: Map<Name, Int> = Map() }
+type Draft { network: Network, links: Links, side_set_by: Map<Name, Int> = Map() }
   claim @links.is_index_of(@network.hops)
 
 fn Draft.apply(edit self, index: Int, change: Change) fails Mistake {
@@ -200,7 +201,7 @@ fn Draft.flip(edit self, index: Int, site: Name, side: Side) fails Mistake {
   }
 
   current = @network.sites.get(site) else fail Mistake.not_found(:site, site)
-  @last_flips[site] = index
+  @side_set_by[site] = index
   if current != side { @turn_over(index, site) }
 }
 
@@ -254,7 +255,7 @@ fn Draft.turn_over(edit self, index: Int, site: Name) {
     }
 
     @network.sites[tied] = @network.sites[tied].opposite()
-    if edit @last_flips.get(tied) is some(last_flip) { last_flip = index }
+    if edit @side_set_by.get(tied) is some(setter) { setter = index }
   }
 }
 

@@ -291,7 +291,7 @@ fn propose(current: Register, lines: [Line]) -> Register fails Failure {
   claim if fails Failure { status, .. } { status == :rejected }
 
   changes = lines.map(line => line.change)
-  Outcome { network: proposed, last_flips } = amendment.draft(current.network, changes) catch bad {
+  Outcome { network: proposed, side_set_by } = amendment.draft(current.network, changes) catch bad {
     fail rejection("line {lines[bad.index].number}: {report.mistake(bad.mistake)}")
   }
 
@@ -299,7 +299,7 @@ fn propose(current: Register, lines: [Line]) -> Register fails Failure {
   if find_undone_flip(changes, next.network) is some(index) {
     :flip(name, side) = changes[index] else panic("it found a flip")
     fail rejection(
-      report.undone_flip(lines[index].number, name, side, lines[last_flips[name]].number)
+      report.undone_flip(lines[index].number, name, side, lines[side_set_by[name]].number)
     )
   }
 
