@@ -61,15 +61,8 @@ pub fn Links.remove(edit self, name: Name, hop: Hop) {
   @hops_by_site[hop.second].swap_remove(name)
 }
 
-// The names of the hops that end at the site.
-pub fn Links.hops_at(self, site: Name) -> List<Name> {
-  claim every name: Name { result.has(name) == @lists(site, name) }
-
-  if @hops_by_site.get(site) is some(hops) { hops.keys() } else { [] }
-}
-
-// The same names without copying them, for a search that may stop early.
-pub fn Links.hop_set_at(self, site: Name) -> read Set<Name>? {
+// The names of the hops that end at the site, or none if no hop ever has.
+pub fn Links.hops_at(self, site: Name) -> read Set<Name>? {
   claim every name: Name {
     (result is some(hops) and hops.has(name)) == @lists(site, name)
   }

@@ -81,8 +81,8 @@ fn Search.explore(edit self, network: Network, start: Name) -> List<Leg>? {
     invariant is_in_depth_order(@visits, waiting.items())
 
     depth = @visits[site].depth
-    hops = @links.hops_at(site)
-    for at, hop in hops {
+    hops = @links.hops_at(site) else continue
+    for hop in hops {
       invariant identical(@links, old @links) and is_tree(network, @visits)
       invariant @visits.has(start) and every other: Name {
         if (old @visits).has(other) { @visits.has(other) }
@@ -91,8 +91,8 @@ fn Search.explore(edit self, network: Network, start: Name) -> List<Leg>? {
       invariant @visits.get(site) is some(here) and here.depth == depth
       invariant is_explored(network, @visits, [site] + waiting.items())
       invariant is_in_depth_order(@visits, [site] + waiting.items())
-      invariant every done in hops[..at] {
-        network.hops.get(done) is some(ends) and changes_parity(@visits, ends)
+      invariant every done, ends in network.hops {
+        if ends.ends_at(site) and not _rest.has(done) { changes_parity(@visits, ends) }
       }
 
       leg = Leg { hop, from: site, to: network.hops[hop].far_end(site) }

@@ -274,7 +274,7 @@ fn Draft.tied_sites(self, site: Name, limit: Int = Int.max_value()) -> Set<Name>
 
     near = copy found.key_at(explored)
     other_side = @network.sites[near].opposite()
-    if @links.hop_set_at(near) is some(names) {
+    if @links.hops_at(near) is some(names) {
       for name in names {
         invariant found.has(site) and found.size < limit and is_part_of_group(@network, site, found)
         invariant is_explored(@network, found, explored)
